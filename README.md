@@ -1,0 +1,3 @@
+# variants
+
+Multiplies one simulation folder into a tree of permitted variants.

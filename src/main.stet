@@ -1,0 +1,34 @@
+// The command line: reads the arguments, and turns each outcome into messages and an exit code.
+import cli
+import io
+import system
+import ./plan
+import ./refusal { Refusal }
+
+// Lists the options in PLAN.
+data Options { plan: cli.File }
+
+Options is cli.Cli { plan as "PLAN" }
+
+fn run(options: Options) {
+  for group in plan.parse(io.read_text(options.plan.path())).groups {
+    for option in group.options { Console.print(option.label) }
+  }
+}
+
+fn report(exit_code: u8, messages: [Text]) -> u8 {
+  for message in messages { Log.line("variants: {system.unquoted_line(message)}") }
+  exit_code
+}
+
+fn main() -> u8 {
+  options = cli.read<Options>("variants") catch e { return cli.report(e) }
+  run(options) catch failure {
+    return match failure {
+      Refusal(refusal) => report(1, refusal.reasons)
+      io.Error(e) => report(3, [e.unquoted()])
+    }
+  }
+
+  0
+}

@@ -1,0 +1,195 @@
+// The plan: the file in which the user lists the base folder, the options and what to forbid.
+import glob
+import ./refusal { Refusal }
+
+pub data Plan {
+  base: Text,
+  links: List<FilePattern>,
+  writes: List<FilePattern>,
+  groups: List<Group>,
+  bans: List<Ban>,
+}
+
+pub data FilePattern { line: Int, glob: glob.Pattern }
+
+// A set of alternatives, such as the tires. Each variant has one option from every group.
+pub data Group { name: Text, options: List<Option> }
+
+// `label` is written as "tires=soft", and is also the name of the option's folder.
+pub data Option { label: Text, changes: List<Change> = [] }
+
+// `file` is a path inside the base folder.
+pub data Change { line: Int, file: Text, action: Action }
+
+pub type Action = replace(source: Text) | set(key: Key, value: Text)
+
+// `section` is empty for a key that comes before any section.
+pub data Key { section: Text, name: Text }
+
+// Forbids every combination that has one of the labels from each of the terms.
+pub data Ban { line: Int, terms: List<List<Text>> }
+
+const max_folder_name_bytes = 255  // Linux's limit
+
+pub fn Key.describe(self) -> Text {
+  if @section.is_empty() { @name } else { "[{@section}] {@name}" }
+}
+
+// A pattern that matches a folder covers everything in that folder.
+pub fn FilePattern.covers(self, path: Str) -> Bool {
+  var rest = path
+  loop {
+    if @glob.matches(rest) { return true }
+    (parent, some(_)) = rest.cut_last('/') else return false
+    rest = parent
+  }
+}
+
+pub fn parse(text: Str) -> Plan {
+  var plan = Plan { base: "", links: [], writes: [], groups: [], bans: [] }
+  var open_group: Size? = none  // the group whose last option takes the next change
+  for index, raw_line in text.lines() {
+    line = index + 1
+    statement = raw_line.trim()
+    if statement.is_empty() or statement.starts_with("#") { continue }
+
+    (keyword, rest) = split_keyword(statement)
+    if keyword == "replace" or keyword == "set" {
+      group = open_group else fail Refusal.at_line(line, "`{keyword}` has to follow an `option`")
+      change = if keyword == "set" { parse_set(line, rest) } else { parse_replace(line, rest) }
+      edit options = plan.groups[group].options
+      options[options.size - 1].changes.push(change)
+      continue
+    }
+
+    open_group = none
+    match keyword {
+      "base" => plan.set_base(line, rest)
+      "link" => plan.links.push(parse_pattern(line, rest))
+      "writes" => plan.writes.push(parse_pattern(line, rest))
+      "option" => open_group = plan.add_option(line, rest)
+      "forbid" => plan.bans.push(parse_ban(line, rest))
+      else => fail Refusal.at_line(line, "unknown keyword `{keyword}`")
+    }
+  }
+
+  plan.check_complete()
+  plan
+}
+
+fn split_keyword(statement: Str) -> (Str, Str) {
+  blank = ascii_set(" \t")
+  end = statement.find_in(blank) else statement.size
+  (statement[..end], statement[end..].trim())
+}
+
+fn Plan.set_base(edit self, line: Int, folder: Str) {
+  if folder.is_empty() { fail Refusal.at_line(line, "expected `base FOLDER`") }
+  if not @base.is_empty() { fail Refusal.at_line(line, "there's already a `base`") }
+  @base = folder
+}
+
+// Returns the position of the option's group.
+fn Plan.add_option(edit self, line: Int, label: Str) -> Size {
+  (group_name, name) = label.cut('=')
+  if not is_name(group_name) or not is_name(name else "") {
+    fail Refusal.at_line(line, "expected `option GROUP=NAME`, with no spaces, slashes or commas")
+  }
+
+  if label.size > max_folder_name_bytes {
+    fail Refusal.at_line(line, "the option is too long to be a folder's name")
+  }
+
+  if @has_option(label) {
+    fail Refusal.at_line(line, "there's already an option {label}")
+  }
+
+  position = @groups.find_where(group => group.name == group_name) else @groups.size
+  if position == @groups.size { @groups.push(Group { name: group_name, options: [] }) }
+  @groups[position].options.push(Option { label })
+  position
+}
+
+fn is_name(name: Str) -> Bool {
+  not name.is_empty()
+    and name.char_list()
+      .all(c => not (c is '/' | '=' | ',' or c.is_space() or c.is_unsafe_to_print()))
+}
+
+fn Plan.has_option(self, label: Str) -> Bool {
+  @groups.any(group => group.options.any(option => option.label == label))
+}
+
+fn Plan.check_complete(self) {
+  if @base.is_empty() { fail Refusal.because("the plan has no `base`") }
+  if @groups.is_empty() { fail Refusal.because("the plan has no `option`") }
+  for ban in @bans {
+    for term in ban.terms {
+      if term.first_where(label => not @has_option(label)) is some(unknown) {
+        fail Refusal.at_line(ban.line, "there's no option {unknown}")
+      }
+    }
+  }
+}
+
+// A pattern that could match no input is refused, since a `writes` that silently missed its file
+// would let that file be shared.
+fn parse_pattern(line: Int, text: Str) -> FilePattern {
+  pattern = glob.Pattern.read(inner_path(line, text.trim_suffix("/")), glob.Options {}) catch e {
+    fail Refusal.at_line(line, "bad pattern: {e}")
+  }
+
+  FilePattern { line, glob: pattern }
+}
+
+// Each file has just one spelling, so that two changes to the same file are always seen as such.
+fn inner_path(line: Int, path: Str) -> Str {
+  if path.split('/').any(name => name is "" | "." | "..") {
+    fail Refusal.at_line(line, "expected a path inside the base folder, such as cars/car.ini")
+  }
+
+  path
+}
+
+fn parse_replace(line: Int, text: Str) -> Change {
+  (file, source) =
+    cut_in_two(text, "=") else fail Refusal.at_line(line, "expected `replace FILE = SOURCE`")
+  Change { line, file: inner_path(line, file), action: :replace(source) }
+}
+
+fn parse_set(line: Int, text: Str) -> Change {
+  usage = Refusal.at_line(line, "expected `set FILE: [SECTION] KEY = VALUE`")
+  (file, assignment) = cut_in_two(text, ":") else fail usage
+  var section: Str = "", rest = assignment
+  if assignment.strip_prefix("[") is some(bracketed) {
+    (section, rest) = cut_in_two(bracketed, "]") else fail usage
+  }
+
+  (name, some(value)) = rest.cut('=') else fail usage
+  if name.is_blank() { fail usage }
+  action = Action.set(Key { section, name: name.trim() }, value.trim())
+  Change { line, file: inner_path(line, file), action }
+}
+
+// Returns the trimmed text on each side of the first separator, unless either side is blank.
+fn cut_in_two(text: Str, separator: Str) -> (Str, Str)? {
+  (before, some(after)) = text.cut_text(separator) else return none
+  if before.is_blank() or after.is_blank() { none } else { (before.trim(), after.trim()) }
+}
+
+fn parse_ban(line: Int, text: Str) -> Ban {
+  usage = Refusal.at_line(line, "expected `forbid GROUP=NAME,NAME GROUP=NAME`")
+  var terms = List<List<Text>>(), groups = Set<Text>()
+  for word in text.words() {
+    (group, names) = cut_in_two(word, "=") else fail usage
+    if groups.has(group) {
+      fail Refusal.at_line(line, "{group} is named twice: put commas between its options")
+    }
+
+    groups.add(group)
+    terms.push(names.split(',').map(name => "{group}={name}"))
+  }
+
+  if terms.is_empty() { fail usage }
+  Ban { line, terms }
+}

@@ -1,0 +1,77 @@
+const example = """
+  # Sunday's race
+  base my base
+  link track/
+  writes **/*.db
+
+  option tires=soft
+    replace tires.dat = options/soft tires.dat
+  option fuel=light
+    set car.ini: [fuel tank] kg = 50
+    set car.ini: note = a = b: c
+  option tires=wet
+  forbid tires=soft,wet fuel=light
+  """
+
+test "reads every kind of line" {
+  plan = parse(example)
+  expect plan.base == "my base"
+  expect plan.groups.map(group => group.options.map(option => copy option.label).join(" "))
+    == ["tires=soft tires=wet", "fuel=light"]
+  expect plan.groups[0].options[0].changes
+    == [Change { line: 7, file: "tires.dat", action: :replace("options/soft tires.dat") }]
+  expect plan.groups[1].options[0].changes.map(change => copy change.action) == [
+    Action.set(Key { section: "fuel tank", name: "kg" }, "50"),
+    Action.set(Key { section: "", name: "note" }, "a = b: c"),
+  ]
+  expect plan.bans == [Ban { line: 12, terms: [["tires=soft", "tires=wet"], ["fuel=light"]] }]
+}
+
+test "a pattern covers what's in the folders that it matches" {
+  plan = parse(example)
+  expect plan.links[0].covers("track/monza/mesh.bin") and not plan.links[0].covers("tracks")
+  expect plan.writes[0].covers("laps.db") and plan.writes[0].covers("track/.cache/a.db")
+}
+
+fn problem_with(text: Str) -> Text {
+  _ = parse(text) catch refusal { return refusal.reasons.join("\n") }
+  "none"
+}
+
+test "says what's wrong, and where" {
+  expect problem_with("") == "the plan has no `base`"
+  expect problem_with("base b") == "the plan has no `option`"
+  expect problem_with("base") == "line 1: expected `base FOLDER`"
+  expect problem_with("base a\nbase b") == "line 2: there's already a `base`"
+  expect problem_with("bass a") == "line 1: unknown keyword `bass`"
+  expect problem_with("option a=b\noption a=b") == "line 2: there's already an option a=b"
+  expect problem_with("option a=b\nlink c\nset f: k = v")
+    == "line 3: `set` has to follow an `option`"
+  expect problem_with("option a=b\nreplace f") == "line 2: expected `replace FILE = SOURCE`"
+  expect problem_with("base b\noption a=b\nforbid a=b,c") == "line 3: there's no option a=c"
+  expect problem_with("forbid a=b a=c").contains("a is named twice")
+  expect problem_with(each("forbid", "forbid a")).contains("expected `forbid")
+  expect problem_with("option a=b\nset {each("f k = v", "f: k", "f: = v", "f: [s k = v")}")
+    .contains("expected `set")
+  expect problem_with("link !a").contains("bad pattern")
+}
+
+test "an option's name is always one folder's name" {
+  expect problem_with("option {each("", "a", "a=", "=b", "a=b/c", "a=b c", "a=b=c", "a=b,c")}")
+    .contains("expected `option")
+  expect problem_with("option a={"b".repeat(254)}").contains("too long")
+}
+
+test "a path can't leave the base folder, or be spelled in two ways" {
+  path = each("../f", "/f", "./f", "a//f", "a/../f")
+  expect problem_with(
+    "option a=b\n{each("set {path}: k = v", "replace {path} = g", "writes {path}")}"
+  ).contains("expected a path inside the base folder")
+}
+
+test "a damaged plan is read or refused, and never crashes" (position: u16, new_byte: u8?) {
+  var input = copy example.bytes
+  index = Int(position) % input.size
+  if new_byte is some(byte) { input[index] = byte } else { input.truncate(index) }
+  expect not problem_with(input.utf8_lossy()).is_empty()
+}
