@@ -2,17 +2,19 @@
 import cli
 import io
 import system
+import ./combinations
 import ./plan
 import ./refusal { Refusal }
 
-// Lists the options in PLAN.
+// Lists the combinations that PLAN permits.
 data Options { plan: cli.File }
 
 Options is cli.Cli { plan as "PLAN" }
 
 fn run(options: Options) {
-  for group in plan.parse(io.read_text(options.plan.path())).groups {
-    for option in group.options { Console.print(option.label) }
+  parsed = plan.parse(io.read_text(options.plan.path()))
+  for combination in combinations.permitted(parsed.groups, parsed.bans) {
+    Console.print(combinations.folder_of(combination))
   }
 }
 
