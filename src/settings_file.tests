@@ -1,0 +1,51 @@
+fn key(section: Str, name: Str) -> Key { Key { section, name } }
+
+fn changed(contents: Str, section: Str, name: Str, value: Str) -> Text {
+  with_values(contents, Map.of_pairs([(key(section, name), copy value)])).utf8_lossy()
+}
+
+test "changes the value in the right section, and nothing else" {
+  contents = "kg=1\n; kg = 2\n[ fuel ] ; the tank\n# kg = 3\n  kg  =  4  \n[driver]\nkg = 5"
+  expect changed(contents, "", "kg", "9") == contents.replace("1", "9")
+  expect changed(contents, "fuel", "kg", "9") == contents.replace("4", "9")
+  expect changed(contents, "driver", "kg", "9") == contents.replace("5", "9")
+  expect changed(contents, "driver", "KG", "9") == contents
+}
+
+test "keeps line endings, a byte-order mark and other encodings" {
+  expect changed("\u{feff}a = 1\r\nb =\r\n", "", "a", "22") == "\u{feff}a = 22\r\nb =\r\n"
+  expect changed("a = 1\r\nb = \r\n", "", "b", "x") == "a = 1\r\nb = x\r\n"
+  latin: List<u8> = [0xe9, '\n']
+  expect with_values(concat([latin, "a=1"]), Map.of_pairs([(key("", "a"), "2")]))
+    == concat([latin, "a=2"])
+}
+
+test "finds every line that has a key" {
+  expect values_of("[s]\na = 1\n[t]\na = 2\n[s]\na = x=y", key("s", "a")).map(v => v.utf8_lossy())
+    == ["1", "x=y"]
+}
+
+table Piece | text: Str {
+  a         | "a"
+  b         | "b"
+  equals    | "="
+  space     | " "
+  newline   | "\n"
+  cr        | "\r"
+  section   | "[s]"
+  comment   | "#"
+}
+
+test "a new value reads back, and other keys keep theirs" (pieces: List<Piece>) {
+  before = pieces.map(piece => piece.text).join("")
+  after = changed(before, "", "a", "new")
+  expect values_of(after, key("", "a"))
+    == values_of(before, key("", "a")).map(_ => copy "new".bytes)
+  for other in [key("", "b"), key("s", "a")] {
+    expect values_of(after, other) == values_of(before, other)
+  }
+}
+
+test "with no new values, any bytes stay as they are" (contents: List<u8>) {
+  expect with_values(contents, Map()) == contents
+}
