@@ -1,0 +1,23 @@
+// Names contents by their SHA-256, so that they can be compared without being kept.
+import codec
+import io
+import sha256 { Sha256 }
+
+pub type Digest = Text
+
+pub fn of_bytes(bytes: [u8]) -> Digest { codec.hex(sha256.sha256(bytes)) }
+
+pub fn of_file(file: io.File) -> Digest {
+  while_reading(file, _ => {})
+}
+
+// Passes each piece of the file to `use_piece`, and returns the digest of just those bytes.
+pub fn while_reading(file: io.File, use_piece: fn([u8]) fails io.Error) -> Digest {
+  var hash = Sha256.new()
+  file.read_with(piece => {
+    hash.add(piece)
+    use_piece(piece)
+  })
+
+  codec.hex(hash.digest())
+}

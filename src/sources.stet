@@ -1,0 +1,119 @@
+// Reads the user's own files: the base folder, and the files that options put in its place.
+import file_details
+import io
+import system
+import unix { Metadata }
+import ./digest { Digest }
+import ./plan { Change, Plan }
+import ./refusal { Refusal }
+
+pub type Mode = Int where 0 <= it <= 0o777
+
+pub data Source { location: Text, digest: Digest, mode: Mode }
+
+pub data Sources {
+  folders: List<Text> = [],                       // by path inside the base folder, parents first
+  files: Map<Text, Source> = Map(),               // by path inside the base folder
+  replacements: Map<Text, Source> = Map(),        // by path as the plan writes it
+  settings_files: Map<Digest, List<u8>> = Map(),  // each version of a file that a `set` names
+}
+
+// `plan_folder` is where the plan's relative paths start. Nothing may be read from `tree`.
+pub fn read(plan: Plan, plan_folder: Str, tree: Path) -> Sources {
+  var sources = Sources {}
+  base = locate(plan_folder, plan.base)
+  check_apart(base, tree)
+  sources.add_folder(base, "", [metadata_at(base)], tree)
+
+  changes = plan.groups.flat_map(group => group.options.flat_map(option => copy option.changes))
+  for change in changes {
+    if not sources.files.has(change.file) {
+      fail Refusal.at_line(change.line, "the base folder has no file {change.file}")
+    }
+
+    if change.action is :replace(written) and not sources.replacements.has(written) {
+      location = locate(plan_folder, written)
+      check_apart(location, tree)
+      sources.replacements[written] = read_source(location)
+    }
+  }
+
+  with_settings = Set.of(changes.filter(c => c.action is :set(_, _)).map(c => copy c.file))
+  for change in changes {
+    if with_settings.has(change.file) { sources.load_settings_file(change) }
+  }
+
+  sources
+}
+
+pub fn Sources.base_file(self, name: Str) -> read Source {
+  @files.get(name) else panic("a change names a file that's in the base folder")
+}
+
+pub fn Sources.replacement(self, written: Str) -> read Source {
+  @replacements.get(written) else panic("every replacement has been read")
+}
+
+pub fn Sources.contents_of(self, source: Source) -> [u8] {
+  @settings_files.get(source.digest) else panic("every version of a settings file has been read")
+}
+
+// The user wrote the plan and made the base folder, so their paths and links may lead anywhere.
+fn path_to(location: Str) -> Path { system.any_path(location) }
+
+pub fn Source.open(self) -> io.File { file_details.open_regular_file(path_to(@location)) }
+
+fn locate(plan_folder: Str, written: Str) -> Text {
+  if written.starts_with("/") or plan_folder == "." { written } else { "{plan_folder}/{written}" }
+}
+
+fn metadata_at(location: Str) -> Metadata {
+  path = path_to(location)
+  file_details.metadata(path, follow: true) else fail io.error(path, :missing)
+}
+
+// An input inside the tree could be moved by a sync, and a tree inside an input would grow forever.
+fn check_apart(location: Str, tree: Path) {
+  path = path_to(location)
+  if io.is_within(path, tree) or io.is_within(tree, path) {
+    fail Refusal.because("{location} and the tree overlap: keep the tree apart from its inputs")
+  }
+}
+
+fn read_source(location: Str) -> Source {
+  file = file_details.open_regular_file(path_to(location))
+  mode = file_details.metadata_of(file).mode & 0o777
+  Source { location, digest: file.fail_if_changed(() => digest.of_file(file)), mode }
+}
+
+// Symbolic links are followed, since a copied link would share whatever it leads to. `entered` has
+// this folder and those above it.
+fn Sources.add_folder(edit self, location: Str, prefix: Str, entered: [Metadata], tree: Path) {
+  for name in io.list_names(path_to(location)) {
+    inner = "{location}/{name}"
+    if io.stat_no_follow(path_to(inner))?.kind == :link { check_apart(inner, tree) }
+
+    metadata = metadata_at(inner)
+    if metadata.kind is not :folder {
+      @files["{prefix}{name}"] = read_source(inner)
+    } else if entered.any(folder => folder.is_same_file(metadata)) {
+      fail Refusal.because("{inner} leads back to a folder above it")
+    } else {
+      @folders.push("{prefix}{name}")
+      @add_folder(inner, "{prefix}{name}/", entered + [metadata], tree)
+    }
+  }
+}
+
+fn Sources.load_settings_file(edit self, change: Change) {
+  source = match change.action {
+    :replace(written) => copy @replacement(written)
+    :set(_, _) => copy @base_file(change.file)
+  }
+
+  if @settings_files.has(source.digest) { return }
+  file = source.open()
+  contents = file.read_all()
+  if digest.of_bytes(contents) != source.digest { fail file.error(:changed) }
+  @settings_files[source.digest] = contents
+}
