@@ -3,19 +3,23 @@ import cli
 import io
 import system
 import ./combinations
+import ./conflicts
 import ./plan
 import ./refusal { Refusal }
+import ./sources
 
 // Lists the combinations that PLAN permits.
-data Options { plan: cli.File }
+data Options { plan: cli.File, tree: cli.File }
 
-Options is cli.Cli { plan as "PLAN" }
+Options is cli.Cli { plan as "PLAN", tree as "TREE" }
 
 fn run(options: Options) {
   parsed = plan.parse(io.read_text(options.plan.path()))
-  for combination in combinations.permitted(parsed.groups, parsed.bans) {
-    Console.print(combinations.folder_of(combination))
-  }
+  permitted = combinations.permitted(parsed.groups, parsed.bans)
+  if permitted.is_empty() { fail Refusal.because("the plan forbids every combination") }
+  files = sources.load(parsed, options.plan.setting().parent_folder(), options.tree.path())
+  conflicts.check(parsed, files, permitted)
+  for combination in permitted { Console.print(combinations.folder_of(combination)) }
 }
 
 fn report(exit_code: u8, messages: [Text]) -> u8 {

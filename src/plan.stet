@@ -18,8 +18,8 @@ pub data Group { name: Text, options: List<Option> }
 // `label` is written as "tires=soft", and is also the name of the option's folder.
 pub data Option { label: Text, changes: List<Change> = [] }
 
-// `file` is a path inside the base folder.
-pub data Change { line: Int, file: Text, action: Action }
+// `option` is the label of the option that makes it, and `file` a path inside the base folder.
+pub data Change { option: Text, line: Int, file: Text, action: Action }
 
 pub type Action = replace(source: Text) | set(key: Key, value: Text)
 
@@ -33,6 +33,22 @@ const max_folder_name_bytes = 255  // Linux's limit
 
 pub fn Key.describe(self) -> Text {
   if @section.is_empty() { @name } else { "[{@section}] {@name}" }
+}
+
+pub fn Change.sets(self, file: Str, key: Key) -> Bool {
+  @file == file and @action is :set(own_key, _) and own_key == key
+}
+
+// Returns all the changes that the options with these labels make.
+pub fn Plan.changes_of(self, labels: [Text]) -> List<Change> {
+  var changes = List<Change>()
+  for group in @groups {
+    for option in group.options {
+      if labels.has(option.label) { changes.extend(option.changes) }
+    }
+  }
+
+  changes
 }
 
 // A pattern that matches a folder covers everything in that folder.
@@ -56,9 +72,15 @@ pub fn parse(text: Str) -> Plan {
     (keyword, rest) = split_keyword(statement)
     if keyword == "replace" or keyword == "set" {
       group = open_group else fail Refusal.at_line(line, "`{keyword}` has to follow an `option`")
-      change = if keyword == "set" { parse_set(line, rest) } else { parse_replace(line, rest) }
+      (file, action) = if keyword == "set" {
+        parse_set(line, rest)
+      } else {
+        parse_replace(line, rest)
+      }
+
       edit options = plan.groups[group].options
-      options[options.size - 1].changes.push(change)
+      edit option = options[options.size - 1]
+      option.changes.push(Change { option: option.label, line, file, action })
       continue
     }
 
@@ -151,13 +173,13 @@ fn inner_path(line: Int, path: Str) -> Str {
   path
 }
 
-fn parse_replace(line: Int, text: Str) -> Change {
+fn parse_replace(line: Int, text: Str) -> (Text, Action) {
   (file, source) =
     cut_in_two(text, "=") else fail Refusal.at_line(line, "expected `replace FILE = SOURCE`")
-  Change { line, file: inner_path(line, file), action: :replace(source) }
+  (inner_path(line, file), :replace(source))
 }
 
-fn parse_set(line: Int, text: Str) -> Change {
+fn parse_set(line: Int, text: Str) -> (Text, Action) {
   usage = Refusal.at_line(line, "expected `set FILE: [SECTION] KEY = VALUE`")
   (file, assignment) = cut_in_two(text, ":") else fail usage
   var section: Str = "", rest = assignment
@@ -167,8 +189,7 @@ fn parse_set(line: Int, text: Str) -> Change {
 
   (name, some(value)) = rest.cut('=') else fail usage
   if name.is_blank() { fail usage }
-  action = Action.set(Key { section, name: name.trim() }, value.trim())
-  Change { line, file: inner_path(line, file), action }
+  (inner_path(line, file), :set(Key { section, name: name.trim() }, value.trim()))
 }
 
 // Returns the trimmed text on each side of the first separator, unless either side is blank.

@@ -18,8 +18,14 @@ test "reads every kind of line" {
   expect plan.base == "my base"
   expect plan.groups.map(group => group.options.map(option => copy option.label).join(" "))
     == ["tires=soft tires=wet", "fuel=light"]
-  expect plan.groups[0].options[0].changes
-    == [Change { line: 7, file: "tires.dat", action: :replace("options/soft tires.dat") }]
+  expect plan.groups[0].options[0].changes == [
+    Change {
+      option: "tires=soft",
+      line: 7,
+      file: "tires.dat",
+      action: :replace("options/soft tires.dat"),
+    },
+  ]
   expect plan.groups[1].options[0].changes.map(change => copy change.action) == [
     Action.set(Key { section: "fuel tank", name: "kg" }, "50"),
     Action.set(Key { section: "", name: "note" }, "a = b: c"),

@@ -1,35 +1,46 @@
 // Files of `key = value` lines, under optional `[section]` lines. They needn't be UTF-8.
 import ./plan { Key }
 
-// A setting's value is the bytes from `start` to `end`.
-data Setting { key: Key, start: Size, end: Size }
+pub type SettingsFile { contents: List<u8>, places: Map<Key, List<Place>> }
+
+// Where a value is in the contents.
+data Place { start: Size, end: Size }
 
 const byte_order_mark = "\u{feff}"
 const blank = ascii_set(" \t")
 
+pub fn SettingsFile.new(take contents: List<u8>) -> SettingsFile {
+  places = places_in(contents)
+  SettingsFile { contents, places }
+}
+
 // Returns the value on each line that has this key.
-pub fn values_of(contents: [u8], key: Key) -> List<List<u8>> {
-  settings_in(contents)
-    .filter(setting => setting.key == key)
-    .map(setting => copy contents[setting.start..setting.end])
+pub fn SettingsFile.values_of(self, key: Key) -> List<List<u8>> {
+  places = @places.get(key) else return []
+  places.map(place => copy @contents[place.start..place.end])
 }
 
 // Returns the file with these keys' values replaced, and every other byte as it was.
-pub fn with_values(contents: [u8], values: Map<Key, Text>) -> List<u8> {
-  var changed = List<u8>(), copied: Size = 0
-  for setting in settings_in(contents) {
-    value = values.get(setting.key) else continue
-    changed.extend(contents[copied..setting.start])
-    changed.extend(value)
-    copied = setting.end
+pub fn SettingsFile.with_values(self, values: Map<Key, Text>) -> List<u8> {
+  var edits = List<(Place, Str)>()
+  for key, value in values {
+    places = @places.get(key) else continue
+    for place in places { edits.push((place, value)) }
   }
 
-  changed.extend(contents[copied..])
+  var changed = List<u8>(), copied: Size = 0
+  for (place, value) in edits.sorted_by(((place, _)) => place.start) {
+    changed.extend(@contents[copied..place.start])
+    changed.extend(value)
+    copied = place.end
+  }
+
+  changed.extend(@contents[copied..])
   changed
 }
 
-fn settings_in(contents: [u8]) -> List<Setting> {
-  var settings = List<Setting>(), section = ""
+fn places_in(contents: [u8]) -> Map<Key, List<Place>> {
+  var places = Map<Key, List<Place>>(), section = ""
   var next_line: Size = if contents.starts_with(byte_order_mark) { byte_order_mark.size } else { 0 }
   while next_line < contents.size {
     line_start = next_line
@@ -43,13 +54,11 @@ fn settings_in(contents: [u8]) -> List<Setting> {
       section = bracketed[..close].trim().utf8_lossy()
     } else if line.find('=') is some(equals) {
       start = line_start + line.skip(equals + 1, blank)
-      settings.push(Setting {
-        key: Key { section, name: line[..equals].trim().utf8_lossy() },
-        start,
-        end: start + contents[start..line_end].trim_end().size,
-      })
+      end = start + contents[start..line_end].trim_end().size
+      key = Key { section, name: line[..equals].trim().utf8_lossy() }
+      places.get_or_insert(key, []).push(Place { start, end })
     }
   }
 
-  settings
+  places
 }

@@ -1,5 +1,13 @@
 fn key(section: Str, name: Str) -> Key { Key { section, name } }
 
+fn values_of(contents: [u8], wanted: Key) -> List<List<u8>> {
+  SettingsFile(copy contents).values_of(wanted)
+}
+
+fn with_values(contents: [u8], values: Map<Key, Text>) -> List<u8> {
+  SettingsFile(copy contents).with_values(values)
+}
+
 fn changed(contents: Str, section: Str, name: Str, value: Str) -> Text {
   with_values(contents, Map.of_pairs([(key(section, name), copy value)])).utf8_lossy()
 }
@@ -10,6 +18,11 @@ test "changes the value in the right section, and nothing else" {
   expect changed(contents, "fuel", "kg", "9") == contents.replace("4", "9")
   expect changed(contents, "driver", "kg", "9") == contents.replace("5", "9")
   expect changed(contents, "driver", "KG", "9") == contents
+}
+
+test "several values can be given in any order" {
+  values: Map<Key, Text> = Map.of_pairs([(key("", "b"), "x"), (key("", "a"), "long")])
+  expect with_values("a = 1\nb = 22\n", values) == "a = long\nb = x\n".bytes
 }
 
 test "keeps line endings, a byte-order mark and other encodings" {

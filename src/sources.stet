@@ -6,20 +6,21 @@ import unix { Metadata }
 import ./digest { Digest }
 import ./plan { Change, Plan }
 import ./refusal { Refusal }
+import ./settings_file { SettingsFile }
 
 pub type Mode = Int where 0 <= it <= 0o777
 
 pub data Source { location: Text, digest: Digest, mode: Mode }
 
 pub data Sources {
-  folders: List<Text> = [],                       // by path inside the base folder, parents first
-  files: Map<Text, Source> = Map(),               // by path inside the base folder
-  replacements: Map<Text, Source> = Map(),        // by path as the plan writes it
-  settings_files: Map<Digest, List<u8>> = Map(),  // each version of a file that a `set` names
+  folders: List<Text> = [],  // by path inside the base folder, parents first
+  files: Map<Text, Source> = Map(),  // by path inside the base folder
+  replacements: Map<Text, Source> = Map(),  // by path as the plan writes it
+  settings_files: Map<Digest, SettingsFile> = Map(),  // each version of a file that a `set` names
 }
 
 // `plan_folder` is where the plan's relative paths start. Nothing may be read from `tree`.
-pub fn read(plan: Plan, plan_folder: Str, tree: Path) -> Sources {
+pub fn load(plan: Plan, plan_folder: Str, tree: Path) -> Sources {
   var sources = Sources {}
   base = locate(plan_folder, plan.base)
   check_apart(base, tree)
@@ -54,7 +55,16 @@ pub fn Sources.replacement(self, written: Str) -> read Source {
   @replacements.get(written) else panic("every replacement has been read")
 }
 
-pub fn Sources.contents_of(self, source: Source) -> [u8] {
+// Returns the file that a variant with these changes starts from, before any `set`.
+pub fn Sources.chosen_file(self, name: Str, changes: [Change]) -> read Source {
+  for change in changes {
+    if change.file == name and change.action is :replace(written) { return @replacement(written) }
+  }
+
+  @base_file(name)
+}
+
+pub fn Sources.settings_in(self, source: Source) -> read SettingsFile {
   @settings_files.get(source.digest) else panic("every version of a settings file has been read")
 }
 
@@ -62,6 +72,8 @@ pub fn Sources.contents_of(self, source: Source) -> [u8] {
 fn path_to(location: Str) -> Path { system.any_path(location) }
 
 pub fn Source.open(self) -> io.File { file_details.open_regular_file(path_to(@location)) }
+
+pub fn Source.is_executable(self) -> Bool { (@mode & 0o100) != 0 }
 
 fn locate(plan_folder: Str, written: Str) -> Text {
   if written.starts_with("/") or plan_folder == "." { written } else { "{plan_folder}/{written}" }
@@ -115,5 +127,5 @@ fn Sources.load_settings_file(edit self, change: Change) {
   file = source.open()
   contents = file.read_all()
   if digest.of_bytes(contents) != source.digest { fail file.error(:changed) }
-  @settings_files[source.digest] = contents
+  @settings_files[source.digest] = SettingsFile(contents)
 }

@@ -7,7 +7,7 @@ fn read_with(changes: Str, tree: Path) -> Sources {
   Fs.files["race/base/car.ini"] = "kg = 1"
   Fs.files["race/base/track/mesh"] = "mesh"
   Fs.files["race/other.ini"] = "kg = 2"
-  read(parse("base base\noption a=b\n{changes}"), "race", tree)
+  load(parse("base base\noption a=b\n{changes}"), "race", tree)
 }
 
 fn problem_with(changes: Str, tree: Path) -> Text {
@@ -26,8 +26,8 @@ test "reads the base folder and the replacements, from the plan's folder" {
   sources = read_with("replace car.ini = other.ini\nset car.ini: kg = 3", "tree")
   expect sources.folders == ["out", "track"] and sources.files.keys() == ["car.ini", "track/mesh"]
   expect sources.base_file("track/mesh").digest == digest.of_bytes("mesh")
-  expect sources.contents_of(sources.base_file("car.ini")) == "kg = 1".bytes
-  expect sources.contents_of(sources.replacement("other.ini")) == "kg = 2".bytes
+  expect sources.settings_in(sources.base_file("car.ini")).with_values(Map()) == "kg = 1".bytes
+  expect sources.settings_in(sources.replacement("other.ini")).with_values(Map()) == "kg = 2".bytes
 }
 
 test "a link in the base folder stands for what it leads to" {
