@@ -2,9 +2,8 @@
 import cli
 import io
 import system
-import ./combinations
-import ./conflicts
 import ./plan
+import ./recipes { Recipes }
 import ./refusal { Refusal }
 import ./sources
 
@@ -15,11 +14,8 @@ Options is cli.Cli { plan as "PLAN", tree as "TREE" }
 
 fn run(options: Options) {
   parsed = plan.parse(io.read_text(options.plan.path()))
-  permitted = combinations.permitted(parsed.groups, parsed.bans)
-  if permitted.is_empty() { fail Refusal.because("the plan forbids every combination") }
   files = sources.load(parsed, options.plan.setting().parent_folder(), options.tree.path())
-  conflicts.check(parsed, files, permitted)
-  for combination in permitted { Console.print(combinations.folder_of(combination)) }
+  for variant in Recipes(parsed, files).variants { Console.print(variant.folder) }
 }
 
 fn report(exit_code: u8, messages: [Text]) -> u8 {

@@ -51,6 +51,9 @@ pub fn Plan.changes_of(self, labels: [Text]) -> List<Change> {
   changes
 }
 
+// Whether the simulator writes this file or folder.
+pub fn Plan.is_written(self, path: Str) -> Bool { @writes.any(pattern => pattern.covers(path)) }
+
 // A pattern that matches a folder covers everything in that folder.
 pub fn FilePattern.covers(self, path: Str) -> Bool {
   var rest = path

@@ -1,0 +1,107 @@
+// Says what each variant's folder has to hold, once its options have been applied to the base.
+import ./combinations { Combination }
+import ./conflicts
+import ./digest { Digest }
+import ./plan { Change, Key, Plan }
+import ./refusal { Refusal }
+import ./sources { Source, Sources }
+
+// All that matters about an input file. Where it came from, and whether it's linked, don't.
+pub data Input { name: Text, digest: Digest, is_executable: Bool }
+
+// Two variants have the same fingerprint when all their inputs are identical.
+pub type Fingerprint = Digest
+
+// How to make one input: from `source`, or from `edited` if settings have changed that file.
+pub data Recipe { input: Input, source: Source, edited: List<u8>? }
+
+pub data Variant { folder: Text, combination: Combination, fingerprint: Fingerprint }
+
+// A plan that has been checked against its files, and so can be built.
+pub type Recipes {
+  pub readonly plan: Plan,
+  pub readonly sources: Sources,
+  pub readonly variants: List<Variant>,
+  linked: Set<Text>,
+}
+  claim every name in @linked { not @plan.is_written(name) }
+
+pub fn Recipes.new(take plan: Plan, take sources: Sources) -> Recipes {
+  permitted = combinations.permitted(plan.groups, plan.bans)
+  if permitted.is_empty() { fail Refusal.because("the plan forbids every combination") }
+  conflicts.check(plan, sources, permitted)
+
+  variants = permitted.map(combination => Variant {
+    folder: combinations.folder_of(combination),
+    combination,
+    fingerprint: fingerprint(
+      sources.folders,
+      apply(plan.changes_of(combination), sources).map(recipe => copy recipe.input),
+    ),
+  })
+
+  linked = linked_files(plan, sources.files.keys())
+  Recipes { plan, sources, variants, linked }
+}
+
+pub fn Recipes.is_linked(self, name: Str) -> Bool {
+  claim if result { not @plan.is_written(name) }
+
+  @linked.has(name)
+}
+
+// Returns a recipe for each of the variant's files.
+pub fn Recipes.of(self, variant: Variant) -> List<Recipe> {
+  apply(@plan.changes_of(variant.combination), @sources)
+}
+
+pub fn fingerprint(folders: [Text], files: [Input]) -> Fingerprint {
+  // No name can contain a zero byte, so different inputs always make different listings.
+  var listing = ""
+  for folder in folders { listing.add("folder\0{folder}\0") }
+  for file in files {
+    listing.add("file\0{file.name}\0{file.digest}\0{file.is_executable}\0")
+  }
+
+  digest.of_bytes(listing)
+}
+
+fn linked_files(plan: Plan, names: [Text]) -> Set<Text> {
+  claim if succeeds {
+    every name in result { not plan.is_written(name) }
+  }
+
+  var linked = Set<Text>()
+  for pattern in plan.links {
+    covered = names.filter(name => pattern.covers(name))
+    if covered.is_empty() { fail Refusal.at_line(pattern.line, "`link` matches no file") }
+    for name in covered {
+      if not plan.is_written(name) { linked.add(name) }
+    }
+  }
+
+  linked
+}
+
+fn apply(changes: [Change], sources: Sources) -> List<Recipe> {
+  var recipes = List<Recipe>()
+  for name, _ in sources.files {
+    source = sources.chosen_file(name, changes)
+    var values = Map<Key, Text>()
+    for change in changes {
+      if change.file == name and change.action is :set(key, value) { values[key] = value }
+    }
+
+    edited = if values.is_empty() {
+      none
+    } else {
+      some(sources.settings_in(source).with_values(values))
+    }
+
+    contents = if edited is some(bytes) { digest.of_bytes(bytes) } else { copy source.digest }
+    input = Input { name, digest: contents, is_executable: source.is_executable() }
+    recipes.push(Recipe { input, source, edited })
+  }
+
+  recipes
+}
