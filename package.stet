@@ -4,4 +4,5 @@ stet 55 sha384:26ddffcae810c9e652173bd82c143449b901fbec22662ef3d37be99e9c436ea6b
 limits src/main.stet
   // A plan may name files anywhere, and the base folder may hold links to anywhere.
   may read anything
+  may edit $2
   only src/sources may use system.any_path

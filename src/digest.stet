@@ -21,3 +21,18 @@ pub fn while_reading(file: io.File, use_piece: fn([u8]) fails io.Error) -> Diges
 
   codec.hex(hash.digest())
 }
+
+// Remembers digests for one run, so that a file with many hard links is read only once.
+pub type Cache { known: Map<(Int, Int, Int, Int, Int), Digest> = Map() }
+
+pub fn Cache.new() -> Cache { Cache {} }
+
+pub fn Cache.of_file(edit self, file: io.File) -> Digest {
+  stat = file.stat()
+  version =
+    (stat.device, stat.inode, stat.size, stat.modified.seconds, stat.modified.subsecond_nanos)
+  if @known.get(version) is some(digest) { return digest }
+  digest = of_file(file)
+  @known[version] = digest
+  digest
+}

@@ -1,13 +1,15 @@
 // The command line: reads the arguments, and turns each outcome into messages and an exit code.
 import cli
 import io
+import printf
 import system
 import ./plan
 import ./recipes { Recipes }
 import ./refusal { Refusal }
 import ./sources
+import ./sync
 
-// Lists the combinations that PLAN permits.
+// Fills TREE with a folder for each combination of options that PLAN permits.
 data Options { plan: cli.File, tree: cli.File }
 
 Options is cli.Cli { plan as "PLAN", tree as "TREE" }
@@ -15,7 +17,8 @@ Options is cli.Cli { plan as "PLAN", tree as "TREE" }
 fn run(options: Options) {
   parsed = plan.parse(io.read_text(options.plan.path()))
   files = sources.load(parsed, options.plan.setting().parent_folder(), options.tree.path())
-  for variant in Recipes(parsed, files).variants { Console.print(variant.folder) }
+  lines = sync.run(Recipes(parsed, files), options.tree.path())
+  for line in lines { Console.print(printf.replace_control_chars(line)) }
 }
 
 fn report(exit_code: u8, messages: [Text]) -> u8 {

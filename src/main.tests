@@ -1,16 +1,80 @@
 // These tests run the real main on a simulated machine.
-import server/scenarios { CommandResult, run_command, write_file }
+import file_details
+import server/scenarios { CommandResult, read_file, run_command, write_file }
+import ./machine { car, exists, fuel, metadata, on_machine, sync_to, tires, write_plan }
 
-test "each exit code" with scenarios {
+fn with_inputs(scene: fn()) {
   scenarios.run(main, autostart: false, () => {
+    machine.write_inputs()
+    scene()
+  })
+}
+
+fn refused(message: Str) -> CommandResult {
+  CommandResult { exit_code: 1, stderr: "variants: {message}\n" }
+}
+
+test "builds a folder for each permitted combination" with scenarios {
+  with_inputs(() => {
+    expect sync_to("{tires}{fuel}forbid tires=hard fuel=light") == [
+      "add      tires=soft/fuel=light",
+      "add      tires=soft/fuel=heavy",
+      "add      tires=hard/fuel=heavy",
+    ]
+
+    expect read_file("tree/tires=soft/fuel=light/car") == car
+    expect read_file("tree/tires=soft/fuel=heavy/car") == "wing = 1\nkg = 90\n"
+    expect read_file("tree/tires=soft/fuel=heavy/tires") == "soft"
+    expect read_file("tree/tires=hard/fuel=heavy/tires") == "hard"
+    expect not exists("tree/tires=hard/fuel=light")
+  })
+}
+
+test "only read-only files are shared, and never with the base" with scenarios {
+  with_inputs(() => {
+    on_machine(() => file_details.chmod("base/laps", 0o555))
+    _ = sync_to(tires)
+    mesh = metadata("tree/tires=soft/track/mesh")
+    expect mesh.is_same_file(metadata("tree/tires=hard/track/mesh")) and mesh.mode == 0o444
+    expect metadata("base/track/mesh").links == 1 and metadata("base/track/mesh").mode == 0o644
+    for name in ["car", "laps", "tires"] { expect metadata("tree/tires=hard/{name}").links == 1 }
+    expect metadata("tree/tires=hard/track/cache").links == 1
+    expect metadata("tree/tires=hard/laps").mode == 0o755
+  })
+}
+
+test "a conflict is reported before anything is built" with scenarios {
+  with_inputs(() => {
+    write_plan("option wet=yes\nset car: kg = 70\n{fuel}")
+    expect run_command("plan tree") == refused(
+      `wet=yes (line 6) and fuel=heavy (line 9) set car: kg differently, to "70" and "90"`
+    )
+    expect not exists("tree")
+  })
+}
+
+test "a folder that isn't a tree is left alone" with scenarios {
+  with_inputs(() => {
+    write_plan(tires)
+    write_file("tree/thesis", "")
+    expect run_command("plan tree") == refused("tree isn't empty, and isn't a tree of variants")
+    expect not exists("tree/.variants")
+  })
+}
+
+test "a base folder can't have a file with the record's name" with scenarios {
+  with_inputs(() => {
+    write_plan(tires)
+    write_file("base/.variant", "")
+    expect run_command("plan tree")
+      == refused("remove .variant from the base folder: that name is reserved")
+  })
+}
+
+test "the other exit codes" with scenarios {
+  with_inputs(() => {
     expect run_command("").exit_code == 2
     expect run_command("plan tree")
       == CommandResult { exit_code: 3, stderr: "variants: plan: no such file or folder\n" }
-    write_file("plan", "base base")
-    expect run_command("plan tree")
-      == CommandResult { exit_code: 1, stderr: "variants: the plan has no `option`\n" }
-    write_file("base/car.ini", "")
-    write_file("plan", "base base\noption tires=soft")
-    expect run_command("plan tree") == CommandResult { stdout: "tires=soft\n" }
   })
 }

@@ -3,6 +3,7 @@ import ./combinations { Combination }
 import ./conflicts
 import ./digest { Digest }
 import ./plan { Change, Key, Plan }
+import ./record
 import ./refusal { Refusal }
 import ./sources { Source, Sources }
 
@@ -27,6 +28,10 @@ pub type Recipes {
   claim every name in @linked { not @plan.is_written(name) }
 
 pub fn Recipes.new(take plan: Plan, take sources: Sources) -> Recipes {
+  if sources.files.has(record.file_name) or sources.folders.has(record.file_name) {
+    fail Refusal.because("remove {record.file_name} from the base folder: that name is reserved")
+  }
+
   permitted = combinations.permitted(plan.groups, plan.bans)
   if permitted.is_empty() { fail Refusal.because("the plan forbids every combination") }
   conflicts.check(plan, sources, permitted)

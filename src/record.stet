@@ -1,0 +1,23 @@
+// The hidden file in each variant's folder, which says what the folder was built from. It moves
+// with the folder, so results are never separated from the list of inputs that produced them.
+import io
+import json { Json }
+import system { FileTime }
+import ./recipes { Fingerprint, Input }
+
+pub const file_name = ".variant"
+
+pub data Record { folders: List<Text>, files: List<BuiltFile> }
+
+// `modified` is the time that the file had when the folder was built.
+pub data BuiltFile { input: Input, is_linked: Bool, modified: FileTime }
+
+pub Record is Json { is_saved = true }
+
+pub fn Record.fingerprint(self) -> Fingerprint {
+  recipes.fingerprint(@folders, @files.map(file => copy file.input))
+}
+
+pub fn Record.save(self, folder: io.Folder, durable: Bool) {
+  folder.save(file_name, json.encode(self), durable: durable)
+}
