@@ -21,3 +21,9 @@ pub fn Record.fingerprint(self) -> Fingerprint {
 pub fn Record.save(self, folder: io.Folder, durable: Bool) {
   folder.save(file_name, json.encode(self), durable: durable)
 }
+
+// Returns none if the record is damaged.
+pub fn load(folder: io.Folder) -> Record? {
+  saved = folder.read(file_name)
+  json.decode_saved<Record>(saved) catch _ { none }
+}

@@ -1,0 +1,80 @@
+// Compares a variant's folder with its record, to tell results from changed inputs.
+import file_details
+import io
+import unix { Metadata }
+import ./digest
+import ./plan { Plan }
+import ./recipes { Fingerprint }
+import ./record { BuiltFile, Record }
+
+pub type Condition =
+  | unused(Fingerprint)       // It's just as it was built.
+  | has_results(Fingerprint)  // Only what the simulator writes is different.
+  | altered(name: Text)       // This input has changed, so what produced any results isn't known.
+
+// Results whose fingerprint isn't `wanted` will be retired whatever their inputs hold, so those
+// inputs aren't read.
+pub fn condition_of(
+  folder: io.Folder,
+  plan: Plan,
+  wanted: Set<Fingerprint>,
+  edit digests: digest.Cache,
+) -> Condition {
+  built = record.load(folder) else return :altered(record.file_name)
+  fingerprint = built.fingerprint()
+  var has_results = has_new_names(folder, built)
+  for name in built.folders {
+    if metadata_at(folder, name)?.kind == :folder { continue }
+    if not plan.is_written(name) { return :altered(name) }
+    has_results = true
+  }
+
+  for file in built.files {
+    needs_reading = not has_results or (wanted.has(fingerprint) and not may_change(file, plan))
+    if looks_untouched(folder, file)
+        and (not needs_reading or has_same_contents(folder, file, edit digests)) {
+      continue
+    }
+
+    if not may_change(file, plan) { return :altered(file.input.name) }
+    has_results = true
+  }
+
+  if has_results { :has_results(fingerprint) } else { :unused(fingerprint) }
+}
+
+// A change to a linked file may have come from another variant, whatever the plan says now.
+fn may_change(file: BuiltFile, plan: Plan) -> Bool {
+  not file.is_linked and plan.is_written(file.input.name)
+}
+
+// The time gives away an input that was edited for one run and then edited back.
+fn looks_untouched(folder: io.Folder, file: BuiltFile) -> Bool {
+  now = metadata_at(folder, file.input.name) else return false
+  now.kind == :file
+    and now.modified == file.modified
+    and ((now.mode & 0o100) != 0) == file.input.is_executable
+}
+
+fn has_same_contents(folder: io.Folder, file: BuiltFile, edit digests: digest.Cache) -> Bool {
+  opened = folder.open(file.input.name)
+  found = if file.is_linked { digests.of_file(opened) } else { digest.of_file(opened) }
+  found == file.input.digest
+}
+
+fn has_new_names(folder: io.Folder, built: Record) -> Bool {
+  var known = Set.of(built.folders)
+  known.add(record.file_name)
+  for file in built.files { known.add(file.input.name) }
+
+  folder.list_names().any(name => not known.has(name))
+    or built.folders.any(
+      inner => metadata_at(folder, inner)?.kind == :folder
+        and folder.list_names(inner).any(name => not known.has("{inner}/{name}"))
+    )
+}
+
+// Returns none if it's missing, or if a folder above it has been replaced.
+fn metadata_at(folder: io.Folder, name: Str) -> Metadata? {
+  file_details.metadata_in(folder, name) catch io.Error { reason: :link | :not_folder, .. } { none }
+}

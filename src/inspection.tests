@@ -1,0 +1,98 @@
+import system { FakeDisk }
+import ./builder
+import ./plan { parse }
+import ./recipes { Recipes }
+import ./sources
+import ./tree
+
+with Fs, Disk, FileInfo, FileControl = FakeDisk.new()
+
+const plan_text = "base base\nlink track\nwrites laps\nwrites cache\noption a=1\n"
+
+// Builds a variant, lets `change` loose on it, and inspects it under a plan with `more` lines.
+fn after(more: Str = "", change: fn(io.Folder) fails io.Error) -> Text {
+  for name in ["car", "laps", "track/mesh", "cache/warm"] { Fs.files["base/{name}"] = "1234" }
+  io.make_folders("base/out")
+  Fs.ignores_modes = true
+  recipes = Recipes(parse(plan_text), sources.load(parse(plan_text), ".", "tree"))
+  top = io.Folder.open_or_create("tree")
+  tree.prepare(top)
+  var digests = digest.Cache()
+  builder.build(top, "a=1", recipes, recipes.variants[0], edit digests)
+
+  folder = top.subfolder("a=1")
+  change(folder)
+  fingerprint = recipes.variants[0].fingerprint
+  digests = digest.Cache()
+  match condition_of(folder, parse(plan_text + more), Set.of([copy fingerprint]), edit digests) {
+    :unused(found) if found == fingerprint => "unused"
+    :has_results(found) if found == fingerprint => "results"
+    :altered(name) => "altered {name}"
+    else => "wrong fingerprint"
+  }
+}
+
+fn overwrite(folder: io.Folder, name: Str, contents: Str) {
+  folder.open_to_write(name).write_at(0, contents)
+}
+
+fn overwrite_keeping_time(folder: io.Folder, name: Str) {
+  modified = folder.open(name).stat().modified
+  overwrite(folder, name, "4321")
+  file_details.set_metadata(folder, name, modified: modified)
+}
+
+test "a folder that was just built is unused" {
+  expect after(_ => {}) == "unused"
+}
+
+test "a new file or folder is a result" {
+  expect after(folder => match each(0..3) {
+    0 => folder.save("times", "1:21")
+    1 => folder.save("track/times", "1:21")
+    else => folder.make_folders("out/run")
+  }) == "results"
+}
+
+test "a change to what the simulator writes is a result" {
+  expect after(folder => match each(0..4) {
+    0 => overwrite(folder, "laps", "9")
+    1 => overwrite_keeping_time(folder, "laps")
+    2 => folder.remove("laps")
+    else => folder.remove_tree("cache")
+  }) == "results"
+}
+
+test "any change to another input is noticed, with or without results" {
+  name = each("car", "track/mesh")
+  expect after(folder => {
+    if each(false, true) { folder.save("times", "1:21") }
+    match each(0..5) {
+      0 => overwrite(folder, name, "9")
+      1 => overwrite_keeping_time(folder, name)
+      2 => folder.remove(name)
+      3 => file_details.set_metadata(folder, name, mode: 0o755)
+      else => {
+        overwrite(folder, name, "9")
+        overwrite(folder, name, "1")
+      }
+    }
+  }) == "altered {name}"
+}
+
+test "so is a folder that's swapped for a link" {
+  expect after(folder => {
+    folder.rename("track", "other")
+    file_details.make_symlink_below(folder, "track", "other")
+  }) == "altered track"
+}
+
+test "a late `writes` line excuses a change to a copy, but not to a shared file" {
+  name = each("car", "track/mesh")
+  expect after("writes {name}", folder => overwrite(folder, name, "9"))
+    == if name == "car" { "results" } else { "altered track/mesh" }
+}
+
+test "a damaged record vouches for nothing" {
+  expect after(folder => folder.save(".variant", "\{")) == "altered .variant"
+}
