@@ -1,0 +1,62 @@
+fn variant(folder: Str, fingerprint: Str) -> Variant {
+  Variant { folder, combination: [], fingerprint }
+}
+
+fn results(path: Str, inputs: Str) -> Found { Found { path, condition: :has_results(inputs) } }
+fn unused(path: Str, inputs: Str) -> Found { Found { path, condition: :unused(inputs) } }
+
+// Returns the path of the folder that each variant gets.
+fn paths(variants: [Variant], folders: [Found]) -> Text {
+  Matching(variants, folders).chosen
+    .map(chosen => if chosen is some(index) { copy folders[index].path } else { "new" })
+    .join(" ")
+}
+
+test "folders follow their inputs, and not their names" {
+  expect paths([variant("a", "1"), variant("b", "2")], [results("a", "2"), results("b", "1")])
+    == "b a"
+  expect paths([variant("a", "1")], [results("a", "2")]) == "new"
+  expect paths([variant("a", "1")], [Found { path: "a", condition: :altered("1") }]) == "new"
+}
+
+test "among variants with the same inputs, results are kept and little is moved" {
+  twins = [variant("a", "1"), variant("b", "1")]
+  expect paths(twins, [results("b", "1")]) == "new b"
+  expect paths(twins, [unused("a", "1"), results("c", "1")]) == "a c"
+  expect paths(twins, [unused("a", "1"), unused("b", "1"), results("c", "1")]) == "c b"
+  expect paths(twins[..1], [results("c", "1"), results("d", "1")]) == "c"
+}
+
+type Inputs = x | y | z
+type State = unused | has_results | altered
+
+fn found(path: Str, inputs: Inputs, state: State) -> Found {
+  match state {
+    :unused => unused(path, inputs.name)
+    :has_results => results(path, inputs.name)
+    :altered => Found { path, condition: :altered("car") }
+  }
+}
+
+test "as many results are kept as can be, and none is moved without need" (
+  wanted: List<Inputs>,
+  present: List<(Inputs, State)>,
+) {
+  variants = List.filled_by(wanted.size, at => variant("{at}", wanted[at].name))
+  folders = List.filled_by(present.size, at => found("{at}", present[at].0, present[at].1))
+  chosen = Matching(variants, folders).chosen
+
+  for inputs in Inputs.all {
+    demand = wanted.count(each => each == inputs)
+    given =
+      chosen.filter_map(index => index).map(index => present[index]).filter(p => p.0 == inputs)
+    finished = present.count(each => each == (inputs, State.has_results))
+    spare = present.count(each => each == (inputs, State.unused))
+    expect given.count(each => each.1 is :has_results) == min(demand, finished)
+    expect given.size == min(demand, finished + spare)
+  }
+
+  for at, inputs in wanted {
+    if present.get(at) == (inputs, State.has_results) { expect chosen[at] == at }
+  }
+}
