@@ -2,7 +2,8 @@
 import file_details
 import io
 import unix { Metadata }
-import server/scenarios { main_host, run_command, write_file }
+import server/scenarios { CommandResult, main_host, run_command, write_file }
+import ./main
 
 pub const car = "wing = 1\nkg = 50\n"
 pub const header = "base base\nlink track\nwrites laps\nwrites track/cache\n"
@@ -21,7 +22,18 @@ pub const fuel = """
 
   """
 
-pub fn write_inputs() {
+pub fn with_inputs(scene: fn()) {
+  scenarios.run(main.main, autostart: false, () => {
+    write_inputs()
+    scene()
+  })
+}
+
+pub fn refused(message: Str) -> CommandResult {
+  CommandResult { exit_code: 1, stderr: "variants: {message}\n" }
+}
+
+fn write_inputs() {
   write_file("base/car", car)
   write_file("base/laps", "")
   write_file("base/tires", "hard")
@@ -50,3 +62,10 @@ pub fn metadata(path: Path) -> Metadata {
 }
 
 pub fn exists(path: Path) -> Bool { on_machine(() => io.exists(path)) }
+
+// Unlike the scene's `read_file`, this finds a file under each of its hard links.
+pub fn text_of(name: Str) -> Text? {
+  here: Path = "."
+  path = here.inside(name) else panic("it's a plain relative path")
+  on_machine(() => if io.exists(path) { some(io.read_text(path)) } else { none })
+}

@@ -1,17 +1,8 @@
 // These tests run the real main on a simulated machine.
 import file_details
 import server/scenarios { CommandResult, read_file, run_command, write_file }
-import ./machine { car, exists, fuel, metadata, on_machine, sync_to, tires, write_plan }
-
-fn with_inputs(scene: fn()) {
-  scenarios.run(main, autostart: false, () => {
-    machine.write_inputs()
-    scene()
-  })
-}
-
-fn refused(message: Str) -> CommandResult {
-  CommandResult { exit_code: 1, stderr: "variants: {message}\n" }
+import ./machine {
+  car, exists, fuel, metadata, on_machine, refused, sync_to, tires, with_inputs, write_plan,
 }
 
 test "builds a folder for each permitted combination" with scenarios {

@@ -1,27 +1,84 @@
 // Brings a tree into line with a plan.
+//
+// There's no journal. A folder is only ever moved whole, with its record, to a place where the next
+// survey looks. So after a crash, the next run simply starts from what it finds.
 import io
 import ./builder
 import ./digest
+import ./inspection { condition_of }
+import ./matching { Found, Matching }
 import ./recipes { Recipes }
-import ./tree { parent_of, scratch }
+import ./steps { Step, parked, steps_for }
+import ./survey { Survey }
+import ./tree { Move, is_retired, move_all, retired, scratch }
 
 // Returns a line for each folder.
 pub fn run(recipes: Recipes, path: Path) -> List<Text> {
   top = io.Folder.open_or_create(path)
   _lock = top.lock()
+  var digests = digest.Cache()
+  work = decide(top, recipes, edit digests)
+  carry_out(top, recipes, work, edit digests)
+  work.describe()
+}
+
+// `batch` is the new folder in retired/ for whatever leaves its place in this run.
+data Work { steps: List<Step>, batch: Text, branches: List<Text> }
+
+fn Work.describe(self) -> List<Text> { @steps.map(step => step.describe(@batch)) }
+
+fn decide(top: io.Folder, recipes: Recipes, edit digests: digest.Cache) -> Work {
   tree.check_is_ours(top)
+  survey = Survey.of(top)
+  survey.check_room_for(recipes.variants.map(variant => copy variant.folder))
+
+  wanted = Set.of(recipes.variants.map(variant => copy variant.fingerprint))
+  folders = survey.folders.map(path => Found {
+    path,
+    condition: condition_of(top.subfolder(path), recipes.plan, wanted, edit digests),
+  })
+
+  Work {
+    steps: steps_for(Matching(recipes.variants, folders)),
+    batch: "{retired}/{survey.last_batch + 1}",
+    branches: survey.branches,
+  }
+}
+
+fn carry_out(top: io.Folder, recipes: Recipes, work: Work, edit digests: digest.Cache) {
+  // A run that was killed may have left moves that aren't durable yet.
+  top.sync_all(work.branches + [""])
   tree.prepare(top)
 
-  var digests = digest.Cache()
-  for index, variant in recipes.variants {
-    builder.build(top, "{scratch}/{index}", recipes, variant, edit digests)
+  // Building is what's slow and likely to fail, so it's done before anything is moved.
+  var departures = List<Move>(), arrivals = List<Move>()
+  for index, step in work.steps {
+    if step.leaving() is some(found) and not is_retired(found.path) {
+      departures.push(Move { from: found.path, to: parked(found, work.batch) })
+    }
+
+    match step {
+      :add(variant) => {
+        builder.build(top, "{scratch}/{index}", recipes, variant, edit digests)
+        arrivals.push(Move { from: "{scratch}/{index}", to: variant.folder })
+      }
+      :move(found, to) => arrivals.push(Move { from: parked(found, work.batch), to })
+      :keep(_) | :retire(_) => {}
+    }
   }
 
   top.sync_tree(scratch)
-  for index, variant in recipes.variants {
-    if not parent_of(variant.folder).is_empty() { top.make_folders(parent_of(variant.folder)) }
-    top.rename_new("{scratch}/{index}", variant.folder)
-  }
 
-  recipes.variants.map(variant => "add      {variant.folder}")
+  // A renamed folder goes by way of retired/, since its new place may be another folder's old one,
+  // or even inside its own.
+  move_all(top, departures)
+  remove_empty_branches(top)
+  move_all(top, arrivals)
+  remove_empty_branches(top)
+}
+
+fn remove_empty_branches(top: io.Folder) {
+  branches = Survey.of(top).branches
+  for branch in branches { _ = top.remove_folder_if_empty(branch, durable: false) }
+  top.sync_all(branches + [""])
 }

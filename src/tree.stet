@@ -10,6 +10,9 @@ pub const store = ".variants/store"
 // What's half built or half removed. Nothing here is ever a result.
 pub const scratch = ".variants/scratch"
 
+// Folders that no variant needs are kept here, in a numbered folder for each run.
+pub const retired = "retired"
+
 // Refuses a folder that has other things in it, in case the user has named the wrong one.
 pub fn check_is_ours(tree: io.Folder) {
   names = tree.list_names()
@@ -26,6 +29,35 @@ pub fn prepare(tree: io.Folder) {
 }
 
 // Returns "" for a name at the top of the tree.
-pub fn parent_of(path: Str) -> Str {
+fn parent_of(path: Str) -> Str {
   if path.cut_last('/') is (parent, some(_)) { parent } else { "" }
+}
+
+// Returns the folders above `path`, from its parent up to "".
+pub fn ancestors_of(path: Str) -> List<Text> {
+  var ancestors = List<Text>(), rest = path
+  while not rest.is_empty() {
+    rest = parent_of(rest)
+    ancestors.push(rest)
+  }
+
+  ancestors
+}
+
+pub fn is_retired(path: Str) -> Bool { path.starts_with("{retired}/") }
+
+pub data Move { from: Text, to: Text }
+
+// Each folder moves whole, and replaces nothing. The syncs are shared among all the moves, and are
+// ordered so that a power failure can't leave a folder with neither of its names.
+pub fn move_all(tree: io.Folder, moves: [Move]) {
+  destinations = Set.of(moves.flat_map(move => ancestors_of(move.to))).keys()
+  for folder in destinations {
+    if not folder.is_empty() { tree.make_folders(folder, durable: false) }
+  }
+
+  tree.sync_all(destinations)
+  for move in moves { tree.rename_new(move.from, move.to, durable: false) }
+  tree.sync_all(destinations)
+  tree.sync_all(Set.of(moves.map(move => copy parent_of(move.from))).keys())
 }

@@ -1,0 +1,130 @@
+// What happens to a tree when its plan or its inputs change.
+import server/scenarios { remove_file, run_command, write_file }
+import ./machine { exists, fuel, refused, sync_to, text_of, tires, with_inputs, write_plan }
+
+// Builds a folder for each tire, and plays the simulator in both.
+fn with_finished_runs(scene: fn()) {
+  with_inputs(() => {
+    _ = sync_to(tires)
+    for name in ["soft", "hard"] {
+      write_file("tree/tires={name}/laps", "laps on {name}")
+      write_file("tree/tires={name}/out/time", "time on {name}")
+    }
+
+    scene()
+  })
+}
+
+fn has_run(folder: Str, tire: Str) -> Bool {
+  text_of("tree/{folder}/laps") == "laps on {tire}"
+    and text_of("tree/{folder}/out/time") == "time on {tire}"
+}
+
+test "a new option adds folders, and leaves the others" with scenarios {
+  with_finished_runs(() => {
+    expect sync_to("{tires}option tires=wet\nset car: wing = 9") == [
+      "keep     tires=soft (has results)",
+      "keep     tires=hard (has results)",
+      "add      tires=wet",
+    ]
+    expect has_run("tires=soft", "soft") and text_of("tree/tires=wet/laps") == ""
+  })
+}
+
+test "results follow their inputs when two options swap names" with scenarios {
+  with_finished_runs(() => {
+    expect sync_to("option tires=soft\noption tires=hard\nreplace tires = soft") == [
+      "rename   tires=hard -> tires=soft (has results)",
+      "rename   tires=soft -> tires=hard (has results)",
+    ]
+    expect has_run("tires=soft", "hard") and has_run("tires=hard", "soft")
+    expect not exists("tree/retired")
+  })
+}
+
+test "results survive a group's coming, moving and going" with scenarios {
+  with_finished_runs(() => {
+    _ = sync_to("{tires}{fuel}")
+    expect has_run("tires=soft/fuel=light", "soft")
+    expect text_of("tree/tires=soft/fuel=heavy/laps") == ""
+
+    _ = sync_to("{fuel}{tires}")
+    expect has_run("fuel=light/tires=hard", "hard") and not exists("tree/tires=hard")
+
+    _ = sync_to(tires)
+    expect has_run("tires=soft", "soft") and has_run("tires=hard", "hard")
+  })
+}
+
+test "results are retired with their option, and come back with it" with scenarios {
+  with_finished_runs(() => {
+    expect sync_to("{tires}forbid tires=soft")[1]
+      == "retire   tires=soft -> retired/1/tires=soft (has results)"
+    expect has_run("retired/1/tires=soft", "soft") and not exists("tree/tires=soft")
+    expect sync_to("{tires}forbid tires=soft") == ["keep     tires=hard (has results)"]
+
+    expect sync_to(tires)[0] == "restore  retired/1/tires=soft -> tires=soft (has results)"
+    expect has_run("tires=soft", "soft") and not exists("tree/retired")
+  })
+}
+
+test "a change to any base file retires the results, with the inputs that made them"
+    with scenarios {
+  with_finished_runs(() => {
+    name = each("car", "laps", "track/mesh")
+    live = "tree/tires=soft/{name}"
+    write_file("base/{name}", "new")
+    expect text_of(live) != "new"
+
+    _ = sync_to(tires)
+    expect text_of(live) == "new" and not exists("tree/tires=soft/out")
+    expect has_run("retired/1/tires=soft", "soft")
+    expect text_of("tree/retired/1/tires=soft/track/mesh") == "mesh"
+  })
+}
+
+test "a change to a base file only matters to the variants that use it" with scenarios {
+  with_finished_runs(() => {
+    write_file("base/tires", "harder")
+    expect sync_to(tires) == [
+      "keep     tires=soft (has results)",
+      "add      tires=hard",
+      "retire   tires=hard -> retired/1/tires=hard (has results)",
+    ]
+  })
+}
+
+test "a variant that was edited by hand is retired, and stays retired" with scenarios {
+  with_finished_runs(() => {
+    write_file("tree/tires=soft/car", "kg = 1")
+    expect sync_to(tires)[2] == "retire   tires=soft -> retired/1/tires=soft (car was changed)"
+    expect sync_to(tires) == ["keep     tires=soft", "keep     tires=hard (has results)"]
+    expect text_of("tree/retired/1/tires=soft/car") == "kg = 1"
+  })
+}
+
+test "the user's own files stay, and stop a run if they're in its way" with scenarios {
+  with_inputs(() => {
+    _ = sync_to("{tires}{fuel}")
+    write_file("tree/tires=soft/notes", "mine")
+    write_plan(tires)
+    expect run_command("plan tree")
+      == refused("tires=soft/notes is in the way: move it out of the tree")
+    expect exists("tree/tires=hard/fuel=heavy")
+
+    _ = sync_to(fuel)
+    expect text_of("tree/tires=soft/notes") == "mine" and not exists("tree/tires=hard")
+
+    write_file("tree/tires=hard", "mine")
+    write_plan("{tires}{fuel}")
+    expect run_command("plan tree") == refused("tires=hard is in the way: move it out of the tree")
+  })
+}
+
+test "a folder that has lost its record is the user's" with scenarios {
+  with_finished_runs(() => {
+    remove_file("tree/tires=soft/.variant")
+    expect run_command("plan tree").stderr.contains("tires=soft/laps is in the way")
+    expect has_run("tires=soft", "soft")
+  })
+}
