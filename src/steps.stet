@@ -3,7 +3,7 @@ import ./matching { Found, Matching }
 import ./recipes { Variant }
 import ./tree { is_retired }
 
-pub type Step = keep(Found) | add(Variant) | move(Found, to: Text) | retire(Found)
+pub type Step = keep(Found) | add(Variant) | move(Found, to: Text) | retire(Found) | remove(Found)
 
 pub fn steps_for(matching: Matching) -> List<Step> {
   var steps = List<Step>()
@@ -17,7 +17,12 @@ pub fn steps_for(matching: Matching) -> List<Step> {
   }
 
   for index, found in matching.folders {
-    if not matching.is_taken[index] and not is_retired(found.path) { steps.push(:retire(found)) }
+    if matching.is_taken[index] { continue }
+    if found.condition is :unused(_) {
+      steps.push(:remove(found))
+    } else if not is_retired(found.path) {
+      steps.push(:retire(found))
+    }
   }
 
   steps
@@ -26,7 +31,7 @@ pub fn steps_for(matching: Matching) -> List<Step> {
 // Returns the folder that this step takes out of its place, if any.
 pub fn Step.leaving(self) -> read Found? {
   match self {
-    :move(found, _) | :retire(found) => found
+    :move(found, _) | :retire(found) | :remove(found) => found
     :keep(_) | :add(_) => none
   }
 }
@@ -43,6 +48,7 @@ pub fn Step.describe(self, batch: Str) -> Text {
     :move(found, to) if is_retired(found.path) => "restore  {found.path} -> {to}{note_on(found)}"
     :move(found, to) => "rename   {found.path} -> {to}{note_on(found)}"
     :retire(found) => "retire   {found.path} -> {parked(found, batch)}{note_on(found)}"
+    :remove(found) => "remove   {found.path}"
   }
 }
 

@@ -4,6 +4,7 @@
 // survey looks. So after a crash, the next run simply starts from what it finds.
 import io
 import ./builder
+import ./cleanup
 import ./digest
 import ./inspection { condition_of }
 import ./matching { Found, Matching }
@@ -19,7 +20,8 @@ pub fn run(recipes: Recipes, path: Path) -> List<Text> {
   var digests = digest.Cache()
   work = decide(top, recipes, edit digests)
   carry_out(top, recipes, work, edit digests)
-  work.describe()
+  spared = clean_up(top, recipes, work, edit digests)
+  work.describe() + spared.map(folder => "spare    {folder} (it changed during this run)")
 }
 
 // `batch` is the new folder in retired/ for whatever leaves its place in this run.
@@ -63,7 +65,7 @@ fn carry_out(top: io.Folder, recipes: Recipes, work: Work, edit digests: digest.
         arrivals.push(Move { from: "{scratch}/{index}", to: variant.folder })
       }
       :move(found, to) => arrivals.push(Move { from: parked(found, work.batch), to })
-      :keep(_) | :retire(_) => {}
+      :keep(_) | :retire(_) | :remove(_) => {}
     }
   }
 
@@ -72,13 +74,25 @@ fn carry_out(top: io.Folder, recipes: Recipes, work: Work, edit digests: digest.
   // A renamed folder goes by way of retired/, since its new place may be another folder's old one,
   // or even inside its own.
   move_all(top, departures)
-  remove_empty_branches(top)
+  cleanup.remove_empty_branches(top)
   move_all(top, arrivals)
-  remove_empty_branches(top)
 }
 
-fn remove_empty_branches(top: io.Folder) {
-  branches = Survey.of(top).branches
-  for branch in branches { _ = top.remove_folder_if_empty(branch, durable: false) }
-  top.sync_all(branches + [""])
+// Returns the folders that were to be removed, but have been left in retired/.
+fn clean_up(
+  top: io.Folder,
+  recipes: Recipes,
+  work: Work,
+  edit digests: digest.Cache,
+) -> List<Text> {
+  unused = work.steps.filter_map(step => if step is :remove(found) {
+    some(parked(found, work.batch))
+  } else {
+    none
+  })
+
+  spared = cleanup.remove_unused(top, unused, recipes.plan, edit digests)
+  cleanup.remove_empty_branches(top)
+  cleanup.tidy_store(top)
+  spared
 }

@@ -1,0 +1,69 @@
+import server/scenarios { write_file }
+import ./machine { exists, metadata, on_machine, sync_to, text_of, tires, with_inputs }
+import ./plan { parse }
+
+fn stored_count() -> Int { on_machine(() => io.list_names("tree/.variants/store").size) }
+
+test "a folder with no results is removed, and not retired" with scenarios {
+  with_inputs(() => {
+    _ = sync_to(tires)
+    expect sync_to("option tires=hard") == ["keep     tires=hard", "remove   tires=soft"]
+    expect on_machine(() => io.list_names("tree")) == [".variants", "tires=hard"]
+  })
+}
+
+test "a folder that gets results at the last moment is spared" with scenarios {
+  with_inputs(() => {
+    _ = sync_to(tires)
+    write_file("tree/tires=soft/time", "1:21")
+    spared = on_machine(() => {
+      var digests = digest.Cache()
+      plan = parse(machine.header + tires) catch _ { panic("the plan is valid") }
+      remove_unused(
+        io.Folder.open_to_edit("tree"),
+        ["tires=soft", "tires=hard"],
+        plan,
+        edit digests,
+      )
+    })
+
+    expect spared == ["tires=soft"] and text_of("tree/tires=soft/time") == "1:21"
+    expect not exists("tree/tires=hard")
+  })
+}
+
+test "a stored input lasts as long as a live or retired folder has it" with scenarios {
+  with_inputs(() => {
+    _ = sync_to(tires)
+    write_file("tree/tires=soft/time", "1:21")
+    write_file("base/track/mesh", "resurfaced")
+    _ = sync_to(tires)
+    expect stored_count() == 2
+
+    on_machine(() => io.remove_tree("tree/retired"))
+    _ = sync_to(tires)
+    expect stored_count() == 1
+  })
+}
+
+test "a linked input that was made writable is made read-only again" with scenarios {
+  with_inputs(() => {
+    _ = sync_to(tires)
+    on_machine(() => file_details.chmod("tree/tires=soft/track/mesh", 0o666))
+    expect sync_to(tires) == ["keep     tires=soft", "keep     tires=hard"]
+    expect metadata("tree/tires=hard/track/mesh").mode == 0o444
+  })
+}
+
+test "a write through a link retires every variant that shared it" with scenarios {
+  with_inputs(() => {
+    _ = sync_to(tires)
+    on_machine(() => {
+      file_details.chmod("tree/tires=soft/track/mesh", 0o644)
+      io.open_to_write("tree/tires=soft/track/mesh").write_at(0, "mush")
+    })
+
+    expect sync_to(tires).count(line => line.ends_with("(track/mesh was changed)")) == 2
+    expect text_of("tree/tires=hard/track/mesh") == "mesh" and text_of("base/track/mesh") == "mesh"
+  })
+}
