@@ -1,4 +1,4 @@
-// Makes new variants' folders, out of sight.
+// Puts inputs in variants' folders.
 import file_details
 import io
 import system { FileTime }
@@ -6,6 +6,8 @@ import ./digest
 import ./recipes { Recipe, Recipes, Variant }
 import ./record { BuiltFile, Record }
 import ./tree { scratch, store }
+
+const draft = "{scratch}/draft"
 
 // Builds the variant at `at`, a new name in the tree. The caller has to sync it.
 pub fn build(
@@ -30,14 +32,43 @@ pub fn build(
     modified = if is_linked {
       link(tree, recipe, "{at}/{name}", edit digests)
     } else {
-      write(folder, name, recipe, recipe.source.mode | 0o600)
+      write(folder, name, recipe, copy_mode(recipe))
     }
 
     files.push(BuiltFile { input: recipe.input, is_linked, modified })
   }
 
-  Record { folders: recipes.sources.folders, files }.save(folder, durable: false)
+  Record { folders: recipes.sources.folders, files }.save(folder, record.file_name)
 }
+
+// Gives the variant's folder at `at` its own copy of each linked file that the plan no longer
+// links.
+pub fn unshare(tree: io.Folder, at: Str, recipes: Recipes, variant: Variant) {
+  folder = tree.subfolder(at)
+  var built = record.load(folder) else fail folder.error(record.file_name, :changed)
+  if built.files.all(file => not file.is_linked or recipes.is_linked(file.input.name)) { return }
+
+  by_name = Map.of(recipes.of(variant), recipe => (copy recipe.input.name, copy recipe))
+  for edit file in built.files {
+    name = copy file.input.name
+    if not file.is_linked or recipes.is_linked(name) { continue }
+
+    // The copy keeps the link's time, so the record is true both before and after the swap.
+    recipe = by_name.get(name) else fail folder.error(record.file_name, :changed)
+    _ = write(tree, draft, recipe, copy_mode(recipe))
+    file_details.set_metadata(tree, draft, modified: file.modified)
+    if folder.open(name).stat().modified != file.modified { fail folder.error(name, :changed) }
+    tree.rename(draft, name, into: folder)
+    file.is_linked = false
+  }
+
+  // It's written elsewhere, because a leftover temporary file here would look like a result.
+  built.save(tree, draft)
+  tree.rename(draft, record.file_name, into: folder)
+}
+
+// A copy can always be written by its owner, even if the base folder is kept read-only.
+fn copy_mode(recipe: Recipe) -> Int { recipe.source.mode | 0o600 }
 
 // Links to a copy in the store, and not to the user's file, so that editing the base folder can't
 // change a variant that already has results. Returns the file's modification time.
@@ -58,7 +89,6 @@ fn link(tree: io.Folder, recipe: Recipe, to: Str, edit digests: digest.Cache) ->
 }
 
 fn put_in_store(tree: io.Folder, stored: Str, recipe: Recipe, mode: Int) {
-  draft = "{scratch}/input"
   _ = write(tree, draft, recipe, mode)
   tree.rename(draft, stored)
 }

@@ -18,8 +18,9 @@ pub fn Record.fingerprint(self) -> Fingerprint {
   recipes.fingerprint(@folders, @files.map(file => copy file.input))
 }
 
-pub fn Record.save(self, folder: io.Folder, durable: Bool) {
-  folder.save(file_name, json.encode(self), durable: durable)
+// The caller has to sync it.
+pub fn Record.save(self, folder: io.Folder, name: Str) {
+  folder.save(name, json.encode(self), durable: false)
 }
 
 // Returns none if the record is damaged.

@@ -3,7 +3,12 @@ import ./matching { Found, Matching }
 import ./recipes { Variant }
 import ./tree { is_retired }
 
-pub type Step = keep(Found) | add(Variant) | move(Found, to: Text) | retire(Found) | remove(Found)
+pub type Step =
+  | keep(Found, Variant)
+  | add(Variant)
+  | move(Found, Variant)
+  | retire(Found)
+  | remove(Found)
 
 pub fn steps_for(matching: Matching) -> List<Step> {
   var steps = List<Step>()
@@ -11,8 +16,8 @@ pub fn steps_for(matching: Matching) -> List<Step> {
     steps.push(match matching.chosen[at] {
       none => :add(variant)
       some(index) if matching.folders[index].path == variant.folder =>
-        :keep(matching.folders[index])
-      some(index) => :move(matching.folders[index], variant.folder)
+        :keep(matching.folders[index], variant)
+      some(index) => :move(matching.folders[index], variant)
     })
   }
 
@@ -32,7 +37,7 @@ pub fn steps_for(matching: Matching) -> List<Step> {
 pub fn Step.leaving(self) -> read Found? {
   match self {
     :move(found, _) | :retire(found) | :remove(found) => found
-    :keep(_) | :add(_) => none
+    :keep(_, _) | :add(_) => none
   }
 }
 
@@ -43,10 +48,11 @@ pub fn parked(found: Found, batch: Str) -> Text {
 
 pub fn Step.describe(self, batch: Str) -> Text {
   match self {
-    :keep(found) => "keep     {found.path}{note_on(found)}"
+    :keep(found, _) => "keep     {found.path}{note_on(found)}"
     :add(variant) => "add      {variant.folder}"
-    :move(found, to) if is_retired(found.path) => "restore  {found.path} -> {to}{note_on(found)}"
-    :move(found, to) => "rename   {found.path} -> {to}{note_on(found)}"
+    :move(found, to) if is_retired(found.path) =>
+      "restore  {found.path} -> {to.folder}{note_on(found)}"
+    :move(found, to) => "rename   {found.path} -> {to.folder}{note_on(found)}"
     :retire(found) => "retire   {found.path} -> {parked(found, batch)}{note_on(found)}"
     :remove(found) => "remove   {found.path}"
   }

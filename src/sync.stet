@@ -64,8 +64,12 @@ fn carry_out(top: io.Folder, recipes: Recipes, work: Work, edit digests: digest.
         builder.build(top, "{scratch}/{index}", recipes, variant, edit digests)
         arrivals.push(Move { from: "{scratch}/{index}", to: variant.folder })
       }
-      :move(found, to) => arrivals.push(Move { from: parked(found, work.batch), to })
-      :keep(_) | :retire(_) | :remove(_) => {}
+      :move(found, variant) => {
+        builder.unshare(top, found.path, recipes, variant)
+        arrivals.push(Move { from: parked(found, work.batch), to: variant.folder })
+      }
+      :keep(found, variant) => builder.unshare(top, found.path, recipes, variant)
+      :retire(_) | :remove(_) => {}
     }
   }
 

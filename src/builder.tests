@@ -1,0 +1,39 @@
+import server/scenarios { write_file }
+import ./machine { metadata, sync_to, text_of, tires, with_inputs }
+
+test "a linked file that the simulator starts to write is unshared, and results stay"
+    with scenarios {
+  with_inputs(() => {
+    _ = sync_to(tires)
+    write_file("tree/tires=soft/time", "1:21")
+    options = "writes track/mesh\n{tires.replace("tires=soft", "tires=red")}"
+    expect sync_to(options)
+      == ["rename   tires=soft -> tires=red (has results)", "keep     tires=hard"]
+    for tire in ["red", "hard"] {
+      mesh = metadata("tree/tires={tire}/track/mesh")
+      expect mesh.links == 1 and mesh.mode == 0o644
+    }
+
+    write_file("tree/tires=red/track/mesh", "rubbered in")
+    expect text_of("tree/tires=hard/track/mesh") == "mesh"
+    expect sync_to(options) == ["keep     tires=red (has results)", "keep     tires=hard"]
+  })
+}
+
+test "a later variant shares the inputs of an earlier one" with scenarios {
+  with_inputs(() => {
+    _ = sync_to(tires)
+    _ = sync_to("{tires}option tires=wet")
+    expect metadata("tree/tires=wet/track/mesh")
+      .is_same_file(metadata("tree/tires=soft/track/mesh"))
+  })
+}
+
+test "an option's own version of a linked file is shared only where it's chosen" with scenarios {
+  with_inputs(() => {
+    _ = sync_to("link tires\n{tires}{machine.fuel}")
+    soft = metadata("tree/tires=soft/fuel=light/tires")
+    expect soft.is_same_file(metadata("tree/tires=soft/fuel=heavy/tires"))
+    expect text_of("tree/tires=hard/fuel=heavy/tires") == "hard"
+  })
+}
