@@ -3,6 +3,7 @@ import cli
 import io
 import printf
 import system
+import ./conflicts
 import ./plan
 import ./recipes { Recipes }
 import ./refusal { Refusal }
@@ -10,14 +11,25 @@ import ./sources
 import ./sync
 
 // Fills TREE with a folder for each combination of options that PLAN permits.
-data Options { plan: cli.File, tree: cli.File }
+data Options {
+  dry_run: Bool,  // say what would be done, and change nothing
+  plan: cli.File,
+  tree: cli.File,
+}
 
-Options is cli.Cli { plan as "PLAN", tree as "TREE" }
+Options is cli.Cli { dry_run as "-n --dry-run", plan as "PLAN", tree as "TREE" }
 
 fn run(options: Options) {
+  // Only `sync.run` changes anything, and only once the options have been checked for conflicts.
+  claim never uses files except [files.read, sync.preview, sync.run]
+  claim before sync.run(_, _) { conflicts.check returned _ }
+  claim if options.dry_run { sync.run never called }
+
+  tree = options.tree.path()
   parsed = plan.parse(io.read_text(options.plan.path()))
-  files = sources.load(parsed, options.plan.setting().parent_folder(), options.tree.path())
-  lines = sync.run(Recipes(parsed, files), options.tree.path())
+  files = sources.load(parsed, options.plan.setting().parent_folder(), tree)
+  recipes = Recipes(parsed, files)
+  lines = if options.dry_run { sync.preview(recipes, tree) } else { sync.run(recipes, tree) }
   for line in lines { Console.print(printf.replace_control_chars(line)) }
 }
 

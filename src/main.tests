@@ -44,6 +44,21 @@ test "a conflict is reported before anything is built" with scenarios {
   })
 }
 
+test "a dry run says what a real one does, and changes nothing" with scenarios {
+  with_inputs(() => {
+    write_plan(tires)
+    expect run_command("-n plan tree").stdout == "add      tires=soft\nadd      tires=hard\n"
+    expect not exists("tree")
+
+    _ = sync_to(tires)
+    write_file("tree/tires=soft/time", "1:21")
+    write_plan(fuel)
+    preview = run_command("--dry-run plan tree")
+    expect exists("tree/tires=soft/time") and not exists("tree/fuel=heavy")
+    expect preview == run_command("plan tree") and preview.stdout.lines().size == 3
+  })
+}
+
 test "a folder that isn't a tree is left alone" with scenarios {
   with_inputs(() => {
     write_plan(tires)

@@ -24,6 +24,20 @@ pub fn run(recipes: Recipes, path: Path) -> List<Text> {
   work.describe() + spared.map(folder => "spare    {folder} (it changed during this run)")
 }
 
+// Returns the lines that `run` would.
+pub fn preview(recipes: Recipes, path: Path) -> List<Text> {
+  claim never uses files except [files.read, io.Folder.lock]
+
+  if not io.exists(path) {
+    return recipes.variants.map(variant => Step.add(variant).describe(""))
+  }
+
+  top = io.Folder.open_to_read(path)
+  _lock = top.lock(shared: true)
+  var digests = digest.Cache()
+  decide(top, recipes, edit digests).describe()
+}
+
 // `batch` is the new folder in retired/ for whatever leaves its place in this run.
 data Work { steps: List<Step>, batch: Text, branches: List<Text> }
 
