@@ -6,6 +6,7 @@ import io
 import ./builder
 import ./cleanup
 import ./digest
+import ./in_use
 import ./inspection { condition_of }
 import ./matching { Found, Matching }
 import ./recipes { Recipes }
@@ -43,22 +44,27 @@ data Work { steps: List<Step>, batch: Text, branches: List<Text> }
 
 fn Work.describe(self) -> List<Text> { @steps.map(step => step.describe(@batch)) }
 
+fn Work.leaving(self) -> List<Text> { @steps.filter_map(step => copy step.leaving()?.path) }
+
 fn decide(top: io.Folder, recipes: Recipes, edit digests: digest.Cache) -> Work {
   tree.check_is_ours(top)
   survey = Survey.of(top)
   survey.check_room_for(recipes.variants.map(variant => copy variant.folder))
 
   wanted = Set.of(recipes.variants.map(variant => copy variant.fingerprint))
-  folders = survey.folders.map(path => Found {
-    path,
-    condition: condition_of(top.subfolder(path), recipes.plan, wanted, edit digests),
+  folders = survey.folders.map(folder => Found {
+    path: folder,
+    condition: condition_of(top.subfolder(folder), recipes.plan, wanted, edit digests),
   })
 
-  Work {
+  work = Work {
     steps: steps_for(Matching(recipes.variants, folders)),
     batch: "{retired}/{survey.last_batch + 1}",
     branches: survey.branches,
   }
+
+  in_use.check_idle(top, work.leaving())
+  work
 }
 
 fn carry_out(top: io.Folder, recipes: Recipes, work: Work, edit digests: digest.Cache) {
@@ -88,6 +94,7 @@ fn carry_out(top: io.Folder, recipes: Recipes, work: Work, edit digests: digest.
   }
 
   top.sync_tree(scratch)
+  in_use.check_idle(top, work.leaving())  // A simulator may have started during the building.
 
   // A renamed folder goes by way of retired/, since its new place may be another folder's old one,
   // or even inside its own.

@@ -57,7 +57,12 @@ pub fn move_all(tree: io.Folder, moves: [Move]) {
   }
 
   tree.sync_all(destinations)
-  for move in moves { tree.rename_new(move.from, move.to, durable: false) }
+  for move in moves {
+    // This fails if a simulator has locked the folder since it was checked.
+    _lock = tree.subfolder(move.from).lock(wait: 0s, shared: true)
+    tree.rename_new(move.from, move.to, durable: false)
+  }
+
   tree.sync_all(destinations)
   tree.sync_all(Set.of(moves.map(move => copy parent_of(move.from))).keys())
 }

@@ -1,0 +1,27 @@
+import server/scenarios { run_command, write_file }
+import ./machine { exists, fuel, on_machine, refused, sync_to, tires, with_inputs, write_plan }
+
+test "a locked folder stops a run before anything has changed" with scenarios {
+  with_inputs(() => {
+    _ = sync_to(tires)
+    write_plan("{tires}{fuel}")
+    lock = on_machine(() => io.lock("tree/tires=soft/"))
+    expect run_command(each("plan tree", "-n plan tree"))
+      == refused("tires=soft is in use: it's locked")
+    expect not exists("tree/tires=hard/fuel=light")
+
+    _ = take lock
+    expect run_command("plan tree").exit_code == 0
+  })
+}
+
+test "so does a file that's being written, unless its folder stays" with scenarios {
+  with_inputs(() => {
+    _ = sync_to(tires)
+    write_file("tree/tires=soft/out/log", "")
+    _log = on_machine(() => io.open_to_write("tree/tires=soft/out/log"))
+    write_plan(fuel)
+    expect run_command("plan tree") == refused("tires=soft is in use: out/log is open for writing")
+    expect sync_to("{tires}option tires=wet").size == 3
+  })
+}
