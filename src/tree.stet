@@ -24,6 +24,7 @@ pub fn check_is_ours(tree: io.Folder) {
 // Marks the folder as a tree, and clears away what an interrupted run left.
 pub fn prepare(tree: io.Folder) {
   tree.make_folders(store)
+  tree.sync(scratch)  // Otherwise a power failure could undo a killed run's moves into it.
   tree.remove_tree(scratch)
   tree.make_folders(scratch)
 }
