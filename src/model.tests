@@ -1,0 +1,126 @@
+// Plays a strategist who keeps changing the options, and checks the tree against the spec's words.
+import io
+import server/scenarios { write_file }
+import ./machine { metadata, on_machine, sync_to, text_of, with_inputs }
+
+type Name = a | b | c
+type Small = Int where 1 <= it <= 3
+
+type Action =
+  | define(Name, kg: Small)
+  | drop(Name)
+  | toggle_weather
+  | toggle_ban
+  | resurface(Small)
+  | simulate_in(Size)
+  | edit_and_simulate_in(Size)
+
+type Actions = List<Action> where it.size <= 10
+
+data Model {
+  loads: Map<Name, Int> = Map.of_pairs([(:a, 1), (:b, 2)]),
+  has_weather: Bool = false,
+  bans_a_in_rain: Bool = false,
+  surface: Int = 1,
+  sound_runs: List<Text> = [],  // the inputs of each run that wasn't edited by hand
+  run_count: Int = 0,
+}
+
+fn Model.options(self) -> Text {
+  var text = ""
+  for name, kg in @loads { text.add("option load={name}\nset car: kg = {kg}\n") }
+  if @has_weather {
+    text.add("option sky=dry\noption sky=rain\nset car: wing = 2\n")
+  }
+
+  if @has_weather and @bans_a_in_rain and @loads.has(:a) { text.add("forbid load=a sky=rain\n") }
+  text
+}
+
+// Returns each folder that should exist, with the inputs that it should have.
+fn Model.variants(self) -> List<(Text, Text)> {
+  var variants = List<(Text, Text)>()
+  for name, kg in @loads {
+    dry = "wing = 1\nkg = {kg}\nsurface {@surface}"
+    variants.push((if @has_weather { "load={name}/sky=dry" } else { "load={name}" }, dry))
+    if @has_weather and not (@bans_a_in_rain and name == :a) {
+      variants.push(("load={name}/sky=rain", dry.replace("wing = 1", "wing = 2")))
+    }
+  }
+
+  variants
+}
+
+fn inputs_in(folder: Str) -> Text {
+  (text_of("tree/{folder}/car") else "no car")
+    + (text_of("tree/{folder}/track/mesh") else "no mesh")
+}
+
+// The simulator's result is a copy of the inputs that it saw.
+fn Model.simulate_in(edit self, choice: Size, edits_first: Bool) {
+  variants = @variants()
+  folder = variants[choice % variants.size].0
+  if text_of("tree/{folder}/result") is not none { return }
+
+  if edits_first {
+    write_file("tree/{folder}/car", "by hand")
+  } else {
+    @sound_runs.push(inputs_in(folder))
+  }
+
+  write_file("tree/{folder}/result", inputs_in(folder))
+  write_file("tree/{folder}/laps", "58")
+  @run_count += 1
+}
+
+fn Model.act(edit self, action: Action) {
+  match action {
+    :define(name, kg) => @loads[name] = kg
+    :drop(name) => if @loads.size > 1 { _ = @loads.swap_remove(name) }
+    :toggle_weather => @has_weather = not @has_weather
+    :toggle_ban => @bans_a_in_rain = not @bans_a_in_rain
+    :resurface(surface) => @surface = surface
+    :simulate_in(choice) => @simulate_in(choice, edits_first: false)
+    :edit_and_simulate_in(choice) => @simulate_in(choice, edits_first: true)
+  }
+}
+
+fn Model.sync_and_check(self) {
+  write_file("base/track/mesh", "surface {@surface}")
+  _ = sync_to(@options())
+  names = on_machine(() => io.walk("tree", enter: _ => true).map(entry => copy entry.name))
+  variants = @variants()
+
+  live = names
+    .filter_map(name => copy name.strip_suffix("/car"))
+    .filter(f => not f.starts_with("retired/"))
+  expect live.sorted() == variants.map(variant => copy variant.0).sorted()
+  expect names.count(name => name.ends_with("/result")) == @run_count
+
+  here: Path = "tree"
+  for (folder, inputs) in variants {
+    expect inputs_in(folder) == inputs
+    expect metadata(here.inside("{folder}/laps") else panic("it's a plain path")).links == 1
+    match text_of("tree/{folder}/result") {
+      some(result) => expect result == inputs and text_of("tree/{folder}/laps") == "58"
+      none => expect text_of("tree/{folder}/laps") == ""
+    }
+
+    twins = variants.filter(other => other.1 == inputs)
+    expect twins.count(twin => text_of("tree/{twin.0}/result") is not none)
+      == min(twins.size, @sound_runs.count(run => run == inputs))
+  }
+}
+
+test "results are kept exactly where the inputs are the same" (actions: Actions) with scenarios {
+  set_time_limit(120s)
+  with_inputs(() => {
+    var model = Model {}
+    model.sync_and_check()
+    model.simulate_in(0, edits_first: false)
+    for action in actions {
+      model.act(action)
+      model.sync_and_check()
+    }
+  })
+}
