@@ -3,8 +3,9 @@ import file_details
 import io
 import system { FileTime }
 import ./digest
-import ./recipes { Recipe, Recipes, Variant }
+import ./recipes { Input, Recipe, Recipes, Variant }
 import ./record { BuiltFile, Record }
+import ./sources { is_executable }
 import ./tree { scratch, store }
 
 const draft = "{scratch}/draft"
@@ -75,7 +76,7 @@ fn copy_mode(recipe: Recipe) -> Int { recipe.source.mode | 0o600 }
 fn link(tree: io.Folder, recipe: Recipe, to: Str, edit digests: digest.Cache) -> FileTime {
   mode = (recipe.source.mode & 0o555) | 0o400
   stored = "{store}/{recipe.input.digest}-{mode.to_radix(8, 3)}"
-  if not tree.exists(stored) or digests.of_file(tree.open(stored)) != recipe.input.digest {
+  if not is_sound(tree, stored, recipe.input, edit digests) {
     put_in_store(tree, stored, recipe, mode)
   }
 
@@ -86,6 +87,13 @@ fn link(tree: io.Folder, recipe: Recipe, to: Str, edit digests: digest.Cache) ->
   }
 
   tree.open(to).stat().modified
+}
+
+// Someone may have changed the stored copy through one of its links.
+fn is_sound(tree: io.Folder, stored: Str, input: Input, edit digests: digest.Cache) -> Bool {
+  metadata = file_details.metadata_in(tree, stored) else return false
+  is_executable(metadata.mode) == input.is_executable
+    and digests.of_file(tree.open(stored)) == input.digest
 }
 
 fn put_in_store(tree: io.Folder, stored: Str, recipe: Recipe, mode: Int) {
@@ -107,7 +115,10 @@ fn write(folder: io.Folder, name: Str, recipe: Recipe, mode: Int) -> FileTime {
   // The time is set back, so that even a write within the same tick of the disk's clock shows. It's
   // in whole seconds, so that it survives an archive or a move to another disk.
   file_details.set_metadata(file, modified: FileTime.from_seconds((Clock.now() - 2s).seconds()))
-  modified = file.stat().modified
+  metadata = file_details.metadata_of(file)
+
+  // On a disk that doesn't keep this bit, every later run would take the file for altered.
+  if is_executable(metadata.mode) != recipe.input.is_executable { fail file.error(:unsupported) }
   file.close()
-  modified
+  metadata.modified
 }

@@ -2,7 +2,7 @@
 import ./combinations { Combination }
 import ./plan { Change, Key, Plan }
 import ./refusal { Refusal }
-import ./sources { Source, Sources }
+import ./sources { Source, Sources, is_executable }
 
 // What a change gives a value to: one key in a file, or with no key, the whole file.
 data Target { file: Text, key: Key? }
@@ -51,7 +51,7 @@ fn assignments_of(changes: [Change], sources: Sources) -> List<Assignment> {
       :replace(written) => {
         replacement = sources.replacement(written)
         assignments.push(
-          assignment(change, none, "{replacement.digest} {replacement.is_executable()}")
+          assignment(change, none, "{replacement.digest} {is_executable(replacement.mode)}")
         )
         assignments.append(implied_by(change, replacement, changes, sources))
       }

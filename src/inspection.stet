@@ -6,6 +6,7 @@ import ./digest
 import ./plan { Plan }
 import ./recipes { Fingerprint }
 import ./record { BuiltFile, Record }
+import ./sources { is_executable }
 
 pub type Condition =
   | unused(Fingerprint)       // It's just as it was built.
@@ -53,7 +54,7 @@ fn looks_untouched(folder: io.Folder, file: BuiltFile) -> Bool {
   now = metadata_at(folder, file.input.name) else return false
   now.kind == :file
     and now.modified == file.modified
-    and ((now.mode & 0o100) != 0) == file.input.is_executable
+    and is_executable(now.mode) == file.input.is_executable
 }
 
 fn has_same_contents(folder: io.Folder, file: BuiltFile, edit digests: digest.Cache) -> Bool {

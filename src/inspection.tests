@@ -2,7 +2,6 @@ import system { FakeDisk }
 import ./builder
 import ./plan { parse }
 import ./recipes { Recipes }
-import ./sources
 import ./tree
 
 with Fs, Disk, FileInfo, FileControl = FakeDisk.new()

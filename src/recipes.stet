@@ -5,7 +5,7 @@ import ./digest { Digest }
 import ./plan { Change, Key, Plan }
 import ./record
 import ./refusal { Refusal }
-import ./sources { Source, Sources }
+import ./sources { Source, Sources, is_executable }
 
 // All that matters about an input file. Where it came from, and whether it's linked, don't.
 pub data Input { name: Text, digest: Digest, is_executable: Bool }
@@ -104,7 +104,7 @@ fn apply(changes: [Change], sources: Sources) -> List<Recipe> {
     }
 
     contents = if edited is some(bytes) { digest.of_bytes(bytes) } else { copy source.digest }
-    input = Input { name, digest: contents, is_executable: source.is_executable() }
+    input = Input { name, digest: contents, is_executable: is_executable(source.mode) }
     recipes.push(Recipe { input, source, edited })
   }
 

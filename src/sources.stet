@@ -73,7 +73,7 @@ fn path_to(location: Str) -> Path { system.any_path(location) }
 
 pub fn Source.open(self) -> io.File { file_details.open_regular_file(path_to(@location)) }
 
-pub fn Source.is_executable(self) -> Bool { (@mode & 0o100) != 0 }
+pub fn is_executable(mode: Int) -> Bool { (mode & 0o100) != 0 }
 
 fn locate(plan_folder: Str, written: Str) -> Text {
   if written.starts_with("/") or plan_folder == "." { written } else { "{plan_folder}/{written}" }
