@@ -27,7 +27,9 @@ fn run(options: Options) {
 
   tree = options.tree.path()
   parsed = plan.parse(io.read_text(options.plan.path()))
-  files = sources.load(parsed, options.plan.setting().parent_folder(), tree)
+  plan_folder = options.plan.setting().parent_folder()
+  sources.check_plan_is_no_input(parsed, plan_folder, options.plan.path())
+  files = sources.load(parsed, plan_folder, tree)
   recipes = Recipes(parsed, files)
   lines = if options.dry_run { sync.preview(recipes, tree) } else { sync.run(recipes, tree) }
   for line in lines { Console.print(printf.replace_control_chars(line)) }

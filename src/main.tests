@@ -77,6 +77,13 @@ test "a base folder can't have a file with the record's name" with scenarios {
   })
 }
 
+test "the plan can't be one of the inputs" with scenarios {
+  with_inputs(() => {
+    write_file("base/plan", "base .\noption a=1")
+    expect run_command("base/plan tree") == refused("the plan has to be outside the base folder")
+  })
+}
+
 test "the other exit codes" with scenarios {
   with_inputs(() => {
     expect run_command("").exit_code == 2

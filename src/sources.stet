@@ -47,6 +47,13 @@ pub fn load(plan: Plan, plan_folder: Str, tree: Path) -> Sources {
   sources
 }
 
+// A plan in the base folder would be an input, so every change of options would retire all results.
+pub fn check_plan_is_no_input(plan: Plan, plan_folder: Str, plan_file: Path) {
+  if io.is_within(plan_file, path_to(locate(plan_folder, plan.base))) {
+    fail Refusal.because("the plan has to be outside the base folder")
+  }
+}
+
 pub fn Sources.base_file(self, name: Str) -> read Source {
   @files.get(name) else panic("a change names a file that's in the base folder")
 }
