@@ -1,0 +1,5 @@
+[car]
+fuel_kg = 70
+
+[weather]
+rain_mm = 0
