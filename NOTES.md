@@ -18,3 +18,29 @@
    program is killed or the power fails.
 5. I get one folder for each permitted combination, and none for a forbidden one.
 6. My base folder, my option files and anything else of mine in the tree are never changed.
+
+## Other rules
+- An input is its path, its contents and whether it's executable. Empty folders count too.
+- Symbolic links in the base folder are followed, and a variant gets what they lead to. A pipe, a
+  device or a link to nothing is an error.
+- The plan can't be inside the base folder, and the tree can't overlap any input. A new tree has to
+  be missing or empty.
+- Options conflict only if a permitted variant has both. Values are compared as text, so 1.0 and
+  1.00 differ.
+- A `replace` counts as setting each value in which its file differs from the base's, so another
+  option's `set` can conflict with it.
+- `replace` and `set` only change what's there: the file has to be in the base, and the key on
+  exactly one line. A value runs to the end of its line, so it includes any comment there.
+- A `link` that matches no file, a `forbid` that names no known option, and a plan that forbids
+  everything are refused.
+- Of several variants with identical inputs, only one gets each folder of results. They aren't copied.
+- A file that's newly listed under `link` stays a copy in the folders that already exist.
+- A late `writes` line brings back results that were retired because the simulator changed that
+  file, unless the file was linked then.
+- Anything in the tree that isn't in a variant's folder is left alone. If it's where a variant has to
+  go, the run is refused.
+- A run waits for any other on the same tree, and for anyone who holds `flock` on the tree.
+- Linked files are read-only, which doesn't stop root. If one is written anyway, the next run retires
+  every variant that shared it. The base folder isn't affected.
+- A folder that gets results while a run is about to remove it stays in retired/, and the run prints
+  a `spare` line for it.

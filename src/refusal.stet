@@ -1,4 +1,4 @@
-// Why the program won't go ahead. It always refuses before it has changed any variant.
+// Why the program won't go ahead. It always refuses before it has moved any folder.
 pub data Refusal { reasons: List<Text> }
 
 pub fn Refusal.because(reason: Str) -> Refusal { Refusal { reasons: [reason] } }
