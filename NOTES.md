@@ -33,6 +33,10 @@
   exactly one line. A value runs to the end of its line, so it includes any comment there.
 - A `link` that matches no file, a `forbid` that names no known option, and a plan that forbids
   everything are refused.
+- A `writes` that matches no file or folder of the base is refused, and so is one choice in its
+  braces that matches none. A `#` begins a comment only at the start of a line.
+- A pattern is read both as a glob and as it's spelled, so `lap[1].csv` covers lap[1].csv and
+  lap1.csv. One with no slash matches that name at any depth.
 - Of several variants with identical inputs, only one gets each folder of results. They aren't copied.
 - A file that's newly listed under `link` stays a copy in the folders that already exist.
 - A late `writes` line brings back results that were retired because the simulator changed that

@@ -27,7 +27,7 @@ failure or a crash, just run it again.
 |-|-|
 | `base FOLDER` | The folder to multiply. This and each SOURCE start from the plan's own folder. |
 | `link PATTERN` | Share these inputs, read-only. A pattern is a path in the base, or a glob such as `**/*.mesh`. A folder covers all that's in it. |
-| `writes PATTERN` | The simulator changes these inputs. They're copied even if `link` covers them. Files that it creates needn't be listed. |
+| `writes PATTERN` | The simulator changes these inputs. They're copied even if `link` covers them. Don't list the files that it creates: a line that matches nothing in the base is refused. |
 | `option GROUP=NAME` | One choice. A variant has one from each group, and its path names them in order. |
 | `replace FILE = SOURCE` | The option above puts SOURCE in place of one of the base's files. |
 | `set FILE: [SECTION] KEY = VALUE` | The option above changes a `key = value` line, after any `replace`. The section is optional. |

@@ -34,6 +34,15 @@ test "only read-only files are shared, and never with the base" with scenarios {
   })
 }
 
+test "a misspelled `writes` is reported before its file can be shared" with scenarios {
+  with_inputs(() => {
+    write_file("plan", "base base\nlink track\nwrites track/cahce\n{tires}")
+    expect run_command("plan tree")
+      == refused("line 3: `writes track/cahce` matches nothing in the base folder")
+    expect not exists("tree")
+  })
+}
+
 test "a conflict is reported before anything is built" with scenarios {
   with_inputs(() => {
     write_plan("option wet=yes\nset car: kg = 70\n{fuel}")

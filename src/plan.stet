@@ -10,7 +10,7 @@ pub data Plan {
   bans: List<Ban>,
 }
 
-pub data FilePattern { line: Int, glob: glob.Pattern }
+pub data FilePattern { line: Int, text: Text, glob: glob.Pattern }
 
 // A set of alternatives, such as the tires. Each variant has one option from every group.
 pub data Group { name: Text, options: List<Option> }
@@ -52,16 +52,41 @@ pub fn Plan.changes_of(self, labels: [Text]) -> List<Change> {
 }
 
 // Whether the simulator writes this file or folder.
-pub fn Plan.is_written(self, path: Str) -> Bool { @writes.any(pattern => pattern.covers(path)) }
+pub fn Plan.is_written(self, path: Str) -> Bool {
+  // A `writes` line covers the path that it spells and all below it, whatever characters it has.
+  claim every pattern in @writes {
+    if is_at_or_below(path, pattern.text) { result }
+  }
 
-// A pattern that matches a folder covers everything in that folder.
+  @writes.any(pattern => pattern.covers(path))
+}
+
+pub spec fn is_at_or_below(path: [u8], top: [u8]) -> Bool {
+  top.is_prefix_of(path) and (path.size == top.size or path[top.size] == '/')
+}
+
+// A pattern is read both as a glob and as it's spelled, since a name such as lap[1].csv doesn't
+// match itself as a glob. Either way, one with no slash matches a name at any depth, and one that
+// matches a folder covers everything in that folder.
 pub fn FilePattern.covers(self, path: Str) -> Bool {
+  claim if is_at_or_below(path, @text) { result }
+
   var rest = path
   loop {
-    if @glob.matches(rest) { return true }
-    (parent, some(_)) = rest.cut_last('/') else return false
+    invariant if is_at_or_below(path, @text) { is_at_or_below(rest, @text) }
+
+    if rest == @text or @glob.matches(rest) { return true }
+    (parent, some(name)) = rest.cut_last('/') else return false
+    if name == @text { return true }
     rest = parent
   }
+}
+
+// Returns a pattern for each choice in this one's braces, or just this one if it has none.
+pub fn FilePattern.alternatives(self) -> List<FilePattern> {
+  texts = glob.expand_braces(@text, glob.Options {}.max_expanded_bytes)
+    else panic("the braces were expanded when the pattern was read")
+  texts.map(text => read_pattern(@line, text))
 }
 
 pub fn parse(text: Str) -> Plan {
@@ -157,14 +182,16 @@ fn Plan.check_complete(self) {
   }
 }
 
-// A pattern that could match no input is refused, since a `writes` that silently missed its file
-// would let that file be shared.
 fn parse_pattern(line: Int, text: Str) -> FilePattern {
-  pattern = glob.Pattern.read(inner_path(line, text.trim_suffix("/")), glob.Options {}) catch e {
+  read_pattern(line, inner_path(line, text.trim_suffix("/")))
+}
+
+fn read_pattern(line: Int, text: Str) -> FilePattern {
+  pattern = glob.Pattern.read(text, glob.Options {}) catch e {
     fail Refusal.at_line(line, "bad pattern: {e}")
   }
 
-  FilePattern { line, glob: pattern }
+  FilePattern { line, text, glob: pattern }
 }
 
 // Each file has just one spelling, so that two changes to the same file are always seen as such.

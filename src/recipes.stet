@@ -2,7 +2,7 @@
 import ./combinations { Combination }
 import ./conflicts
 import ./digest { Digest }
-import ./plan { Change, Key, Plan }
+import ./plan { Change, FilePattern, Key, Plan }
 import ./record
 import ./refusal { Refusal }
 import ./sources { Source, Sources, is_executable }
@@ -27,11 +27,20 @@ pub type Recipes {
 }
   claim every name in @linked { not @plan.is_written(name) }
 
+  // Every `writes` line covers a file or a folder of the base.
+  claim every pattern in @plan.writes { finds_input(pattern, @sources) }
+
+spec fn finds_input(pattern: FilePattern, sources: Sources) -> Bool {
+  (any name, _ in sources.files { pattern.covers(name) })
+    or any name in sources.folders { pattern.covers(name) }
+}
+
 pub fn Recipes.new(take plan: Plan, take sources: Sources) -> Recipes {
   if sources.files.has(record.file_name) or sources.folders.has(record.file_name) {
     fail Refusal.because("remove {record.file_name} from the base folder: that name is reserved")
   }
 
+  check_writes(plan, sources.files.keys() + sources.folders)
   permitted = combinations.permitted(plan.groups, plan.bans)
   if permitted.is_empty() { fail Refusal.because("the plan forbids every combination") }
   conflicts.check(plan, sources, permitted)
@@ -69,6 +78,28 @@ pub fn fingerprint(folders: [Text], files: [Input]) -> Fingerprint {
   }
 
   digest.of_bytes(listing)
+}
+
+// A `writes` line that silently missed its file would let that file be shared. So would one
+// misspelled choice in its braces, unless those are just part of a name.
+fn check_writes(plan: Plan, names: [Text]) {
+  claim if succeeds {
+    every pattern in plan.writes {
+      any name in names { pattern.covers(name) }
+    }
+  }
+
+  for pattern in plan.writes {
+    check_found(pattern, names)
+    if names.has(pattern.text) { continue }
+    for alternative in pattern.alternatives() { check_found(alternative, names) }
+  }
+}
+
+fn check_found(written: FilePattern, names: [Text]) {
+  if not names.any(name => written.covers(name)) {
+    fail Refusal.at_line(written.line, "`writes {written.text}` matches nothing in the base folder")
+  }
 }
 
 fn linked_files(plan: Plan, names: [Text]) -> Set<Text> {

@@ -65,3 +65,69 @@ test "a plan that can't be meant is refused" {
     reasons: ["the plan forbids every combination"],
   }
 }
+
+fn linked_with(lines: Str) -> List<Text> {
+  recipes = recipes_for("option a=1\n{lines}")
+  recipes.sources.files.keys().filter(name => recipes.is_linked(name))
+}
+
+test "a `writes` that finds nothing is refused" {
+  missed = each("track/cahce", "track/cache # the simulator rewrites it", "Track/*", "track/cach")
+  expect linked_with("link track\nwrites car\nwrites {missed}") fails Refusal {
+    reasons: ["line 5: `writes {missed}` matches nothing in the base folder"],
+  }
+}
+
+test "so is one choice in its braces that finds nothing" {
+  expect linked_with("link track\nwrites \{car,track/cache}") == ["track/mesh"]
+  expect linked_with("link track\nwrites \{car,track/cahce}") fails Refusal {
+    reasons: ["line 4: `writes track/cahce` matches nothing in the base folder"],
+  }
+}
+
+test "`writes` may name an empty folder, a glob, or a name at any depth" {
+  io.make_folders("base/out")
+  expect linked_with("link track\nwrites out/\nwrites {each("**/c*e", "cache")}") == ["track/mesh"]
+}
+
+test "a name that looks like a glob covers its own file" {
+  name = each("track/lap[1].csv", `track/{a,b}`, "track/[old]/laps", `track/a\.b`)
+  Fs.files["base/{name}"] = "58"
+  expect linked_with("link track\nwrites {name}") == ["track/cache", "track/mesh"]
+  expect linked_with("link {name}") == [name]
+}
+
+test "it does so even if the glob finds another file" {
+  for name in ["lap[1].csv", "lap1.csv"] { Fs.files["base/track/{name}"] = "58" }
+  expect linked_with("link track\nwrites {each("track/lap[1].csv", "lap[1].csv")}")
+    == ["track/cache", "track/mesh"]
+}
+
+table Piece | text: Str {
+  letter    | "a"
+  star      | "*"
+  set       | "[a]"
+  bracket   | "["
+  open      | `{`
+  comma     | ","
+  close     | `}`
+  range     | "1..3"
+  backslash | `\`
+  comment   | " #x"
+}
+
+type Pieces = List<Piece> where 1 <= it.size <= 12
+
+test "whatever a file is called, `writes` keeps it from being linked, or is refused" (
+  pieces: Pieces,
+) {
+  name = "track/{pieces.map(piece => piece.text).join("")}"
+  Fs.files["base/{name}"] = "58"
+  written = if each(true, false) { name[..] } else { name.trim_prefix("track/") }
+  linked = linked_with("link track\nwrites {written}") catch Refusal(refusal) {
+    expect refusal.reasons[0].starts_with("line 4: ")
+    return
+  }
+
+  expect not linked.has(name)
+}
