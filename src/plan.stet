@@ -31,6 +31,20 @@ pub data Ban { line: Int, terms: List<List<Text>> }
 
 const max_folder_name_bytes = 255  // Linux's limit
 
+pub spec fn Group.has_distinct_labels(self) -> Bool {
+  every j in 0..@options.size {
+    every i in 0..j { @options[i].label != @options[j].label }
+  }
+}
+
+// Whether each label can be the name of a folder, and of just one.
+pub spec fn Plan.has_usable_labels(self) -> Bool {
+  every group in @groups {
+    group.has_distinct_labels()
+      and every option in group.options { option.label.has('=') and not option.label.has('/') }
+  }
+}
+
 pub fn Key.describe(self) -> Text {
   if @section.is_empty() { @name } else { "[{@section}] {@name}" }
 }
@@ -90,9 +104,13 @@ pub fn FilePattern.alternatives(self) -> List<FilePattern> {
 }
 
 pub fn parse(text: Str) -> Plan {
+  claim if succeeds { result.has_usable_labels() and not result.groups.is_empty() }
+
   var plan = Plan { base: "", links: [], writes: [], groups: [], bans: [] }
   var open_group: Size? = none  // the group whose last option takes the next change
   for index, raw_line in text.lines() {
+    invariant plan.has_usable_labels()
+
     line = index + 1
     statement = raw_line.trim()
     if statement.is_empty() or statement.starts_with("#") { continue }
@@ -141,6 +159,8 @@ fn Plan.set_base(edit self, line: Int, folder: Str) {
 
 // Returns the position of the option's group.
 fn Plan.add_option(edit self, line: Int, label: Str) -> Size {
+  claim if (old self).has_usable_labels() { @has_usable_labels() }
+
   (group_name, name) = label.cut('=')
   if not is_name(group_name) or not is_name(name else "") {
     fail Refusal.at_line(line, "expected `option GROUP=NAME`, with no spaces, slashes or commas")
@@ -161,6 +181,8 @@ fn Plan.add_option(edit self, line: Int, label: Str) -> Size {
 }
 
 fn is_name(name: Str) -> Bool {
+  claim if result { not name.is_empty() and not name.has('/') }
+
   not name.is_empty()
     and name.char_list()
       .all(c => not (c is '/' | '=' | ',' or c.is_space() or c.is_unsafe_to_print()))

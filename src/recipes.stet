@@ -1,5 +1,5 @@
 // Says what each variant's folder has to hold, once its options have been applied to the base.
-import ./combinations { Combination }
+import ./combinations { Combination, is_permitted }
 import ./conflicts
 import ./digest { Digest }
 import ./plan { Change, FilePattern, Key, Plan }
@@ -30,12 +30,34 @@ pub type Recipes {
   // Every `writes` line covers a file or a folder of the base.
   claim every pattern in @plan.writes { finds_input(pattern, @sources) }
 
+  // There's a variant for every permitted combination and for no other, each with its own folder.
+  claim every variant in @variants { is_permitted(variant.combination, @plan.groups, @plan.bans) }
+  claim every combination: Combination {
+    if is_permitted(combination, @plan.groups, @plan.bans) {
+      any variant in @variants { variant.combination == combination }
+    }
+  }
+
+  claim every variant in @variants { variant.is_named_by_options() }
+  claim every j in 0..@variants.size {
+    every i in 0..j { @variants[i].folder != @variants[j].folder }
+  }
+
+spec fn Variant.is_named_by_options(self) -> Bool {
+  @folder.parts('/') == @combination.map(label => label.bytes)
+}
+
 spec fn finds_input(pattern: FilePattern, sources: Sources) -> Bool {
   (any name, _ in sources.files { pattern.covers(name) })
     or any name in sources.folders { pattern.covers(name) }
 }
 
 pub fn Recipes.new(take plan: Plan, take sources: Sources) -> Recipes {
+  proved require plan.has_usable_labels() and not plan.groups.is_empty()
+  claim if succeeds {
+    identical(result.plan, plan) and identical(result.sources, sources)
+  }
+
   if sources.files.has(record.file_name) or sources.folders.has(record.file_name) {
     fail Refusal.because("remove {record.file_name} from the base folder: that name is reserved")
   }
