@@ -1,5 +1,8 @@
 // Finds the options that can't be applied together, before anything is built.
+part proofs/conflicts
+
 import ./combinations { Combination }
+import ./digest { Digest }
 import ./plan { Change, Key, Plan }
 import ./refusal { Refusal }
 import ./sources { Source, Sources, is_executable }
@@ -7,20 +10,91 @@ import ./sources { Source, Sources, is_executable }
 // What a change gives a value to: one key in a file, or with no key, the whole file.
 data Target { file: Text, key: Key? }
 
-data Assignment { target: Target, value: List<u8>, option: Text, line: Int }
+type Value = setting(List<u8>) | whole_file(digest: Digest, is_executable: Bool)
+
+data Assignment { target: Target, value: Value, option: Text, line: Int }
+
+// Whether two of one variant's `changes` set the same value differently.
+spec fn clash(first: Change, second: Change, changes: [Change], sources: Sources) -> Bool {
+  first.file == second.file and match (first.action, second.action) {
+    (:set(key, value), :set(other_key, other_value)) => key == other_key and value != other_value
+    (:replace(one), :replace(other)) => not are_same_file(one, other, sources)
+    (:replace(_), :set(key, value)) => any implied in implied_values(first, key, changes, sources) {
+      implied != value.bytes
+    }
+    (:set(_, _), :replace(_)) => false  // The pair is also looked at the other way round.
+  }
+}
+
+spec fn are_same_file(one: Str, other: Str, sources: Sources) -> Bool {
+  sources.replacements.get(one) is some(a)
+    and sources.replacements.get(other) is some(b)
+    and a.digest == b.digest
+    and is_executable(a.mode) == is_executable(b.mode)
+}
+
+// The values that a `replace` gives to a key.
+spec fn implied_values(
+  replace: Change,
+  key: Key,
+  changes: [Change],
+  sources: Sources,
+) -> [List<u8>] {
+  :replace(written) = replace.action else return []
+  values = values_in(sources.replacements.get(written), key, sources)
+  is_set_again = any own in changes { own.option == replace.option and own.sets(replace.file, key) }
+  if is_set_again or values == values_in(sources.files.get(replace.file), key, sources) {
+    []
+  } else {
+    values
+  }
+}
+
+spec fn values_in(source: Source?, key: Key, sources: Sources) -> [List<u8>] {
+  if source is some(file) and sources.settings_files.get(file.digest) is some(settings) {
+    settings.values(key)
+  } else {
+    []
+  }
+}
+
+pub spec fn all_agree(changes: [Change], sources: Sources) -> Bool {
+  opaque
+
+  every first in changes {
+    every second in changes { not clash(first, second, changes, sources) }
+  }
+}
 
 // Refuses, with every distinct problem, unless each combination's changes can all be made.
 pub fn check(plan: Plan, sources: Sources, combinations: [Combination]) {
+  // It passes only if no two changes of any combination clash.
+  claim if succeeds {
+    every combination in combinations { all_agree(plan.changes_by(combination), sources) }
+  }
+
   var problems = Set<Text>()
-  for combination in combinations {
+  for at, combination in combinations {
+    invariant if problems.is_empty() {
+      every checked in combinations[..at] { all_agree(plan.changes_by(checked), sources) }
+    }
+
     changes = plan.changes_of(combination)
     problems.extend(unclear_keys(changes, sources))
-    for (first, second) in disagreements(assignments_of(changes, sources)) {
-      problems.add(describe(first, second))
-    }
+    problems.extend(clashes_among(changes, sources))
   }
 
   if not problems.is_empty() { fail Refusal { reasons: problems.keys() } }
+}
+
+fn clashes_among(changes: [Change], sources: Sources) -> List<Text> {
+  // Something is reported exactly when two of the changes clash.
+  claim result.is_empty() == all_agree(changes, sources)
+
+  assignments = assignments_of(changes, sources)
+  proof clash_shows(assignments, changes, sources)
+  proof only_clash_shows(assignments, changes, sources)
+  disagreements(assignments).map(((first, second)) => describe(first, second))
 }
 
 fn disagreements(assignments: [Assignment]) -> List<(Assignment, Assignment)> {
@@ -44,24 +118,30 @@ fn disagreements(assignments: [Assignment]) -> List<(Assignment, Assignment)> {
 }
 
 fn assignments_of(changes: [Change], sources: Sources) -> List<Assignment> {
-  var assignments = List<Assignment>()
-  for change in changes {
-    match change.action {
-      :set(key, value) => assignments.push(assignment(change, key, value))
-      :replace(written) => {
-        replacement = sources.replacement(written)
-        assignments.push(
-          assignment(change, none, "{replacement.digest} {is_executable(replacement.mode)}")
-        )
-        assignments.append(implied_by(change, replacement, changes, sources))
-      }
-    }
+  claim every change in changes { is_gathered(change, result, changes, sources) }
+  claim every made in result {
+    any change in changes { gives(change, made.target, made.value, changes, sources) }
   }
 
-  assignments
+  changes.flat_map(change => assignments_by(change, changes, sources))
 }
 
-fn assignment(change: Change, take key: Key?, value: [u8]) -> Assignment {
+fn assignments_by(change: Change, changes: [Change], sources: Sources) -> List<Assignment> {
+  claim is_gathered(change, result, changes, sources)
+  claim every made in result { gives(change, made.target, made.value, changes, sources) }
+
+  match change.action {
+    :set(key, value) => [assignment(change, key, :setting(value.bytes))]
+    :replace(written) => {
+      replacement = sources.replacement(written)
+      whole =
+        assignment(change, none, :whole_file(replacement.digest, is_executable(replacement.mode)))
+      [whole] + implied_by(change, replacement, changes, sources)
+    }
+  }
+}
+
+fn assignment(change: Change, take key: Key?, take value: Value) -> Assignment {
   target = Target { file: change.file, key }
   Assignment { target, value, option: change.option, line: change.line }
 }
@@ -74,15 +154,23 @@ fn implied_by(
   changes: [Change],
   sources: Sources,
 ) -> List<Assignment> {
+  proved require replace.action is :replace(written)
+    and sources.replacements.get(written) == replacement
+  claim has_implied(result, replace, changes, changes, sources)
+  claim every made in result { gives(replace, made.target, made.value, changes, sources) }
+
   var implied = List<Assignment>()
-  for change in changes {
+  for at, change in changes {
+    invariant has_implied(implied, replace, changes[..at], changes, sources)
+    invariant every made in implied { gives(replace, made.target, made.value, changes, sources) }
+
     :set(key, _) = change.action else continue
     if change.file != replace.file { continue }
     if changes.any(own => own.option == replace.option and own.sets(replace.file, key)) { continue }
 
     values = sources.settings_in(replacement).values_of(key)
     if values != sources.settings_in(sources.base_file(replace.file)).values_of(key) {
-      for value in values { implied.push(assignment(replace, key, value)) }
+      implied.append(values.map(value => assignment(replace, key, :setting(value))))
     }
   }
 
@@ -104,7 +192,8 @@ fn unclear_keys(changes: [Change], sources: Sources) -> List<Text> {
 fn describe(first: Assignment, second: Assignment) -> Text {
   file = first.target.file
   both = "{first.option} (line {first.line}) and {second.option} (line {second.line})"
-  key = first.target.key else return "{both} replace {file} with different files"
-  values = "\"{first.value.utf8_lossy()}\" and \"{second.value.utf8_lossy()}\""
+  (some(key), :setting(one), :setting(other)) = (first.target.key, first.value, second.value)
+    else return "{both} replace {file} with different files"
+  values = "\"{one.utf8_lossy()}\" and \"{other.utf8_lossy()}\""
   "{both} set {file}: {key.describe()} differently, to {values}"
 }

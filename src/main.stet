@@ -25,6 +25,12 @@ fn run(options: Options) {
   claim before sync.run(_, _) { conflicts.check returned _ }
   claim if options.dry_run { sync.run never called }
 
+  // A real run that succeeds has synced the tree with the plan that was read.
+  claim if succeeds and not options.dry_run { sync.run returned _ }
+  claim before sync.run(synced, _) {
+    last plan.parse returned wanted and identical(synced.plan, wanted)
+  }
+
   tree = options.tree.path()
   parsed = plan.parse(io.read_text(options.plan.path()))
   plan_folder = options.plan.setting().parent_folder()

@@ -53,8 +53,18 @@ pub fn Change.sets(self, file: Str, key: Key) -> Bool {
   @file == file and @action is :set(own_key, _) and own_key == key
 }
 
+pub spec fn Plan.changes_by(self, labels: [Text]) -> [Change] {
+  @groups.flat_map(group => group.options.flat_map(option => if labels.has(option.label) {
+    option.changes
+  } else {
+    []
+  }))
+}
+
 // Returns all the changes that the options with these labels make.
 pub fn Plan.changes_of(self, labels: [Text]) -> List<Change> {
+  claim result == @changes_by(labels)
+
   var changes = List<Change>()
   for group in @groups {
     for option in group.options {

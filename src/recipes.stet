@@ -43,6 +43,11 @@ pub type Recipes {
     every i in 0..j { @variants[i].folder != @variants[j].folder }
   }
 
+  // No two options of a variant set the same value differently.
+  claim every variant in @variants {
+    conflicts.all_agree(@plan.changes_by(variant.combination), @sources)
+  }
+
 spec fn Variant.is_named_by_options(self) -> Bool {
   @folder.parts('/') == @combination.map(label => label.bytes)
 }

@@ -131,3 +131,27 @@ test "whatever a file is called, `writes` keeps it from being linked, or is refu
 
   expect not linked.has(name)
 }
+
+// Each is one option's line, with the values that it asks for.
+table Wish   | line: Str             | wing: Int? | kg: Int? {
+  nothing    | ""                    | none       | none
+  low_wing   | "set car: wing = 1"   | 1          | none
+  high_wing  | "set car: wing = 2"   | 2          | none
+  light      | "set car: kg = 50"    | none       | 50
+  heavy      | "set car: kg = 90"    | none       | 90
+  heavy_file | "replace car = heavy" | none       | 90
+}
+
+test "three options all get the values that they ask for, or else they're refused" {
+  wishes = [each(Wish.all), each(Wish.all), each(Wish.all)]
+  lines = "option a=1\n{wishes[0].line}\noption b=1\n{wishes[1].line}\noption c=0\noption c=1\n{wishes[2].line}"
+  wings = Set.of(wishes.filter_map(wish => wish.wing)).keys()
+  loads = Set.of(wishes.filter_map(wish => wish.kg)).keys()
+  if wings.size > 1 or loads.size > 1 {
+    expect recipes_for(lines) fails Refusal { .. }
+  } else {
+    recipes = recipes_for(lines)
+    expect recipes.of(recipes.variants[1])[0].input.digest
+      == digest.of_bytes("wing = {wings.first() else 1}\nkg = {loads.first() else 50}\n")
+  }
+}

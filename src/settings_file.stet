@@ -14,8 +14,19 @@ pub fn SettingsFile.new(take contents: List<u8>) -> SettingsFile {
   SettingsFile { contents, places }
 }
 
+pub spec fn SettingsFile.values(self, key: Key) -> [List<u8>] {
+  places = @places.get(key) else return []
+  places.map(place => if place.start <= place.end <= @contents.size {
+    @contents[place.start..place.end]
+  } else {
+    []
+  })
+}
+
 // Returns the value on each line that has this key.
 pub fn SettingsFile.values_of(self, key: Key) -> List<List<u8>> {
+  claim result == @values(key)
+
   places = @places.get(key) else return []
   places.map(place => copy @contents[place.start..place.end])
 }
