@@ -7,6 +7,10 @@ pub type Digest = Text
 
 pub fn of_bytes(bytes: [u8]) -> Digest { codec.hex(sha256.sha256(bytes)) }
 
+pub spec fn collide(one: [u8], other: [u8]) -> Bool {
+  one != other and sha256.sha256(one) == sha256.sha256(other)
+}
+
 pub fn of_file(file: io.File) -> Digest {
   while_reading(file, _ => {})
 }

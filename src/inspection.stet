@@ -22,7 +22,7 @@ pub fn condition_of(
   edit digests: digest.Cache,
 ) -> Condition {
   built = record.load(folder) else return :altered(record.file_name)
-  fingerprint = built.fingerprint()
+  fingerprint = built.inputs().fingerprint()
   var has_results = has_new_names(folder, built)
   for name in built.folders {
     if metadata_at(folder, name)?.kind == :folder { continue }

@@ -1,4 +1,5 @@
 // Says what each variant's folder has to hold, once its options have been applied to the base.
+import bytes { Bytes }
 import ./combinations { Combination, is_permitted }
 import ./conflicts
 import ./digest { Digest }
@@ -9,6 +10,11 @@ import ./sources { Source, Sources, is_executable }
 
 // All that matters about an input file. Where it came from, and whether it's linked, don't.
 pub data Input { name: Text, digest: Digest, is_executable: Bool }
+
+// All that a variant is built with.
+pub data Inputs { folders: List<Text>, files: List<Input> }
+
+Inputs is Bytes  // These bytes are only hashed, and a fingerprint never outlasts its run.
 
 // Two variants have the same fingerprint when all their inputs are identical.
 pub type Fingerprint = Digest
@@ -48,6 +54,11 @@ pub type Recipes {
     conflicts.all_agree(@plan.changes_by(variant.combination), @sources)
   }
 
+  // A variant's fingerprint is that of all its inputs.
+  claim every variant in @variants {
+    variant.fingerprint == inputs_of(variant.combination, @plan, @sources).fingerprint()
+  }
+
 spec fn Variant.is_named_by_options(self) -> Bool {
   @folder.parts('/') == @combination.map(label => label.bytes)
 }
@@ -75,10 +86,7 @@ pub fn Recipes.new(take plan: Plan, take sources: Sources) -> Recipes {
   variants = permitted.map(combination => Variant {
     folder: combinations.folder_of(combination),
     combination,
-    fingerprint: fingerprint(
-      sources.folders,
-      apply(plan.changes_of(combination), sources).map(recipe => copy recipe.input),
-    ),
+    fingerprint: inputs_of(combination, plan, sources).fingerprint(),
   })
 
   linked = linked_files(plan, sources.files.keys())
@@ -93,18 +101,22 @@ pub fn Recipes.is_linked(self, name: Str) -> Bool {
 
 // Returns a recipe for each of the variant's files.
 pub fn Recipes.of(self, variant: Variant) -> List<Recipe> {
+  claim result.map(recipe => recipe.input) == inputs_of(variant.combination, @plan, @sources).files
+
   apply(@plan.changes_of(variant.combination), @sources)
 }
 
-pub fn fingerprint(folders: [Text], files: [Input]) -> Fingerprint {
-  // No name can contain a zero byte, so different inputs always make different listings.
-  var listing = ""
-  for folder in folders { listing.add("folder\0{folder}\0") }
-  for file in files {
-    listing.add("file\0{file.name}\0{file.digest}\0{file.is_executable}\0")
+pub fn Inputs.fingerprint(self) -> Fingerprint { digest.of_bytes(bytes.encode(self)) }
+
+// The fingerprint covers every input: two can only be equal for different inputs if SHA-256
+// collides.
+pub proof fn fingerprint_tells_inputs_apart(one: Inputs, other: Inputs) {
+  claim if one.fingerprint() == other.fingerprint() {
+    one == other or digest.collide(bytes.encode(one), bytes.encode(other))
   }
 
-  digest.of_bytes(listing)
+  prove bytes.try_decode<Inputs>(bytes.encode(one)) == one
+  prove bytes.try_decode<Inputs>(bytes.encode(other)) == other
 }
 
 // A `writes` line that silently missed its file would let that file be shared. So would one
@@ -146,25 +158,69 @@ fn linked_files(plan: Plan, names: [Text]) -> Set<Text> {
   linked
 }
 
-fn apply(changes: [Change], sources: Sources) -> List<Recipe> {
-  var recipes = List<Recipe>()
-  for name, _ in sources.files {
-    source = sources.chosen_file(name, changes)
-    var values = Map<Key, Text>()
-    for change in changes {
-      if change.file == name and change.action is :set(key, value) { values[key] = value }
-    }
-
-    edited = if values.is_empty() {
-      none
-    } else {
-      some(sources.settings_in(source).with_values(values))
-    }
-
-    contents = if edited is some(bytes) { digest.of_bytes(bytes) } else { copy source.digest }
-    input = Input { name, digest: contents, is_executable: is_executable(source.mode) }
-    recipes.push(Recipe { input, source, edited })
+pub fn inputs_of(combination: [Text], plan: Plan, sources: Sources) -> Inputs {
+  // No folder or file of the base is left out.
+  claim result.folders == sources.folders and result.files.size == sources.files.size
+  claim every at, entry in sources.files.entry_list() {
+    result.files[at] == recipe_for(entry.key, plan.changes_of(combination), sources).input
   }
 
-  recipes
+  recipes = apply(plan.changes_of(combination), sources)
+  Inputs { folders: sources.folders, files: recipes.map(recipe => copy recipe.input) }
+}
+
+fn apply(changes: [Change], sources: Sources) -> List<Recipe> {
+  sources.files.map((name, _) => recipe_for(name, changes, sources))
+}
+
+fn recipe_for(name: Str, changes: [Change], sources: Sources) -> Recipe {
+  // The input describes the file that the recipe makes.
+  claim result.input.name == name
+    and result.input.is_executable == is_executable(result.source.mode)
+  claim result.input.digest
+    == if result.edited is some(text) { digest.of_bytes(text) } else { result.source.digest }
+
+  // That's the file that the options chose, with the values that they set.
+  claim result.source == sources.chosen_file(name, changes)
+  claim match result.edited {
+    none => values_for(name, changes).is_empty()
+    some(text) => text == sources.settings_in(result.source).with_values(values_for(name, changes))
+  }
+
+  source = sources.chosen_file(name, changes)
+  values = values_for(name, changes)
+  edited = if values.is_empty() {
+    none
+  } else {
+    some(sources.settings_in(source).with_values(values))
+  }
+
+  contents = if edited is some(text) { digest.of_bytes(text) } else { copy source.digest }
+  input = Input { name, digest: contents, is_executable: is_executable(source.mode) }
+  Recipe { input, source, edited }
+}
+
+fn values_for(name: Str, changes: [Change]) -> Map<Key, Text> {
+  claim every change in changes {
+    if change.file == name and change.action is :set(key, _) { result.has(key) }
+  }
+
+  claim every key, value in result {
+    any change in changes { change.file == name and change.action == :set(key, value) }
+  }
+
+  var values = Map<Key, Text>()
+  for change in changes {
+    if change.file == name and change.action is :set(key, value) { values[key] = value }
+  }
+
+  values
+}
+
+// Once the check for conflicts has passed, no option's value is silently lost to another's.
+pub proof fn no_value_is_overridden(changes: [Change], sources: Sources) {
+  require conflicts.all_agree(changes, sources)
+  claim every change in changes {
+    if change.action is :set(key, value) { values_for(change.file, changes).get(key) == value }
+  }
 }

@@ -3,7 +3,7 @@
 import io
 import json { Json }
 import system { FileTime }
-import ./recipes { Fingerprint, Input }
+import ./recipes { Input, Inputs }
 
 pub const file_name = ".variant"
 
@@ -14,8 +14,8 @@ pub data BuiltFile { input: Input, is_linked: Bool, modified: FileTime }
 
 pub Record is Json { is_saved = true }
 
-pub fn Record.fingerprint(self) -> Fingerprint {
-  recipes.fingerprint(@folders, @files.map(file => copy file.input))
+pub fn Record.inputs(self) -> Inputs {
+  Inputs { folders: @folders, files: @files.map(file => copy file.input) }
 }
 
 // The caller has to sync it.

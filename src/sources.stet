@@ -64,6 +64,16 @@ pub fn Sources.replacement(self, written: Str) -> read Source {
 
 // Returns the file that a variant with these changes starts from, before any `set`.
 pub fn Sources.chosen_file(self, name: Str, changes: [Change]) -> read Source {
+  claim if changes.any(change => change.file == name and change.action is :replace(_)) {
+    any change in changes {
+      change.file == name
+        and change.action is :replace(written)
+        and @replacements.get(written) == result
+    }
+  } else {
+    @files.get(name) == result
+  }
+
   for change in changes {
     if change.file == name and change.action is :replace(written) { return @replacement(written) }
   }
