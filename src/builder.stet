@@ -3,7 +3,7 @@ import file_details
 import io
 import system { FileTime }
 import ./digest
-import ./recipes { Input, Recipe, Recipes, Variant }
+import ./recipes { Input, Recipe, Recipes, Variant, inputs_of }
 import ./record { BuiltFile, Record }
 import ./sources { is_executable }
 import ./tree { scratch, store }
@@ -19,8 +19,24 @@ pub fn build(
   edit digests: digest.Cache,
 ) {
   // A file that the simulator writes is never linked.
-  claim before link(recipe: linked) { not recipes.plan.is_written(linked.input.name) }
+  claim before link(recipe: linked, to: path) {
+    path == "{at}/{linked.input.name}" and not recipes.plan.is_written(linked.input.name)
+  }
+
   claim never uses file_details.make_hard_link_in except [link]
+
+  // Each of the variant's files is made.
+  claim if succeeds {
+    every recipe in recipes.of(variant) { was_made(recipe, recipes) }
+  }
+
+  // The record lists exactly the inputs that the variant's fingerprint covers, and says which are
+  // linked.
+  claim if succeeds { Record.save(name: record.file_name) returned _ }
+  claim before Record.save(saved, _, _) {
+    saved.inputs() == inputs_of(variant.combination, recipes.plan, recipes.sources)
+      and every file in saved.files { file.is_linked == recipes.is_linked(file.input.name) }
+  }
 
   tree.make_folders(at, durable: false)
   folder = tree.subfolder(at)
@@ -42,9 +58,28 @@ pub fn build(
   Record { folders: recipes.sources.folders, files }.save(folder, record.file_name)
 }
 
+spec fn was_made(wanted: Recipe, recipes: Recipes) -> Bool {
+  if recipes.is_linked(wanted.input.name) {
+    link(recipe: wanted) returned _
+  } else {
+    write(name: wanted.input.name, recipe: wanted) returned _
+  }
+}
+
 // Gives the variant's folder at `at` its own copy of each linked file that the plan no longer
 // links.
 pub fn unshare(tree: io.Folder, at: Str, recipes: Recipes, variant: Variant) {
+  // Each file that the record lists as linked, and that the simulator now writes, is replaced by a
+  // new one.
+  claim if succeeds {
+    last record.load returned some(found) and every file in found.files {
+      not (file.is_linked and recipes.plan.is_written(file.input.name))
+        or io.Folder.rename(from: draft, to: file.input.name) returned _
+    }
+  }
+
+  claim never uses file_details.make_hard_link_in
+
   folder = tree.subfolder(at)
   var built = record.load(folder) else fail folder.error(record.file_name, :changed)
   if built.files.all(file => not file.is_linked or recipes.is_linked(file.input.name)) { return }
@@ -103,6 +138,11 @@ fn put_in_store(tree: io.Folder, stored: Str, recipe: Recipe, mode: Int) {
 
 // Returns the new file's modification time.
 fn write(folder: io.Folder, name: Str, recipe: Recipe, mode: Int) -> FileTime {
+  // It fails if the source no longer has the contents that the fingerprint covers.
+  claim if succeeds and recipe.edited is none {
+    any digest.while_reading returned found { found == recipe.input.digest }
+  }
+
   file = folder.create_new(name, replacing: none, mode: mode)
   if recipe.edited is some(contents) {
     file.add(contents)
