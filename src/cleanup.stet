@@ -17,7 +17,7 @@ pub fn remove_unused(
   var spared = List<Text>(), moves = List<Move>()
   for index, path in paths {
     // Building may have taken a long time, and a simulator may have run here meanwhile.
-    if condition_of(top.subfolder(path), plan, Set(), edit digests) is :unused(_) {
+    if condition_of(top, path, plan, Set(), edit digests) is :unused(_) {
       moves.push(Move { from: path, to: "{scratch}/removed-{index}" })
     } else {
       spared.push(path)

@@ -13,14 +13,33 @@ pub type Condition =
   | has_results(Fingerprint)  // Only what the simulator writes is different.
   | altered(name: Text)       // This input has changed, so what produced any results isn't known.
 
-// Results whose fingerprint isn't `wanted` will be retired whatever their inputs hold, so those
-// inputs aren't read.
+// Inspects the variant's folder at `path` in the tree. Results whose fingerprint isn't `wanted`
+// will be retired whatever their inputs hold, so those inputs aren't read.
 pub fn condition_of(
-  folder: io.Folder,
+  tree: io.Folder,
+  path: Str,
   plan: Plan,
   wanted: Set<Fingerprint>,
   edit digests: digest.Cache,
 ) -> Condition {
+  // A folder only counts as unused if it has no new names, and every file was found as it was
+  // built.
+  claim if succeeds and result is :unused(found) {
+    last record.load returned some(saved)
+      and found == saved.inputs().fingerprint()
+      and has_new_names(built: saved) returned false
+      and every file in saved.files { was_found_intact(file) }
+  }
+
+  // The same goes for results that a variant may get, apart from its own copies of what the
+  // simulator writes.
+  claim if succeeds and result is :has_results(found) and wanted.has(found) {
+    last record.load returned some(saved)
+      and found == saved.inputs().fingerprint()
+      and were_found_unaltered(saved.files, plan)
+  }
+
+  folder = tree.subfolder(path)
   built = record.load(folder) else return :altered(record.file_name)
   fingerprint = built.inputs().fingerprint()
   var has_results = has_new_names(folder, built)
@@ -30,7 +49,9 @@ pub fn condition_of(
     has_results = true
   }
 
-  for file in built.files {
+  for at, file in built.files {
+    invariant if wanted.has(fingerprint) { were_found_unaltered(built.files[..at], plan) }
+
     needs_reading = not has_results or (wanted.has(fingerprint) and not may_change(file, plan))
     if looks_untouched(folder, file)
         and (not needs_reading or has_same_contents(folder, file, edit digests)) {
@@ -42,6 +63,16 @@ pub fn condition_of(
   }
 
   if has_results { :has_results(fingerprint) } else { :unused(fingerprint) }
+}
+
+spec fn was_found_intact(listed: BuiltFile) -> Bool {
+  looks_untouched(file: listed) returned true and has_same_contents(file: listed) returned true
+}
+
+spec fn were_found_unaltered(files: [BuiltFile], plan: Plan) -> Bool {
+  every file in files {
+    was_found_intact(file) or (plan.is_written(file.input.name) and not file.is_linked)
+  }
 }
 
 // A change to a linked file may have come from another variant, whatever the plan says now.

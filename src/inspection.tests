@@ -19,11 +19,16 @@ fn after(more: Str = "", change: fn(io.Folder) fails io.Error) -> Text {
   var digests = digest.Cache()
   builder.build(top, "a=1", recipes, recipes.variants[0], edit digests)
 
-  folder = top.subfolder("a=1")
-  change(folder)
+  change(top.subfolder("a=1"))
   fingerprint = recipes.variants[0].fingerprint
   digests = digest.Cache()
-  match condition_of(folder, parse(plan_text + more), Set.of([copy fingerprint]), edit digests) {
+  match condition_of(
+    top,
+    "a=1",
+    parse(plan_text + more),
+    Set.of([copy fingerprint]),
+    edit digests,
+  ) {
     :unused(found) if found == fingerprint => "unused"
     :has_results(found) if found == fingerprint => "results"
     :altered(name) => "altered {name}"
@@ -84,6 +89,17 @@ test "so is a folder that's swapped for a link" {
     folder.rename("track", "other")
     file_details.make_symlink_below(folder, "track", "other")
   }) == "altered track"
+}
+
+test "so is a missing empty folder" {
+  expect after(folder => folder.remove("out")) == "altered out"
+}
+
+test "so is a file that's swapped for a link to the original" {
+  expect after(folder => {
+    folder.rename("car", "other")
+    file_details.make_symlink_below(folder, "car", "other")
+  }) == "altered car"
 }
 
 test "a late `writes` line excuses a change to a copy, but not to a shared file" {

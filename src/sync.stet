@@ -54,7 +54,7 @@ fn decide(top: io.Folder, recipes: Recipes, edit digests: digest.Cache) -> Work 
   wanted = Set.of(recipes.variants.map(variant => copy variant.fingerprint))
   folders = survey.folders.map(folder => Found {
     path: folder,
-    condition: condition_of(top.subfolder(folder), recipes.plan, wanted, edit digests),
+    condition: condition_of(top, folder, recipes.plan, wanted, edit digests),
   })
 
   work = Work {
