@@ -1,4 +1,6 @@
 // Decides which of the folders in the tree each variant gets.
+part proofs/matching
+
 import ./inspection { Condition }
 import ./recipes { Fingerprint, Variant }
 
@@ -26,7 +28,14 @@ pub type Matching {
     every j in 0..@chosen.size { i == j or @chosen[i] is none or @chosen[i] != @chosen[j] }
   }
 
-spec fn has_inputs_of(folder: Found, variant: Variant) -> Bool {
+  // A folder is only marked as taken if a variant has it.
+  claim every index in 0..@is_taken.size {
+    if @is_taken[index] {
+      any at in 0..@chosen.size { @chosen[at] is some(given) and given == index }
+    }
+  }
+
+pub spec fn has_inputs_of(folder: Found, variant: Variant) -> Bool {
   match folder.condition {
     :unused(fingerprint) | :has_results(fingerprint) => fingerprint == variant.fingerprint
     :altered(_) => false
@@ -36,6 +45,17 @@ spec fn has_inputs_of(folder: Found, variant: Variant) -> Bool {
 // Keeping results matters most, and then leaving folders where they are. Where several folders
 // would do equally well, an earlier one is chosen.
 pub fn Matching.new(variants: [Variant], folders: [Found]) -> Matching {
+  claim result.variants == variants and result.folders == folders
+
+  // Results are only left over if every variant with their inputs has been given other results.
+  claim every index, folder in folders {
+    every at, variant in variants {
+      if folder.has_results() and not result.is_taken[index] and has_inputs_of(folder, variant) {
+        result.chosen[at] is some(other) and folders[other].has_results()
+      }
+    }
+  }
+
   var matching = Matching {
     variants,
     folders,
@@ -52,16 +72,8 @@ pub fn Matching.new(variants: [Variant], folders: [Found]) -> Matching {
   // Options that make no difference give several variants the same inputs. Results that have to
   // move then go first to those variants that have no folder yet.
   order = List.filled_by(variants.size, at => at).sorted_by(at => in_place[at] is not none)
-  for with_results in [true, false] {
-    for at, folder in in_place {
-      if folder is some(index) and folders[index].has_results() == with_results {
-        matching.offer(at, index)
-      }
-    }
-
-    matching.hand_out_spares(order, with_results)
-  }
-
+  matching.hand_out(in_place, order, with_results: true)
+  matching.hand_out(in_place, order, with_results: false)
   matching
 }
 
@@ -85,16 +97,48 @@ fn Matching.offer(edit self, at: Int, index: Int) {
   }
 }
 
-fn Matching.hand_out_spares(edit self, order: [Int], with_results: Bool) {
-  var spares = Map<Fingerprint, List<Int>>()
+fn Matching.hand_out(edit self, in_place: [Int?], order: [Int], with_results: Bool) {
+  claim @adds_to(old self, with_results)
+  claim every at in order { @is_settled(at, with_results) }
+
+  for at, folder in in_place {
+    invariant @adds_to(old self, with_results)
+
+    if folder is some(index) and @folders[index].has_results() == with_results { @offer(at, index) }
+  }
+
+  @hand_out_spares(order, with_results)
+}
+
+// The positions of the free folders that have each fingerprint, with the earliest last.
+type Spares = Map<Fingerprint, List<Int>>
+
+fn Matching.spares(self, with_results: Bool) -> Spares {
+  claim @has_spares(result, 0, with_results)
+
+  var spares = Spares()
   for index, folder in reverse @folders {
+    invariant @has_spares(spares, index, with_results)
+
     if @is_taken[index] or folder.has_results() != with_results { continue }
     if folder.fingerprint() is some(fingerprint) {
       spares.get_or_insert(fingerprint, []).push(index)
     }
   }
 
-  for at in order {
+  spares
+}
+
+fn Matching.hand_out_spares(edit self, order: [Int], with_results: Bool) {
+  claim @adds_to(old self, with_results)
+  claim every at in order { @is_settled(at, with_results) }
+
+  var spares = @spares(with_results)
+  for done, at in order {
+    invariant @adds_to(old self, with_results)
+    invariant @has_spares(spares, 0, with_results)
+    invariant every earlier in order[..done] { @is_settled(earlier, with_results) }
+
     if @chosen[at] is not none { continue }
     edit same_inputs = spares.get(@variants[at].fingerprint) else continue
     if same_inputs.pop() is some(index) { @offer(at, index) }

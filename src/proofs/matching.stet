@@ -1,0 +1,51 @@
+// Terms for the proof that no results are left over while a variant could have them.
+part of matching
+
+// Whether the only change since `earlier` is that variants with no folder got ones of this kind.
+spec fn Matching.adds_to(self, earlier: Matching, with_results: Bool) -> Bool {
+  @variants == earlier.variants
+    and @folders == earlier.folders
+    and (every index in 0..@folders.size {
+      if earlier.is_taken[index] { @is_taken[index] }
+    })
+    and every at in 0..@variants.size {
+      @chosen[at] == earlier.chosen[at]
+        or (earlier.chosen[at] is none
+          and @chosen[at] is some(index)
+          and @folders[index].has_results() == with_results)
+    }
+}
+
+spec fn Matching.is_spare(self, index: Int, with_results: Bool) -> Bool {
+  0 <= index < @folders.size
+    and not @is_taken[index]
+    and @folders[index].has_results() == with_results
+}
+
+// Whether the variant has a folder, or else there's no spare one of this kind for it.
+spec fn Matching.is_settled(self, at: Int, with_results: Bool) -> Bool {
+  0 <= at < @variants.size
+    and (@chosen[at] is not none or every index in 0..@folders.size {
+      not (@is_spare(index, with_results) and has_inputs_of(@folders[index], @variants[at]))
+    })
+}
+
+// Whether `spares` lists just the spare folders from position `from` on, each once.
+spec fn Matching.has_spares(self, spares: Spares, from: Int, with_results: Bool) -> Bool {
+  (every fingerprint, listed in spares {
+    (every index in listed {
+      from <= index
+        and @is_spare(index, with_results)
+        and @folders[index].fingerprint() is some(own)
+        and own == fingerprint
+    })
+      and every j in 0..listed.size {
+        every i in 0..j { listed[i] > listed[j] }
+      }
+  })
+    and every index in from..@folders.size {
+      if @is_spare(index, with_results) and @folders[index].fingerprint() is some(fingerprint) {
+        spares.get(fingerprint) is some(listed) and listed.has(index)
+      }
+    }
+}
