@@ -12,10 +12,14 @@ import ./matching { Found, Matching }
 import ./recipes { Recipes }
 import ./steps { Step, parked, steps_for }
 import ./survey { Survey }
-import ./tree { Move, is_retired, move_all, retired, scratch }
+import ./tree { Move, is_retired, move_all, retired, scratch, was_moved }
 
 // Returns a line for each folder.
 pub fn run(recipes: Recipes, path: Path) -> List<Text> {
+  // What's carried out is what was decided.
+  claim before carry_out(work: done) { last decide returned decided and done == decided }
+  claim if succeeds { carry_out returned _ }
+
   top = io.Folder.open_or_create(path)
   _lock = top.lock()
   var digests = digest.Cache()
@@ -47,16 +51,26 @@ fn Work.describe(self) -> List<Text> { @steps.map(step => step.describe(@batch))
 fn Work.leaving(self) -> List<Text> { @steps.filter_map(step => copy step.leaving()?.path) }
 
 fn decide(top: io.Folder, recipes: Recipes, edit digests: digest.Cache) -> Work {
+  // The steps come from matching all the variants with all the folders that were surveyed.
+  claim if succeeds {
+    last Survey.of returned surveyed
+      and last inspect(paths: surveyed.folders) returned found
+      and last Matching.new(recipes.variants, found) returned matched
+      and last steps_for(matched) returned decided
+      and decided == result.steps
+  }
+
+  // The inputs are read for any results that a variant could get.
+  claim before condition_of(plan: under, wanted: needed) {
+    identical(under, recipes.plan)
+      and every variant in recipes.variants { needed.has(variant.fingerprint) }
+  }
+
   tree.check_is_ours(top)
   survey = Survey.of(top)
   survey.check_room_for(recipes.variants.map(variant => copy variant.folder))
 
-  wanted = Set.of(recipes.variants.map(variant => copy variant.fingerprint))
-  folders = survey.folders.map(folder => Found {
-    path: folder,
-    condition: condition_of(top, folder, recipes.plan, wanted, edit digests),
-  })
-
+  folders = inspect(top, survey.folders, recipes, edit digests)
   work = Work {
     steps: steps_for(Matching(recipes.variants, folders)),
     batch: "{retired}/{survey.last_batch + 1}",
@@ -67,40 +81,138 @@ fn decide(top: io.Folder, recipes: Recipes, edit digests: digest.Cache) -> Work 
   work
 }
 
+fn inspect(
+  top: io.Folder,
+  paths: [Text],
+  recipes: Recipes,
+  edit digests: digest.Cache,
+) -> List<Found> {
+  claim if succeeds { were_inspected(paths, result) }
+
+  wanted = Set.of(recipes.variants.map(variant => copy variant.fingerprint))
+  var folders = List<Found>()
+  for at, path in paths {
+    invariant were_inspected(paths[..at], folders)
+
+    condition = condition_of(top, path, recipes.plan, wanted, edit digests)
+    folders.push(Found { path, condition })
+  }
+
+  folders
+}
+
+spec fn were_inspected(paths: [Text], folders: [Found]) -> Bool {
+  folders.size == paths.size and every at, folder in folders {
+    folder.path == paths[at] and any condition_of(_, path) returned condition {
+      path == folder.path and condition == folder.condition
+    }
+  }
+}
+
+// Where the step at this position builds its new folder.
+fn building_site(index: Int) -> Text { "{scratch}/{index}" }
+
+spec fn is_ready(index: Int, step: Step) -> Bool {
+  match step {
+    :add(variant) => builder.build(at: building_site(index), variant: variant) returned _
+    :keep(found, variant) | :move(found, variant) =>
+      builder.unshare(at: found.path, variant: variant) returned _
+    :retire(_) | :remove(_) => true
+  }
+}
+
+// Whether a step takes a live folder out of its place by this move.
+spec fn Work.is_departure(self, from: Str, to: Str) -> Bool {
+  any step in @steps {
+    match step {
+      :move(found, _) | :retire(found) | :remove(found) =>
+        from == found.path and not is_retired(from) and to == "{@batch}/{from}"
+      :add(_) | :keep(_, _) => false
+    }
+  }
+}
+
+// Whether a step gives a variant its folder by this move.
+spec fn Work.is_arrival(self, from: Str, to: Str) -> Bool {
+  any index, step in @steps {
+    match step {
+      :add(variant) => from == building_site(index) and to == variant.folder
+      :move(found, variant) => from == parked(found, @batch) and to == variant.folder
+      :keep(_, _) | :retire(_) | :remove(_) => false
+    }
+  }
+}
+
 fn carry_out(top: io.Folder, recipes: Recipes, work: Work, edit digests: digest.Cache) {
+  // Every step is taken, and no folder is moved in any other way.
+  claim if succeeds {
+    every index, step in work.steps { is_ready(index, step) }
+  }
+
+  claim every move: Move {
+    if succeeds and (work.is_departure(move.from, move.to) or work.is_arrival(move.from, move.to)) {
+      was_moved(move.from, move.to)
+    }
+  }
+
+  claim before io.Folder.rename_new(_, from, to) {
+    work.is_departure(from, to) or work.is_arrival(from, to)
+  }
+
   // A run that was killed may have left moves that aren't durable yet.
   top.sync_all(work.branches + [""])
   tree.prepare(top)
 
   // Building is what's slow and likely to fail, so it's done before anything is moved.
-  var departures = List<Move>(), arrivals = List<Move>()
-  for index, step in work.steps {
-    if step.leaving() is some(found) and not is_retired(found.path) {
-      departures.push(Move { from: found.path, to: parked(found, work.batch) })
-    }
-
-    match step {
-      :add(variant) => {
-        builder.build(top, "{scratch}/{index}", recipes, variant, edit digests)
-        arrivals.push(Move { from: "{scratch}/{index}", to: variant.folder })
-      }
-      :move(found, variant) => {
-        builder.unshare(top, found.path, recipes, variant)
-        arrivals.push(Move { from: parked(found, work.batch), to: variant.folder })
-      }
-      :keep(found, variant) => builder.unshare(top, found.path, recipes, variant)
-      :retire(_) | :remove(_) => {}
-    }
-  }
-
+  make_ready(top, recipes, work.steps, edit digests)
   top.sync_tree(scratch)
   in_use.check_idle(top, work.leaving())  // A simulator may have started during the building.
 
   // A renamed folder goes by way of retired/, since its new place may be another folder's old one,
   // or even inside its own.
-  move_all(top, departures)
+  move_all(top, work.departures())
   cleanup.remove_empty_branches(top)
-  move_all(top, arrivals)
+  move_all(top, work.arrivals())
+}
+
+fn make_ready(top: io.Folder, recipes: Recipes, steps: [Step], edit digests: digest.Cache) {
+  claim if succeeds {
+    every index, step in steps { is_ready(index, step) }
+  }
+
+  for index, step in steps {
+    match step {
+      :add(variant) => builder.build(top, building_site(index), recipes, variant, edit digests)
+      :keep(found, variant) | :move(found, variant) =>
+        builder.unshare(top, found.path, recipes, variant)
+      :retire(_) | :remove(_) => {}
+    }
+  }
+}
+
+fn Work.departures(self) -> List<Move> {
+  claim every move: Move { result.has(move) == @is_departure(move.from, move.to) }
+
+  @steps.filter_map(step => {
+    found = try step.leaving()
+    if is_retired(found.path) { return none }
+    Move { from: found.path, to: parked(found, @batch) }
+  })
+}
+
+fn Work.arrivals(self) -> List<Move> {
+  claim every move: Move { result.has(move) == @is_arrival(move.from, move.to) }
+
+  var moves = List<Move>()
+  for index, step in @steps {
+    match step {
+      :add(variant) => moves.push(Move { from: building_site(index), to: variant.folder })
+      :move(found, variant) => moves.push(Move { from: parked(found, @batch), to: variant.folder })
+      :keep(_, _) | :retire(_) | :remove(_) => {}
+    }
+  }
+
+  moves
 }
 
 // Returns the folders that were to be removed, but have been left in retired/.

@@ -49,9 +49,22 @@ pub fn is_retired(path: Str) -> Bool { path.starts_with("{retired}/") }
 
 pub data Move { from: Text, to: Text }
 
+pub spec fn was_moved(source: Str, target: Str) -> Bool {
+  io.Folder.rename_new(from: source, to: target) returned _
+}
+
 // Each folder moves whole, and replaces nothing. The syncs are shared among all the moves, and are
 // ordered so that a power failure can't leave a folder with neither of its names.
 pub fn move_all(tree: io.Folder, moves: [Move]) {
+  // It makes all of these moves, and no others.
+  claim if succeeds {
+    every move in moves { was_moved(move.from, move.to) }
+  }
+
+  claim before io.Folder.rename_new(_, from, to) {
+    any move in moves { move.from == from and move.to == to }
+  }
+
   destinations = Set.of(moves.flat_map(move => ancestors_of(move.to))).keys()
   for folder in destinations {
     if not folder.is_empty() { tree.make_folders(folder, durable: false) }
