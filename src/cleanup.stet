@@ -5,7 +5,7 @@ import ./digest
 import ./inspection { condition_of }
 import ./plan { Plan }
 import ./survey { Survey }
-import ./tree { Move, move_all, scratch, store }
+import ./tree { Move, lock_for_move, scratch, store, sync_moves }
 
 // Deletes these retired folders, and returns those that it spared because they're no longer unused.
 pub fn remove_unused(
@@ -14,18 +14,24 @@ pub fn remove_unused(
   plan: Plan,
   edit digests: digest.Cache,
 ) -> List<Text> {
+  top.make_folders(scratch)
   var spared = List<Text>(), moves = List<Move>()
   for index, path in paths {
-    // Building may have taken a long time, and a simulator may have run here meanwhile.
-    if condition_of(top, path, plan, Set(), edit digests) is :unused(_) {
-      moves.push(Move { from: path, to: "{scratch}/removed-{index}" })
-    } else {
+    // Building may have taken a long time, and a simulator may have run here meanwhile. The lock
+    // keeps another from starting between this check and the move.
+    _lock = lock_for_move(top, path)
+    if condition_of(top, path, plan, Set(), edit digests) is not :unused(_) {
       spared.push(path)
+      continue
     }
+
+    // It's moved first, so that a crash can't leave half a folder among the retired ones.
+    move = Move { from: path, to: "{scratch}/removed-{index}" }
+    top.rename_new(move.from, move.to, durable: false)
+    moves.push(move)
   }
 
-  // They're moved first, so that a crash can't leave half a folder among the retired ones.
-  move_all(top, moves)
+  sync_moves(top, moves)
   top.remove_tree(scratch)
   spared
 }

@@ -1,4 +1,5 @@
-import server/scenarios { write_file }
+import sim
+import server/scenarios { run_command, write_file }
 import ./machine { exists, metadata, on_machine, sync_to, text_of, tires, with_inputs }
 import ./plan { parse }
 
@@ -29,6 +30,42 @@ test "a folder that gets results at the last moment is spared" with scenarios {
 
     expect spared == ["tires=soft"] and text_of("tree/tires=soft/time") == "1:21"
     expect not exists("tree/tires=hard")
+  })
+}
+
+// Runs a simulator under flock, as README.md asks, and returns whether it got to write a result.
+fn simulate_in(path: Path) -> Bool {
+  on_machine(() => {
+    if not io.exists(path) { return false }
+    folder = io.Folder.open_to_edit(path)
+    _lock = folder.lock(wait: 0s) catch io.Error { reason: :busy, .. } { return false }
+    folder.save("time", "1:21")
+    true
+  })
+}
+
+test "a result isn't deleted, at whatever moment of a run it's written" with scenarios {
+  set_time_limit(300s)
+  last_operation = 400
+  with_inputs(() => {
+    _ = sync_to(tires)
+    machine.write_plan("option tires=hard")
+    operation = each(1..=last_operation)
+    (run, has_written) = sim.pause_at_file_operation(
+      operation,
+      1m,
+      () => run_command("plan tree"),
+      _ => simulate_in("tree/tires=soft") or simulate_in("tree/retired/1/tires=soft"),
+    )
+
+    if operation == last_operation { expect has_written is none }  // So no moment was left out.
+    expect run.exit_code == 0 and not exists("tree/tires=soft")
+    if has_written == true {
+      expect text_of("tree/retired/1/tires=soft/time") == "1:21"
+      expect run.stdout.contains("retired/1/tires=soft")
+    } else {
+      expect not exists("tree/retired")
+    }
   })
 }
 

@@ -65,18 +65,31 @@ pub fn move_all(tree: io.Folder, moves: [Move]) {
     any move in moves { move.from == from and move.to == to }
   }
 
-  destinations = Set.of(moves.flat_map(move => ancestors_of(move.to))).keys()
+  destinations = destinations_of(moves)
   for folder in destinations {
     if not folder.is_empty() { tree.make_folders(folder, durable: false) }
   }
 
   tree.sync_all(destinations)
   for move in moves {
-    // This fails if a simulator has locked the folder since it was checked.
-    _lock = tree.subfolder(move.from).lock(wait: 0s, shared: true)
+    _lock = lock_for_move(tree, move.from)
     tree.rename_new(move.from, move.to, durable: false)
   }
 
-  tree.sync_all(destinations)
+  sync_moves(tree, moves)
+}
+
+// This fails if a simulator has locked the folder since it was found idle.
+pub fn lock_for_move(tree: io.Folder, path: Str) -> io.Lock {
+  tree.subfolder(path).lock(wait: 0s, shared: true)
+}
+
+// Makes the folders' new names durable, and only then the loss of their old ones.
+pub fn sync_moves(tree: io.Folder, moves: [Move]) {
+  tree.sync_all(destinations_of(moves))
   tree.sync_all(Set.of(moves.map(move => copy parent_of(move.from))).keys())
+}
+
+fn destinations_of(moves: [Move]) -> List<Text> {
+  Set.of(moves.flat_map(move => ancestors_of(move.to))).keys()
 }
