@@ -25,6 +25,20 @@ pub fn build(
 
   claim never uses file_details.make_hard_link_in except [link]
 
+  // It only creates files, apart from replacing a copy in the store.
+  claim before io.Folder.rename(_, from, replaced) {
+    from == draft and replaced.starts_with("{store}/")
+  }
+
+  claim never uses files except [
+    files.read,
+    io.Folder.make_folders,
+    io.Folder.rename,
+    file_details.make_hard_link_in,
+    write,
+    Record.save,
+  ]
+
   // Each of the variant's files is made.
   claim if succeeds {
     every recipe in recipes.of(variant) { was_made(recipe, recipes) }
@@ -78,7 +92,22 @@ pub fn unshare(tree: io.Folder, at: Str, recipes: Recipes, variant: Variant) {
     }
   }
 
-  claim never uses file_details.make_hard_link_in
+  // It replaces nothing but the record and linked files, which are never results.
+  claim before io.Folder.rename(_, from, replaced) {
+    from == draft
+      and last record.load returned some(found)
+      and (replaced == record.file_name
+        or any file in found.files { file.is_linked and file.input.name == replaced })
+  }
+
+  claim before Record.save(_, _, name) { name == draft }
+  claim never uses files except [
+    files.read,
+    io.Folder.rename,
+    file_details.set_metadata,
+    write,
+    Record.save,
+  ]
 
   folder = tree.subfolder(at)
   var built = record.load(folder) else fail folder.error(record.file_name, :changed)
@@ -142,6 +171,14 @@ fn write(folder: io.Folder, name: Str, recipe: Recipe, mode: Int) -> FileTime {
   claim if succeeds and recipe.edited is none {
     any digest.while_reading returned found { found == recipe.input.digest }
   }
+
+  claim never uses files except [
+    files.read,
+    io.Folder.create_new,
+    io.File.add,
+    io.File.close,
+    file_details.set_metadata,
+  ]
 
   file = folder.create_new(name, replacing: none, mode: mode)
   if recipe.edited is some(contents) {

@@ -49,7 +49,7 @@ pub fn tidy_store(top: io.Folder) {
   for name in folder.list_names() {
     metadata = file_details.metadata_in(folder, name) else continue
     if metadata.links == 1 {
-      folder.remove(name, durable: false)
+      top.remove("{store}/{name}", durable: false)
     } else if (metadata.mode & 0o222) != 0 {
       file_details.set_metadata(folder, name, mode: metadata.mode & 0o555)
     }

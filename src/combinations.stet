@@ -1,5 +1,6 @@
 // Works out which combinations of options a plan permits.
 import ./plan { Ban, Group }
+import ./tree
 
 // One option's label from each group, in the plan's order.
 pub type Combination = List<Text>
@@ -95,6 +96,7 @@ fn any_forbids(bans: [Ban], combination: [Text]) -> Bool {
 pub fn folder_of(combination: [Text]) -> Text {
   // The path spells out its options, so no two combinations have the same one.
   claim if are_names(combination) { result.parts('/') == combination.map(label => label.bytes) }
+  claim if are_names(combination) and combination[0].has('=') { not tree.is_own(result) }
 
   proof splits_back(combination)
   combination.join("/")

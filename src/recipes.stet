@@ -7,6 +7,7 @@ import ./plan { Change, FilePattern, Key, Plan }
 import ./record
 import ./refusal { Refusal }
 import ./sources { Source, Sources, is_executable }
+import ./tree
 
 // All that matters about an input file. Where it came from, and whether it's linked, don't.
 pub data Input { name: Text, digest: Digest, is_executable: Bool }
@@ -44,7 +45,9 @@ pub type Recipes {
     }
   }
 
-  claim every variant in @variants { variant.is_named_by_options() }
+  claim every variant in @variants {
+    variant.is_named_by_options() and not tree.is_own(variant.folder)
+  }
   claim every j in 0..@variants.size {
     every i in 0..j { @variants[i].folder != @variants[j].folder }
   }

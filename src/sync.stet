@@ -2,6 +2,7 @@
 //
 // There's no journal. A folder is only ever moved whole, with its record, to a place where the next
 // survey looks. So after a crash, the next run simply starts from what it finds.
+import file_details
 import io
 import ./builder
 import ./cleanup
@@ -12,13 +13,41 @@ import ./matching { Found, Matching }
 import ./recipes { Recipes }
 import ./steps { Step, parked, steps_for }
 import ./survey { Survey }
-import ./tree { Move, is_retired, move_all, retired, scratch, was_moved }
+import ./tree { Move, is_own, is_retired, move_all, retired, scratch, store, was_moved }
 
 // Returns a line for each folder.
 pub fn run(recipes: Recipes, path: Path) -> List<Text> {
   // What's carried out is what was decided.
   claim before carry_out(work: done) { last decide returned decided and done == decided }
   claim if succeeds { carry_out returned _ }
+
+  // The only folder that's deleted with its contents is the scratch folder. Another only goes in
+  // there if it has just been found unused.
+  claim before io.Folder.remove_tree(_, deleted) { deleted == scratch }
+  claim before io.Folder.rename_new(_, from, to) {
+    if is_own(to) { last condition_of(_, from) returned :unused(_) }
+  }
+
+  // The only files that are deleted singly are in the store.
+  claim before io.Folder.remove(_, deleted) { deleted.starts_with("{store}/") }
+
+  // Nothing else can delete or replace a file.
+  claim never uses files except [
+    files.read,
+    io.Folder.open_or_create,
+    io.Folder.lock,
+    io.Folder.make_folders,
+    io.Folder.sync,
+    io.Folder.sync_all,
+    io.Folder.sync_tree,
+    io.Folder.rename_new,
+    io.Folder.remove_folder_if_empty,
+    io.Folder.remove_tree,
+    io.Folder.remove,
+    file_details.set_metadata,
+    builder.build,
+    builder.unshare,
+  ]
 
   top = io.Folder.open_or_create(path)
   _lock = top.lock()
@@ -44,7 +73,12 @@ pub fn preview(recipes: Recipes, path: Path) -> List<Text> {
 }
 
 // `batch` is the new folder in retired/ for whatever leaves its place in this run.
-data Work { steps: List<Step>, batch: Text, branches: List<Text> }
+type Work { steps: List<Step>, batch: Text, branches: List<Text> }
+  // No step sends a folder to where it could be cleared away.
+  claim is_retired(@batch)
+  claim every step in @steps {
+    if step is :add(variant) | :move(_, variant) { not is_own(variant.folder) }
+  }
 
 fn Work.describe(self) -> List<Text> { @steps.map(step => step.describe(@batch)) }
 

@@ -1,5 +1,6 @@
 // The folder that holds the variants, and the places in it that the program keeps for itself.
 import io
+import ./plan { is_at_or_below }
 import ./refusal { Refusal }
 
 pub const own_folder = ".variants"
@@ -46,6 +47,8 @@ pub fn ancestors_of(path: Str) -> List<Text> {
 }
 
 pub fn is_retired(path: Str) -> Bool { path.starts_with("{retired}/") }
+
+pub spec fn is_own(path: [u8]) -> Bool { is_at_or_below(path, own_folder) }
 
 pub data Move { from: Text, to: Text }
 
