@@ -1,5 +1,7 @@
+import sim
 import server/scenarios { main_host, run_command, write_file }
 import ./machine { exists, metadata, on_machine, sync_to, text_of, tires, with_inputs }
+import ./plan { parse }
 
 test "a linked file that the simulator starts to write is unshared, and results stay"
     with scenarios {
@@ -54,5 +56,65 @@ test "a disk that makes every file executable fails the build" with scenarios {
     result = run_command("plan tree")
     expect result.exit_code == 3 and result.stderr.contains("support")
     expect not exists("tree/tires=soft")
+  })
+}
+
+test "an input that's edited during a run is never built under its old fingerprint" with scenarios {
+  set_time_limit(300s)
+  last_operation = 400
+  options = "option tires=soft\nreplace tires = soft\nset car: kg = 90"
+  with_inputs(() => {
+    machine.write_plan(options)
+    edited = each("base/car", "base/track/mesh", "soft")
+    is_longer = each(true, false)
+    operation = each(1..=last_operation)
+    (run, edit_made) = sim.pause_at_file_operation(
+      operation,
+      1m,
+      () => run_command("plan tree"),
+      _ => write_file(edited, if is_longer { "wing = 10\nkg = 500\n" } else { "kg=" }),
+    )
+
+    if operation == last_operation { expect edit_made is none }  // So no moment was left out.
+    if run.exit_code != 0 {
+      expect run.exit_code == 3 and run.stderr.contains(edited)
+
+      // io calls a file busy if it shrinks while it's being read.
+      expect run.stderr.contains("changed") or (not is_longer and run.stderr.contains("busy"))
+      expect not exists("tree/tires=soft")
+      return
+    }
+
+    built = ["car", "track/mesh", "tires"].map(name => text_of("tree/tires=soft/{name}") else "")
+    if edit_made is not none and built == ["wing = 1\nkg = 90\n", "mesh", "soft"] {
+      expect sync_to(options) == ["add      tires=soft", "remove   tires=soft"]
+    } else {
+      expect sync_to(options) == ["keep     tires=soft"]
+    }
+  })
+}
+
+test "unsharing doesn't hide a write that came after the inspection" with scenarios {
+  with_inputs(() => {
+    _ = sync_to(tires)
+    on_machine(() => {
+      file_details.chmod("tree/tires=soft/track/mesh", 0o644)
+      io.open_to_write("tree/tires=soft/track/mesh").write_at(0, "mush")
+      planned = {
+        plan = parse("{machine.header}writes track/mesh\n{tires}")
+        Recipes(plan, sources.load(plan, ".", "tree"))
+      } catch _ {
+        panic("the plan is valid")
+      }
+
+      top = io.Folder.open_to_edit("tree")
+      tree.prepare(top)
+      expect unshare(top, "tires=soft", planned, planned.variants[0]) fails io.Error {
+        reason: :changed,
+        ..,
+      }
+    })
+
+    expect text_of("tree/tires=soft/track/mesh") == "mush"
   })
 }

@@ -40,6 +40,12 @@ test "a link in the base folder stands for what it leads to" {
   expect problem_with("", "tree") == "race/base/self leads back to a folder above it"
 }
 
+test "a link to nothing is an error, and not an input that's left out" {
+  io.make_folders("race/base")
+  file_details.make_symlink("gone", "race/base/weather")
+  expect problem_with("", "tree") == "race/base/weather: no such file or folder"
+}
+
 test "a file that's missing is named" {
   expect problem_with("set cat.ini: kg = 3", "tree")
     == "line 3: the base folder has no file cat.ini"
