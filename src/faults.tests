@@ -1,7 +1,9 @@
 // Results have to survive a kill, a power failure, a failing disk and a second run at any moment.
 import io
 import server/scenarios { check_concurrent, run_command, write_file }
-import ./machine { exists, metadata, on_machine, sync_to, text_of, with_inputs, write_plan }
+import ./machine {
+  exists, metadata, on_machine, own_files, sync_to, text_of, with_inputs, write_plan,
+}
 
 const before = """
   option kg=a
@@ -72,7 +74,10 @@ test "whatever fails, a new variant appears whole or not at all" with scenarios 
   set_time_limit(300s)
   with_inputs(() => {
     write_plan("option kg=a\nset car: kg = 1")
+    on_machine(() => io.sync_tree("."))
+    mine = own_files([])
     simulate(() => { _ = run_command("plan tree") })
+    expect own_files([]) == mine
     if exists("tree/kg=a") {
       expect text_of("tree/kg=a/car") == car_with(1) and text_of("tree/kg=a/track/mesh") == "mesh"
     }

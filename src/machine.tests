@@ -69,3 +69,15 @@ pub fn text_of(name: Str) -> Text? {
   path = here.inside(name) else panic("it's a plain relative path")
   on_machine(() => if io.exists(path) { some(io.read_text(path)) } else { none })
 }
+
+// Describes all that a run has to leave alone: everything outside the tree, and these files in it.
+pub fn own_files(in_tree: [Text]) -> List<Text> {
+  here: Path = "."
+  names =
+    on_machine(() => io.walk(here, enter: below => below != "tree").map(entry => copy entry.name))
+  (names.filter(name => name != "tree") + in_tree.map(name => "tree/{name}")).map(name => {
+    found = metadata(here.inside(name) else panic("it's a plain relative path"))
+    contents = if found.kind is :file { text_of(name) else "" } else { "" }
+    "{name} {found.mode} {found.links} {found.modified.seconds}.{found.modified.subsecond_nanos} {contents}"
+  })
+}

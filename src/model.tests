@@ -1,7 +1,7 @@
 // Plays a strategist who keeps changing the options, and checks the tree against the spec's words.
 import io
-import server/scenarios { write_file }
-import ./machine { metadata, on_machine, sync_to, text_of, with_inputs }
+import server/scenarios { run_command, write_file }
+import ./machine { metadata, on_machine, own_files, sync_to, text_of, with_inputs }
 
 type Name = a | b | c
 type Small = Int where 1 <= it <= 3
@@ -11,16 +11,21 @@ type Action =
   | drop(Name)
   | toggle_weather
   | toggle_ban
+  | toggle_writes
   | resurface(Small)
   | simulate_in(Size)
   | edit_and_simulate_in(Size)
 
 type Actions = List<Action> where it.size <= 10
 
+// The user's own files in the tree.
+const notes: List<Text> = ["notes", "load=z/notes", "retired/notes", "retired/1/notes"]
+
 data Model {
   loads: Map<Name, Int> = Map.of_pairs([(:a, 1), (:b, 2)]),
   has_weather: Bool = false,
   bans_a_in_rain: Bool = false,
+  writes_mesh: Bool = false,
   surface: Int = 1,
   sound_runs: List<Text> = [],  // the inputs of each run that wasn't edited by hand
   run_count: Int = 0,
@@ -28,6 +33,7 @@ data Model {
 
 fn Model.options(self) -> Text {
   var text = ""
+  if @writes_mesh { text.add("writes track/mesh\n") }
   for name, kg in @loads { text.add("option load={name}\nset car: kg = {kg}\n") }
   if @has_weather {
     text.add("option sky=dry\noption sky=rain\nset car: wing = 2\n")
@@ -79,6 +85,7 @@ fn Model.act(edit self, action: Action) {
     :drop(name) => if @loads.size > 1 { _ = @loads.swap_remove(name) }
     :toggle_weather => @has_weather = not @has_weather
     :toggle_ban => @bans_a_in_rain = not @bans_a_in_rain
+    :toggle_writes => @writes_mesh = not @writes_mesh
     :resurface(surface) => @surface = surface
     :simulate_in(choice) => @simulate_in(choice, edits_first: false)
     :edit_and_simulate_in(choice) => @simulate_in(choice, edits_first: true)
@@ -87,7 +94,12 @@ fn Model.act(edit self, action: Action) {
 
 fn Model.sync_and_check(self) {
   write_file("base/track/mesh", "surface {@surface}")
-  _ = sync_to(@options())
+  machine.write_plan(@options())
+  mine = own_files(notes)
+  outcome = run_command("plan tree")
+  expect outcome.stderr == "" and outcome.exit_code == 0
+  expect own_files(notes) == mine
+
   names = on_machine(() => io.walk("tree", enter: _ => true).map(entry => copy entry.name))
   variants = @variants()
 
@@ -100,7 +112,12 @@ fn Model.sync_and_check(self) {
   here: Path = "tree"
   for (folder, inputs) in variants {
     expect inputs_in(folder) == inputs
-    expect metadata(here.inside("{folder}/laps") else panic("it's a plain path")).links == 1
+    for name in ["laps", "track/cache", "track/mesh"] {
+      file = metadata(here.inside("{folder}/{name}") else panic("it's a plain path"))
+      may_be_shared = name == "track/mesh" and not @writes_mesh
+      expect file.links == 1 or (may_be_shared and file.mode == 0o444)
+    }
+
     match text_of("tree/{folder}/result") {
       some(result) => expect result == inputs and text_of("tree/{folder}/laps") == "58"
       none => expect text_of("tree/{folder}/laps") == ""
@@ -116,6 +133,8 @@ test "results are kept exactly where the inputs are the same" (actions: Actions)
   set_time_limit(120s)
   with_inputs(() => {
     var model = Model {}
+    _ = sync_to("option load=z\noption sky=dry")
+    for name in notes { write_file("tree/{name}", "mine") }
     model.sync_and_check()
     model.simulate_in(0, edits_first: false)
     for action in actions {
