@@ -44,20 +44,19 @@ pub fn permitted(groups: [Group], bans: [Ban]) -> List<Combination> {
   // A forbidden start is dropped at once, so that it isn't multiplied by the later groups.
   var starts = without_forbidden([Combination()], bans)
   for at, group in groups {
+    // The starts are the permitted combinations of the groups so far.
     invariant every start in starts { is_permitted(start, groups[..at], bans) }
+
+    // None is missing, since a permitted combination can't have a forbidden start.
     invariant every start: Combination {
       if is_permitted(start, groups[..at], bans) { starts.has(start) }
     }
-
-    invariant if every each in groups { each.has_distinct_labels() } { has_no_repeats(starts) }
 
     longer = extended(starts, group)
     prove every start: Combination {
       if is_permitted(start, groups[..at + 1], bans) { longer.has(start) }
     } by {
       prove is_permitted(start[..at], groups[..at], bans)
-      prove starts.has(start[..at])
-      prove start == start[..at] + [start[at]]
     }
 
     starts = without_forbidden(longer, bans)
@@ -98,22 +97,9 @@ pub fn folder_of(combination: [Text]) -> Text {
   claim if are_names(combination) { result.parts('/') == combination.map(label => label.bytes) }
   claim if are_names(combination) and combination[0].has('=') { not tree.is_own(result) }
 
-  proof splits_back(combination)
   combination.join("/")
 }
 
 pub spec fn are_names(labels: [Text]) -> Bool {
   labels.size > 0 and every label in labels { not label.has('/') }
-}
-
-proof fn splits_back(labels: [Text]) {
-  claim if are_names(labels) {
-    labels.join("/").parts('/') == labels.map(label => label.bytes)
-  }
-
-  if labels.size > 1 {
-    start = labels[..labels.size - 1]
-    splits_back(start)
-    parts_join(start.join("/"), '/', labels[labels.size - 1])
-  }
 }

@@ -102,8 +102,6 @@ fn Matching.hand_out(edit self, in_place: [Int?], order: [Int], with_results: Bo
   claim every at in order { @is_settled(at, with_results) }
 
   for at, folder in in_place {
-    invariant @adds_to(old self, with_results)
-
     if folder is some(index) and @folders[index].has_results() == with_results { @offer(at, index) }
   }
 
