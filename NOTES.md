@@ -7,6 +7,11 @@
   file that the simulator writes too. Nor can it tell a finished run from one that crashed.
 - **What is a setting?** The spec names no format. It's taken to be a `key = value` line in a text
   file, under an optional `[section]`. A file in any other format can be replaced whole.
+- **May `writes` name a file that the simulator creates?** It's refused, since such a line can't be
+  told from a misspelled one, and isn't needed.
+- **Which folders in the tree are mine?** There's no index, so rule 6 goes by what's found. One with
+  `=` in its name and a `.variant` file is taken for a variant, even if it's my own copy of one. An
+  empty one with `=` in its name, or an empty retired/N, is taken for a leftover and removed.
 - **Is the simulator an input?** Only if it's in the base folder.
 
 ## Rules that must always hold

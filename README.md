@@ -50,19 +50,56 @@ failure or a crash, just run it again.
   took 19 s to build and 7 s to check, in 15 MB of memory.
 
 ## What's proved
-- No combination that's listed for building matches a `forbid` line.
-- Building a variant never links a file that `writes` covers. Matching the patterns is only tested.
-- Nothing is written until the check for conflicts has passed, and a dry run only reads and locks.
-  That check's comparison finds a disagreement exactly when two of the values that it's given for
-  one setting differ. Gathering those values, and reporting what it finds, are only tested.
-- A variant is only matched with a folder that was found unaltered, and whose inputs have the same
-  SHA-256 fingerprint as its own. No folder is matched with two variants. Working out fingerprints,
-  noticing altered inputs and making the moves are only tested.
+The proofs are about the plan as it was parsed, the base folder as it was listed, and the file
+operations that one run asks for, by the paths that it gives them. They don't rule out a panic. What
+they say is done holds for a run that succeeds. The numbers are those of the rules in NOTES.md.
+
+1. **Written files aren't shared.** Every `writes` line of an accepted plan covers something in the
+   base. It always covers the path that it spells, and all below it. A new variant never links a
+   file that's covered. In a folder that's kept, renamed or restored, each such file that its record
+   lists as linked is replaced. Matching globs, and that the replacement is a true copy, are only
+   tested.
+2. **Conflicts come first.** Nothing is written if two changes of any permitted combination clash:
+   two `set`s, two `replace`s, or a `replace` and a `set`. A clash is only reported if there is one.
+   In an accepted plan, no `set`'s value is dropped for another's. Finding and changing a value in a
+   settings file, and the wording of the report, are only tested.
+3. **Results stay only with the same inputs.**
+   - A variant's fingerprint covers every folder of the base, and the path, SHA-256 and executable
+     bit of every file, after its options. Two that differ in any of those have different
+     fingerprints, unless SHA-256 collides. A new folder's record lists exactly those inputs.
+   - A variant is only matched with a folder whose record has its fingerprint, and each of whose
+     files passed the checks for changes, apart from its own copies of what `writes` covers. No
+     folder is matched twice.
+   - Each matched folder is moved to its variant's path, if it isn't there already.
+   - The checks themselves (kind, time, executable bit and contents), hashing files, the cache of
+     hashes, reading a record back and the order of the moves are only tested.
+4. **Results follow their inputs, and aren't deleted.**
+   - Unaltered results are only left over if every variant with their inputs has other results.
+   - A run deletes only empty folders, files in .variants/store, and .variants/scratch. A folder is
+     only moved into .variants if the latest inspection was of that folder and found it unused: it
+     had no new names, and every file passed the checks above.
+   - In an existing folder, a run replaces only the record and the files that it lists as linked.
+   - Noticing new names, and that no result arrives between the inspection and the move, are only
+     tested.
+5. **One folder for each permitted combination.** The variants are exactly the permitted
+   combinations, each with a path of its own that spells out its options. Each is given a folder, and
+   every other live folder that was found is moved to retired/. Finding the folders is only tested.
+
+A dry run only reads and locks.
+
+## What's checked as it runs
+- The limits in package.stet deny any write outside TREE (rule 6).
+- Each file is hashed again as it's copied, and the run fails if it has changed since it was read.
 
 ## What's only tested
-- Every permitted combination gets a folder, and as many results are kept as can be. Both are
-  compared with plain models.
+- Parsing the plan, listing the base folder, and that each operation starts from the right folder.
+  Whole runs are compared with a plain model of the spec.
 - No result is lost at a kill, a power failure or a disk error, and two runs at once take turns.
   These are simulated, and the scripts in test/ also kill the real program.
-- A file that stops being linked is unshared, your own files are left alone, and a folder that's in
+- A simulator under `flock` keeps its result at whatever moment its folder is being removed, and an
+  input that's edited at any moment of a build never passes for the old one.
+- Your own files are left alone (rule 6), the tree can't overlap its inputs, and a folder that's in
   use isn't moved.
+
+Nothing can check that `writes` lists all that the simulator changes. A linked file that you leave
+out is only protected by being read-only. Nor does a run notice hard links that you make yourself.
