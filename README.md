@@ -92,8 +92,9 @@ A dry run only reads and locks.
 - Each file is hashed again as it's copied, and the run fails if it has changed since it was read.
 
 ## What's only tested
-- Parsing the plan, listing the base folder, and that each operation starts from the right folder.
-  Whole runs are compared with a plain model of the spec.
+- That a sound plan is accepted, and that linked files really are shared and read-only.
+- Parsing the plan, reading the base folder's names and modes, and that each operation starts from
+  the right folder. Whole runs are compared with a plain model of the spec.
 - No result is lost at a kill, a power failure or a disk error, and two runs at once take turns.
   These are simulated, and the scripts in test/ also kill the real program.
 - A simulator under `flock` keeps its result at whatever moment its folder is being removed, and an

@@ -42,7 +42,13 @@ spec fn implied_values(
 ) -> [List<u8>] {
   :replace(written) = replace.action else return []
   values = values_in(sources.replacements.get(written), key, sources)
-  is_set_again = any own in changes { own.option == replace.option and own.sets(replace.file, key) }
+  is_set_again = any own in changes {
+    own.option == replace.option
+      and own.file == replace.file
+      and own.action is :set(own_key, _)
+      and own_key == key
+  }
+
   if is_set_again or values == values_in(sources.files.get(replace.file), key, sources) {
     []
   } else {

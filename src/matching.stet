@@ -50,8 +50,10 @@ pub fn Matching.new(variants: [Variant], folders: [Found]) -> Matching {
   // Results are only left over if every variant with their inputs has been given other results.
   claim every index, folder in folders {
     every at, variant in variants {
-      if folder.has_results() and not result.is_taken[index] and has_inputs_of(folder, variant) {
-        result.chosen[at] is some(other) and folders[other].has_results()
+      if folder.condition is :has_results(_)
+          and not result.is_taken[index]
+          and has_inputs_of(folder, variant) {
+        result.chosen[at] is some(other) and folders[other].condition is :has_results(_)
       }
     }
   }

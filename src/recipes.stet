@@ -149,13 +149,17 @@ fn linked_files(plan: Plan, names: [Text]) -> Set<Text> {
     every name in result { not plan.is_written(name) }
   }
 
+  claim every pattern in plan.links {
+    every name in names {
+      if succeeds and pattern.covers(name) and not plan.is_written(name) { result.has(name) }
+    }
+  }
+
   var linked = Set<Text>()
   for pattern in plan.links {
     covered = names.filter(name => pattern.covers(name))
     if covered.is_empty() { fail Refusal.at_line(pattern.line, "`link` matches no file") }
-    for name in covered {
-      if not plan.is_written(name) { linked.add(name) }
-    }
+    linked.extend(covered.filter(name => not plan.is_written(name)))
   }
 
   linked

@@ -46,7 +46,11 @@ pub fn ancestors_of(path: Str) -> List<Text> {
   ancestors
 }
 
-pub fn is_retired(path: Str) -> Bool { path.starts_with("{retired}/") }
+pub fn is_retired(path: Str) -> Bool {
+  claim result == (is_at_or_below(path, retired) and path != retired)
+
+  path.starts_with("{retired}/")
+}
 
 pub spec fn is_own(path: [u8]) -> Bool { is_at_or_below(path, own_folder) }
 
