@@ -128,3 +128,14 @@ test "a folder that has lost its record is the user's" with scenarios {
     expect has_run("tires=soft", "soft")
   })
 }
+
+test "another tree inside this one keeps its results" with scenarios {
+  with_inputs(() => {
+    _ = sync_to(tires)
+    expect run_command("plan tree/track=monza").exit_code == 0
+    write_file("tree/track=monza/tires=soft/time", "1:21")
+
+    expect sync_to(tires) == ["keep     tires=soft", "keep     tires=hard"]
+    expect text_of("tree/track=monza/tires=soft/time") == "1:21"
+  })
+}
