@@ -1,6 +1,8 @@
 // What happens to a tree when its plan or its inputs change.
 import server/scenarios { remove_file, run_command, write_file }
-import ./machine { exists, fuel, refused, sync_to, text_of, tires, with_inputs, write_plan }
+import ./machine {
+  exists, fuel, on_machine, own_files, refused, sync_to, text_of, tires, with_inputs, write_plan,
+}
 
 // Builds a folder for each tire, and plays the simulator in both.
 fn with_finished_runs(scene: fn()) {
@@ -137,5 +139,37 @@ test "another tree inside this one keeps its results" with scenarios {
 
     expect sync_to(tires) == ["keep     tires=soft", "keep     tires=hard"]
     expect text_of("tree/track=monza/tires=soft/time") == "1:21"
+  })
+}
+
+// Describes everything in a folder of the tree.
+fn contents_of(place: Str) -> List<Text> {
+  entries = on_machine(() => io.Folder.open_to_read("tree").walk(place, enter: _ => true))
+  own_files(entries.map(entry => "{place}/{entry.name}")).filter(line => line.starts_with("tree/"))
+}
+
+test "wherever another tree is, a run changes nothing in it" with scenarios {
+  with_inputs(() => {
+    _ = sync_to(tires)
+    place =
+      each("monza", "fuel=light", "fuel=light/year=1", "fuel=none", "retired/1", "retired/1/a=b")
+    write_plan(each(tires, fuel))
+    expect run_command("plan tree/{place}").exit_code == 0
+    before = contents_of(place)
+
+    // The last two need fuel=light as a variant, and as a folder above some.
+    (options, in_the_way) = each(
+      ("{tires}", false),
+      ("{fuel}", place.starts_with("fuel=light")),
+      ("{fuel}{tires}", place == "fuel=light"),
+    )
+    write_file("outer", machine.header + options)
+    result = run_command("outer tree")
+    expect contents_of(place) == before
+    if in_the_way {
+      expect result == refused("{place} is in the way: move it out of the tree")
+    } else {
+      expect result.exit_code == 0
+    }
   })
 }
