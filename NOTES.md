@@ -47,7 +47,7 @@
 - A late `writes` line brings back results that were retired because the simulator changed that
   file, unless the file was linked then.
 - Anything in the tree that isn't in a variant's folder is left alone. If it's where a variant has to
-  go, the run is refused.
+  go, the run is refused. That includes another tree.
 - A run waits for any other on the same tree, and for anyone who holds `flock` on the tree.
 - Linked files are read-only, which doesn't stop root. If one is written anyway, the next run retires
   every variant that shared it. The base folder isn't affected.

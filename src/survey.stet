@@ -36,7 +36,13 @@ fn Survey.visit(edit self, top: io.Folder, path: Str, entry: io.Entry) {
 }
 
 fn Survey.visit_branch(edit self, top: io.Folder, path: Str) {
-  for entry in top.list(path) { @visit(top, "{path}/{entry.name}", entry) }
+  entries = top.list(path)
+  if entries.any(entry => entry.name == own_folder) {
+    @strays.push(path)  // It's another tree, whose variants belong to another plan.
+    return
+  }
+
+  for entry in entries { @visit(top, "{path}/{entry.name}", entry) }
   @branches.push(path)
 }
 
