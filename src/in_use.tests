@@ -1,3 +1,4 @@
+import file_details
 import server/scenarios { run_command, write_file }
 import ./machine { exists, fuel, on_machine, refused, sync_to, tires, with_inputs, write_plan }
 
@@ -23,5 +24,19 @@ test "so does a file that's being written, unless its folder stays" with scenari
     write_plan(fuel)
     expect run_command("plan tree") == refused("tires=soft is in use: out/log is open for writing")
     expect sync_to("{tires}option tires=wet").size == 3
+  })
+}
+
+test "a linked file isn't swapped for a copy while the simulator has it open" with scenarios {
+  with_inputs(() => {
+    _ = sync_to("option tires=hard")
+    _mesh = on_machine(() => {
+      file_details.chmod("tree/tires=hard/track/mesh", 0o644)
+      io.open_to_write("tree/tires=hard/track/mesh")
+    })
+
+    write_plan("writes track/mesh\noption tires=hard")
+    expect run_command(each("plan tree", "-n plan tree"))
+      == refused("tires=hard is in use: track/mesh is open for writing")
   })
 }
