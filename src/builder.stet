@@ -3,10 +3,11 @@ import file_details
 import io
 import system { FileTime }
 import ./digest
+import ./in_use
 import ./recipes { Input, Recipe, Recipes, Variant, inputs_of }
 import ./record { BuiltFile, Record }
 import ./sources { is_executable }
-import ./tree { scratch, store }
+import ./tree { lock_for_move, scratch, store }
 
 const draft = "{scratch}/draft"
 
@@ -98,6 +99,13 @@ pub fn unshare(tree: io.Folder, at: Str, recipes: Recipes, variant: Variant) {
       and last record.load returned some(found)
       and (replaced == record.file_name
         or any file in found.files { file.is_linked and file.input.name == replaced })
+  }
+
+  // It doesn't do that under a running simulator.
+  claim before io.Folder.rename(_, _, _) {
+    lock_for_move(_, at) returned _
+      and last in_use.check_idle(_, checked) returned _
+      and checked.has(at)
   }
 
   claim before Record.save(_, _, name) { name == draft }

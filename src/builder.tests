@@ -118,3 +118,38 @@ test "unsharing doesn't hide a write that came after the inspection" with scenar
     expect text_of("tree/tires=soft/track/mesh") == "mush"
   })
 }
+
+// Saves a new mesh under flock, as README.md asks, and returns whether it got to.
+fn rubber_in(path: Path) -> Bool {
+  on_machine(() => {
+    if not io.exists(path) { return false }
+    folder = io.Folder.open_to_edit(path)
+    _lock = folder.lock(wait: 0s) catch io.Error { reason: :busy, .. } { return false }
+    folder.save("track/next", "rubbered in")
+    folder.rename("track/next", "track/mesh")
+    true
+  })
+}
+
+test "unsharing loses no result, at whatever moment it's written" with scenarios {
+  set_time_limit(300s)
+  last_operation = 400
+  with_inputs(() => {
+    _ = sync_to("option tires=hard")
+    name = each("hard", "white")
+    machine.write_plan("writes track/mesh\noption tires={name}")
+    operation = each(1..=last_operation)
+    (_, has_written) = sim.pause_at_file_operation(
+      operation,
+      1m,
+      () => run_command("plan tree"),
+      _ => rubber_in("tree/tires=hard"),
+    )
+
+    if operation == last_operation { expect has_written is none }  // So no moment was left out.
+    mesh = text_of("tree/retired/1/tires=hard/track/mesh")
+      else text_of("tree/tires=hard/track/mesh")
+      else text_of("tree/tires={name}/track/mesh")
+    expect mesh == if has_written == true { "rubbered in" } else { "mesh" }
+  })
+}
