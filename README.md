@@ -43,7 +43,8 @@ failure or a crash, just run it again.
 | `remove` | No variant needs a folder that's still just as it was built. |
 
 - **Start the simulator under `flock FOLDER`,** as above. A run is refused if a folder that has to
-  move is locked or has a file open for writing. It can't notice a simulator that does neither.
+  move, or to have a link replaced by a copy, is locked or has a file open for writing. It can't
+  notice a simulator that does neither.
 - **Keep files' times if you copy a tree,** as `cp -a`, `rsync -aH` and `tar` do. An input with a new
   time counts as changed. Leave the `.variant` file in each folder, which lists its inputs.
 - Every run reads all the inputs again. With a 2 GB linked file and 20 small ones, 10,000 variants

@@ -7,7 +7,7 @@ import ./in_use
 import ./recipes { Input, Recipe, Recipes, Variant, inputs_of }
 import ./record { BuiltFile, Record }
 import ./sources { is_executable }
-import ./tree { lock_for_move, scratch, store }
+import ./tree { lock_for_change, scratch, store }
 
 const draft = "{scratch}/draft"
 
@@ -103,7 +103,7 @@ pub fn unshare(tree: io.Folder, at: Str, recipes: Recipes, variant: Variant) {
 
   // It doesn't do that under a running simulator.
   claim before io.Folder.rename(_, _, _) {
-    lock_for_move(_, at) returned _
+    lock_for_change(_, at) returned _
       and last in_use.check_idle(_, checked) returned _
       and checked.has(at)
   }
@@ -111,6 +111,7 @@ pub fn unshare(tree: io.Folder, at: Str, recipes: Recipes, variant: Variant) {
   claim before Record.save(_, _, name) { name == draft }
   claim never uses files except [
     files.read,
+    io.Folder.lock,
     io.Folder.rename,
     file_details.set_metadata,
     write,
@@ -118,8 +119,12 @@ pub fn unshare(tree: io.Folder, at: Str, recipes: Recipes, variant: Variant) {
   ]
 
   folder = tree.subfolder(at)
-  var built = record.load(folder) else fail folder.error(record.file_name, :changed)
-  if built.files.all(file => not file.is_linked or recipes.is_linked(file.input.name)) { return }
+  var built = record.load_again(folder)
+  if not has_unwanted_links(built, recipes) { return }
+
+  // A simulator would go on writing to the old file, or have its new one overwritten.
+  in_use.check_idle(tree, [at])
+  _lock = lock_for_change(tree, at)
 
   by_name = Map.of(recipes.of(variant), recipe => (copy recipe.input.name, copy recipe))
   for edit file in built.files {
@@ -138,6 +143,14 @@ pub fn unshare(tree: io.Folder, at: Str, recipes: Recipes, variant: Variant) {
   // It's written elsewhere, because a leftover temporary file here would look like a result.
   built.save(tree, draft)
   tree.rename(draft, record.file_name, into: folder)
+}
+
+pub fn needs_unsharing(tree: io.Folder, at: Str, recipes: Recipes) -> Bool {
+  has_unwanted_links(record.load_again(tree.subfolder(at)), recipes)
+}
+
+fn has_unwanted_links(built: Record, recipes: Recipes) -> Bool {
+  built.files.any(file => file.is_linked and not recipes.is_linked(file.input.name))
 }
 
 // A copy can always be written by its owner, even if the base folder is kept read-only.

@@ -5,7 +5,7 @@ import ./digest
 import ./inspection { condition_of }
 import ./plan { Plan }
 import ./survey { Survey }
-import ./tree { Move, lock_for_move, scratch, store, sync_moves }
+import ./tree { Move, lock_for_change, scratch, store, sync_moves }
 
 // Deletes these retired folders, and returns those that it spared because they're no longer unused.
 pub fn remove_unused(
@@ -19,7 +19,7 @@ pub fn remove_unused(
   for index, path in paths {
     // Building may have taken a long time, and a simulator may have run here meanwhile. The lock
     // keeps another from starting between this check and the move.
-    _lock = lock_for_move(top, path)
+    _lock = lock_for_change(top, path)
     if condition_of(top, path, plan, Set(), edit digests) is not :unused(_) {
       spared.push(path)
       continue

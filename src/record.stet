@@ -28,3 +28,8 @@ pub fn load(folder: io.Folder) -> Record? {
   saved = folder.read(file_name)
   json.decode_saved<Record>(saved) catch _ { none }
 }
+
+// For a folder whose record was sound when it was inspected.
+pub fn load_again(folder: io.Folder) -> Record {
+  load(folder) else fail folder.error(file_name, :changed)
+}

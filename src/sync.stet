@@ -84,6 +84,10 @@ fn Work.describe(self) -> List<Text> { @steps.map(step => step.describe(@batch))
 
 fn Work.leaving(self) -> List<Text> { @steps.filter_map(step => copy step.leaving()?.path) }
 
+fn Work.staying(self) -> List<Text> {
+  @steps.filter_map(step => if step is :keep(found, _) { some(copy found.path) } else { none })
+}
+
 fn decide(top: io.Folder, recipes: Recipes, edit digests: digest.Cache) -> Work {
   // The steps come from matching all the variants with all the folders that were surveyed.
   claim if succeeds {
@@ -111,7 +115,8 @@ fn decide(top: io.Folder, recipes: Recipes, edit digests: digest.Cache) -> Work 
     branches: survey.branches,
   }
 
-  in_use.check_idle(top, work.leaving())
+  changed_in_place = work.staying().filter(path => builder.needs_unsharing(top, path, recipes))
+  in_use.check_idle(top, work.leaving() + changed_in_place)
   work
 }
 

@@ -79,7 +79,7 @@ pub fn move_all(tree: io.Folder, moves: [Move]) {
 
   tree.sync_all(destinations)
   for move in moves {
-    _lock = lock_for_move(tree, move.from)
+    _lock = lock_for_change(tree, move.from)
     tree.rename_new(move.from, move.to, durable: false)
   }
 
@@ -87,7 +87,7 @@ pub fn move_all(tree: io.Folder, moves: [Move]) {
 }
 
 // This fails if a simulator has locked the folder since it was found idle.
-pub fn lock_for_move(tree: io.Folder, path: Str) -> io.Lock {
+pub fn lock_for_change(tree: io.Folder, path: Str) -> io.Lock {
   tree.subfolder(path).lock(wait: 0s, shared: true)
 }
 
