@@ -1,4 +1,5 @@
 // What happens to a tree when its plan or its inputs change.
+import file_details
 import server/scenarios { remove_file, run_command, write_file }
 import ./machine {
   exists, fuel, on_machine, own_files, refused, sync_to, text_of, tires, with_inputs, write_plan,
@@ -171,5 +172,24 @@ test "wherever another tree is, a run changes nothing in it" with scenarios {
     } else {
       expect result.exit_code == 0
     }
+  })
+}
+
+// Makes `to` another name for `from`, as `cp -al` and tools that merge duplicates do.
+fn hard_link(from: Str, to: Str) {
+  on_machine(() => {
+    here = io.Folder.open_to_edit(".")
+    here.remove(to)
+    file_details.make_hard_link_in(here, from, to)
+  })
+}
+
+test "two variants whose written files have been merged aren't passed as sound" with scenarios {
+  with_inputs(() => {
+    _ = sync_to(tires)
+    hard_link("tree/tires=soft/laps", "tree/tires=hard/laps")
+    result = run_command("plan tree")
+    expect result.exit_code == 1
+    for name in ["soft", "hard"] { expect result.stderr.contains("tires={name}/laps") }
   })
 }
