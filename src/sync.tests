@@ -193,3 +193,35 @@ test "two variants whose written files have been merged aren't passed as sound" 
     for name in ["soft", "hard"] { expect result.stderr.contains("tires={name}/laps") }
   })
 }
+
+test "no variant gets a folder whose written file has a name anywhere else" with scenarios {
+  with_finished_runs(() => {
+    folder = each("tires=soft", "retired/1/tires=soft")
+    if folder != "tires=soft" { _ = sync_to("option tires=hard") }
+    file = "{folder}/{each("laps", "track/cache")}"
+    other = each("tree/tires=hard/out/copy", "tree/copy", "copy")
+    hard_link("tree/{file}", "tree/{folder}/out/checkpoint")
+    hard_link("tree/{file}", other)
+
+    options = tires.replace("tires=soft", each("tires=soft", "tires=red"))
+    write_plan(options)
+    for command in ["-n plan tree", "plan tree"] {
+      expect run_command(command) == refused(
+        "{file} is written by the simulator, but has a hard link outside its variant: make one a copy"
+      )
+    }
+
+    // A second name in its own folder does no harm, and nor does one for a file that's only read.
+    on_machine(() => io.Folder.open_to_edit(".").remove(other))
+    hard_link("tree/{folder}/car", "car")
+    expect sync_to(options)[0].ends_with("(has results)")
+  })
+}
+
+test "retired results may be merged" with scenarios {
+  with_finished_runs(() => {
+    _ = sync_to("option kg=1\nset car: kg = 1")
+    hard_link("tree/retired/1/tires=soft/laps", "tree/retired/1/tires=hard/laps")
+    expect sync_to("option kg=1\nset car: kg = 1") == ["keep     kg=1"]
+  })
+}
