@@ -51,5 +51,7 @@
 - A run waits for any other on the same tree, and for anyone who holds `flock` on the tree.
 - Linked files are read-only, which doesn't stop root. If one is written anyway, the next run retires
   every variant that shared it. The base folder isn't affected.
+- A run is refused while a variant's copy of a `writes` file has a hard link outside that variant,
+  as after `cp -al` or merging duplicates. Folders that stay in retired/ may be merged.
 - A folder that gets results while a run is about to remove it stays in retired/, and the run prints
   a `spare` line for it.

@@ -104,4 +104,5 @@ A dry run only reads and locks.
   use isn't moved.
 
 Nothing can check that `writes` lists all that the simulator changes. A linked file that you leave
-out is only protected by being read-only. Nor does a run notice hard links that you make yourself.
+out is only protected by being read-only. A run notices hard links that you make to a `writes` file,
+but not those to a file that the simulator created.

@@ -76,7 +76,7 @@ spec fn were_found_unaltered(files: [BuiltFile], plan: Plan) -> Bool {
 }
 
 // A change to a linked file may have come from another variant, whatever the plan says now.
-fn may_change(file: BuiltFile, plan: Plan) -> Bool {
+pub fn may_change(file: BuiltFile, plan: Plan) -> Bool {
   not file.is_linked and plan.is_written(file.input.name)
 }
 
@@ -107,6 +107,6 @@ fn has_new_names(folder: io.Folder, built: Record) -> Bool {
 }
 
 // Returns none if it's missing, or if a folder above it has been replaced.
-fn metadata_at(folder: io.Folder, name: Str) -> Metadata? {
+pub fn metadata_at(folder: io.Folder, name: Str) -> Metadata? {
   file_details.metadata_in(folder, name) catch io.Error { reason: :link | :not_folder, .. } { none }
 }

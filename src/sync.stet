@@ -7,6 +7,7 @@ import io
 import ./builder
 import ./cleanup
 import ./digest
+import ./hard_links
 import ./in_use
 import ./inspection { condition_of }
 import ./matching { Found, Matching }
@@ -88,6 +89,13 @@ fn Work.staying(self) -> List<Text> {
   @steps.filter_map(step => if step is :keep(found, _) { some(copy found.path) } else { none })
 }
 
+fn Work.reused(self) -> List<Text> {
+  @steps.filter_map(step => match step {
+    :keep(found, _) | :move(found, _) => some(copy found.path)
+    :add(_) | :retire(_) | :remove(_) => none
+  })
+}
+
 fn decide(top: io.Folder, recipes: Recipes, edit digests: digest.Cache) -> Work {
   // The steps come from matching all the variants with all the folders that were surveyed.
   claim if succeeds {
@@ -115,6 +123,7 @@ fn decide(top: io.Folder, recipes: Recipes, edit digests: digest.Cache) -> Work 
     branches: survey.branches,
   }
 
+  hard_links.check_unshared(top, work.reused(), recipes.plan)
   changed_in_place = work.staying().filter(path => builder.needs_unsharing(top, path, recipes))
   in_use.check_idle(top, work.leaving() + changed_in_place)
   work

@@ -1,0 +1,36 @@
+// Notices sharing that the program didn't make, as by `cp -al` or a tool that merges duplicates.
+import io
+import ./inspection { may_change, metadata_at }
+import ./plan { Plan }
+import ./record
+import ./refusal { Refusal }
+
+// Refuses if, in any of these folders, a copy of an input that the simulator writes also has a name
+// outside that folder. It isn't just copied again, since another variant may have written it.
+pub fn check_unshared(top: io.Folder, paths: [Text], plan: Plan) {
+  var reasons = List<Text>()
+  for path in paths {
+    folder = top.subfolder(path)
+    for file in record.load_again(folder).files {
+      name = file.input.name
+      if may_change(file, plan) and has_name_outside(folder, name) {
+        reasons.push(
+          "{path}/{name} is written by the simulator, but has a hard link outside its variant: make one a copy"
+        )
+      }
+    }
+  }
+
+  if not reasons.is_empty() { fail Refusal { reasons } }
+}
+
+fn has_name_outside(folder: io.Folder, name: Str) -> Bool {
+  file = metadata_at(folder, name) else return false
+  if file.kind is not :file or file.links == 1 { return false }
+
+  // The simulator may have made links of its own, such as to a checkpoint.
+  inside = folder
+    .walk(enter: _ => true)
+    .count(entry => entry.stat.device == file.device and entry.stat.inode == file.inode)
+  file.links > inside
+}
