@@ -33,6 +33,10 @@ test "keeps line endings, a byte-order mark and other encodings" {
     == concat([latin, "a=2"])
 }
 
+test "a lone CR ends a line" {
+  expect changed("kg = 50\rwing = 1\r", "", "kg", "90") == "kg = 90\rwing = 1\r"
+}
+
 test "finds every line that has a key" {
   expect values_of("[s]\na = 1\n[t]\na = 2\n[s]\na = x=y", key("s", "a")).map(v => v.utf8_lossy())
     == ["1", "x=y"]
