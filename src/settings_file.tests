@@ -37,6 +37,14 @@ test "a lone CR ends a line" {
   expect changed("kg = 50\rwing = 1\r", "", "kg", "90") == "kg = 90\rwing = 1\r"
 }
 
+test "however each line ends, only the one value changes" {
+  lines = ["a = 1", "# a = 0", "b = 2", "[s]", "a = 3"]
+  contents = lines.map(line => "{line}{each("\n", "\r\n", "\r")}").join("")
+  for (section, name, value) in [("", "a", "1"), ("", "b", "2"), ("s", "a", "3")] {
+    expect changed(contents, section, name, "new") == contents.replace(value, "new")
+  }
+}
+
 test "finds every line that has a key" {
   expect values_of("[s]\na = 1\n[t]\na = 2\n[s]\na = x=y", key("s", "a")).map(v => v.utf8_lossy())
     == ["1", "x=y"]
