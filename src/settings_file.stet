@@ -8,6 +8,7 @@ data Place { start: Size, end: Size }
 
 const byte_order_mark = "\u{feff}"
 const blank = ascii_set(" \t")
+const line_break = ascii_set("\r\n")
 
 pub fn SettingsFile.new(take contents: List<u8>) -> SettingsFile {
   places = places_in(contents)
@@ -55,7 +56,8 @@ fn places_in(contents: [u8]) -> Map<Key, List<Place>> {
   var next_line: Size = if contents.starts_with(byte_order_mark) { byte_order_mark.size } else { 0 }
   while next_line < contents.size {
     line_start = next_line
-    line_end = line_start + contents[line_start..].find_or_end('\n')
+    rest = contents[line_start..]
+    line_end = line_start + (rest.find_in(line_break) else rest.size)
     next_line = line_end + 1
     line = contents[line_start..line_end]
     statement = line.trim()
