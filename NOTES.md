@@ -35,8 +35,8 @@
 - A `replace` counts as setting each value in which its file differs from the base's, so another
   option's `set` can conflict with it.
 - `replace` and `set` only change what's there: the file has to be in the base, and the key on
-  exactly one line. A value runs to the end of its line, so it includes any comment there. A line
-  ends at LF, CR LF or CR.
+  exactly one line. A value runs to the end of its line, so it includes any comment there.
+- A line of the plan or of a settings file ends at LF, CR LF or CR.
 - A `link` that matches no file, a `forbid` that names no known option, and a plan that forbids
   everything are refused.
 - A `writes` that matches no file or folder of the base is refused, and so is one choice in its

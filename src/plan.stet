@@ -118,7 +118,7 @@ pub fn parse(text: Str) -> Plan {
 
   var plan = Plan { base: "", links: [], writes: [], groups: [], bans: [] }
   var open_group: Size? = none  // the group whose last option takes the next change
-  for index, raw_line in text.lines() {
+  for index, raw_line in text.replace("\r\n", "\n").replace("\r", "\n").lines() {
     line = index + 1
     statement = raw_line.trim()
     if statement.is_empty() or statement.starts_with("#") { continue }

@@ -33,6 +33,11 @@ test "reads every kind of line" {
   expect plan.bans == [Ban { line: 12, terms: [["tires=soft", "tires=wet"], ["fuel=light"]] }]
 }
 
+test "a line may end in CR LF or CR" {
+  plan = parse(example.replace("\n", each("\r\n", "\r")))
+  expect plan.groups == parse(example).groups and plan.bans == parse(example).bans
+}
+
 test "a pattern covers what's in the folders that it matches" {
   plan = parse(example)
   expect plan.links[0].covers("track/monza/mesh.bin") and not plan.links[0].covers("tracks")
