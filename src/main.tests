@@ -93,6 +93,14 @@ test "the plan can't be one of the inputs" with scenarios {
   })
 }
 
+test "nor can a link in the base folder lead to it" with scenarios {
+  with_inputs(() => {
+    write_plan(tires)
+    on_machine(() => file_details.make_symlink("../plan", "base/plan"))
+    expect run_command("plan tree").exit_code == 1
+  })
+}
+
 test "the other exit codes" with scenarios {
   with_inputs(() => {
     expect run_command("").exit_code == 2
