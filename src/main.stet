@@ -34,8 +34,8 @@ fn run(options: Options) {
   tree = options.tree.path()
   parsed = plan.parse(io.read_text(options.plan.path()))
   plan_folder = options.plan.setting().parent_folder()
-  sources.check_plan_is_no_input(parsed, plan_folder, options.plan.path())
   files = sources.load(parsed, plan_folder, tree)
+  files.check_plan_is_no_input(options.plan.path())
   recipes = Recipes(parsed, files)
   lines = if options.dry_run { sync.preview(recipes, tree) } else { sync.run(recipes, tree) }
   for line in lines { Console.print(printf.replace_control_chars(line)) }

@@ -89,15 +89,23 @@ test "a base folder can't have a file with the record's name" with scenarios {
 test "the plan can't be one of the inputs" with scenarios {
   with_inputs(() => {
     write_file("base/plan", "base .\noption a=1")
-    expect run_command("base/plan tree") == refused("the plan has to be outside the base folder")
+    expect run_command("base/plan tree")
+      == refused("the plan has to be outside the base folder, which has it as plan")
   })
 }
 
 test "nor can a link in the base folder lead to it" with scenarios {
   with_inputs(() => {
-    write_plan(tires)
-    on_machine(() => file_details.make_symlink("../plan", "base/plan"))
-    expect run_command("plan tree").exit_code == 1
+    write_file("plans/race", "base ../base\noption a=1")
+    name = each("soft-link", "track/plans/race", "hard-link")
+    on_machine(() => match name {
+      "soft-link" => file_details.make_symlink("../plans/race", "base/soft-link")
+      "track/plans/race" => file_details.make_symlink("../../plans", "base/track/plans")
+      else => file_details.make_hard_link("plans/race", "base/hard-link")
+    })
+
+    expect run_command("plans/race tree")
+      == refused("the plan has to be outside the base folder, which has it as {name}")
   })
 }
 

@@ -48,9 +48,11 @@ pub fn load(plan: Plan, plan_folder: Str, tree: Path) -> Sources {
 }
 
 // A plan in the base folder would be an input, so every change of options would retire all results.
-pub fn check_plan_is_no_input(plan: Plan, plan_folder: Str, plan_file: Path) {
-  if io.is_within(plan_file, path_to(locate(plan_folder, plan.base))) {
-    fail Refusal.because("the plan has to be outside the base folder")
+pub fn Sources.check_plan_is_no_input(self, plan_file: Path) {
+  for name, source in @files {
+    if io.is_same_file(plan_file, path_to(source.location)) {
+      fail Refusal.because("the plan has to be outside the base folder, which has it as {name}")
+    }
   }
 }
 
