@@ -6,7 +6,7 @@ import ./digest
 import ./in_use
 import ./recipes { Input, Recipe, Recipes, Variant, inputs_of }
 import ./record { BuiltFile, Record }
-import ./sources { is_executable }
+import ./sources { Sources, is_executable }
 import ./tree { lock_for_change, scratch, store }
 
 const draft = "{scratch}/draft"
@@ -49,7 +49,7 @@ pub fn build(
   // linked.
   claim if succeeds { Record.save(name: record.file_name) returned _ }
   claim before Record.save(saved, _, _) {
-    saved.inputs() == inputs_of(variant.combination, recipes.plan, recipes.sources)
+    saved.inputs() == inputs_of(variant.combination, recipes.plan, recipes.sources, recipes.digests)
       and every file in saved.files { file.is_linked == recipes.is_linked(file.input.name) }
   }
 
@@ -62,9 +62,9 @@ pub fn build(
     name = recipe.input.name
     is_linked = recipes.is_linked(name)
     modified = if is_linked {
-      link(tree, recipe, "{at}/{name}", edit digests)
+      link(tree, recipe, recipes.sources, "{at}/{name}", edit digests)
     } else {
-      write(folder, name, recipe, copy_mode(recipe))
+      write(folder, name, recipe, recipes.sources, copy_mode(recipe))
     }
 
     files.push(BuiltFile { input: recipe.input, is_linked, modified })
@@ -133,7 +133,7 @@ pub fn unshare(tree: io.Folder, at: Str, recipes: Recipes, variant: Variant) {
 
     // The copy keeps the link's time, so the record is true both before and after the swap.
     recipe = by_name.get(name) else fail folder.error(record.file_name, :changed)
-    _ = write(tree, draft, recipe, copy_mode(recipe))
+    _ = write(tree, draft, recipe, recipes.sources, copy_mode(recipe))
     file_details.set_metadata(tree, draft, modified: file.modified)
     if folder.open(name).stat().modified != file.modified { fail folder.error(name, :changed) }
     tree.rename(draft, name, into: folder)
@@ -158,16 +158,22 @@ fn copy_mode(recipe: Recipe) -> Int { recipe.source.mode | 0o600 }
 
 // Links to a copy in the store, and not to the user's file, so that editing the base folder can't
 // change a variant that already has results. Returns the file's modification time.
-fn link(tree: io.Folder, recipe: Recipe, to: Str, edit digests: digest.Cache) -> FileTime {
+fn link(
+  tree: io.Folder,
+  recipe: Recipe,
+  sources: Sources,
+  to: Str,
+  edit digests: digest.Cache,
+) -> FileTime {
   mode = (recipe.source.mode & 0o555) | 0o400
   stored = "{store}/{recipe.input.digest}-{mode.to_radix(8, 3)}"
   if not is_sound(tree, stored, recipe.input, edit digests) {
-    put_in_store(tree, stored, recipe, mode)
+    put_in_store(tree, stored, recipe, sources, mode)
   }
 
   file_details.make_hard_link_in(tree, stored, to) catch io.Error { reason: :invalid, .. } {
     // The copy has as many links as the disk allows, so later variants share another.
-    put_in_store(tree, stored, recipe, mode)
+    put_in_store(tree, stored, recipe, sources, mode)
     file_details.make_hard_link_in(tree, stored, to)
   }
 
@@ -181,13 +187,13 @@ fn is_sound(tree: io.Folder, stored: Str, input: Input, edit digests: digest.Cac
     and digests.of_file(tree.open(stored)) == input.digest
 }
 
-fn put_in_store(tree: io.Folder, stored: Str, recipe: Recipe, mode: Int) {
-  _ = write(tree, draft, recipe, mode)
+fn put_in_store(tree: io.Folder, stored: Str, recipe: Recipe, sources: Sources, mode: Int) {
+  _ = write(tree, draft, recipe, sources, mode)
   tree.rename(draft, stored)
 }
 
 // Returns the new file's modification time.
-fn write(folder: io.Folder, name: Str, recipe: Recipe, mode: Int) -> FileTime {
+fn write(folder: io.Folder, name: Str, recipe: Recipe, sources: Sources, mode: Int) -> FileTime {
   // It fails if the source no longer has the contents that the fingerprint covers.
   claim if succeeds and recipe.edited is none {
     any digest.while_reading returned found { found == recipe.input.digest }
@@ -202,8 +208,8 @@ fn write(folder: io.Folder, name: Str, recipe: Recipe, mode: Int) -> FileTime {
   ]
 
   file = folder.create_new(name, replacing: none, mode: mode)
-  if recipe.edited is some(contents) {
-    file.add(contents)
+  if recipe.edited is some(edited) {
+    file.add(edited.contents(sources))
   } else {
     source = recipe.source.open()
     copied = digest.while_reading(source, piece => file.add(piece))

@@ -3,6 +3,7 @@ import bytes { Bytes }
 import ./combinations { Combination, is_permitted }
 import ./conflicts
 import ./digest { Digest }
+import ./edits { Edit }
 import ./plan { Change, FilePattern, Key, Plan }
 import ./record
 import ./refusal { Refusal }
@@ -21,7 +22,7 @@ Inputs is Bytes  // These bytes are only hashed, and a fingerprint never outlast
 pub type Fingerprint = Digest
 
 // How to make one input: from `source`, or from `edited` if settings have changed that file.
-pub data Recipe { input: Input, source: Source, edited: List<u8>? }
+pub data Recipe { input: Input, source: Source, edited: Edit? }
 
 pub data Variant { folder: Text, combination: Combination, fingerprint: Fingerprint }
 
@@ -30,6 +31,7 @@ pub type Recipes {
   pub readonly plan: Plan,
   pub readonly sources: Sources,
   pub readonly variants: List<Variant>,
+  pub readonly digests: edits.Digests,
   linked: Set<Text>,
 }
   claim every name in @linked { not @plan.is_written(name) }
@@ -58,8 +60,9 @@ pub type Recipes {
   }
 
   // A variant's fingerprint is that of all its inputs.
+  claim edits.are_right(@digests, @sources)
   claim every variant in @variants {
-    variant.fingerprint == inputs_of(variant.combination, @plan, @sources).fingerprint()
+    variant.fingerprint == inputs_of(variant.combination, @plan, @sources, @digests).fingerprint()
   }
 
 spec fn Variant.is_named_by_options(self) -> Bool {
@@ -86,14 +89,15 @@ pub fn Recipes.new(take plan: Plan, take sources: Sources) -> Recipes {
   if permitted.is_empty() { fail Refusal.because("the plan forbids every combination") }
   conflicts.check(plan, sources, permitted)
 
+  digests = edits.digests_of(edits_in(permitted, plan, sources), sources)
   variants = permitted.map(combination => Variant {
     folder: combinations.folder_of(combination),
     combination,
-    fingerprint: inputs_of(combination, plan, sources).fingerprint(),
+    fingerprint: inputs_of(combination, plan, sources, digests).fingerprint(),
   })
 
   linked = linked_files(plan, sources.files.keys())
-  Recipes { plan, sources, variants, linked }
+  Recipes { plan, sources, variants, digests, linked }
 }
 
 pub fn Recipes.is_linked(self, name: Str) -> Bool {
@@ -104,9 +108,10 @@ pub fn Recipes.is_linked(self, name: Str) -> Bool {
 
 // Returns a recipe for each of the variant's files.
 pub fn Recipes.of(self, variant: Variant) -> List<Recipe> {
-  claim result.map(recipe => recipe.input) == inputs_of(variant.combination, @plan, @sources).files
+  claim result.map(recipe => recipe.input)
+    == inputs_of(variant.combination, @plan, @sources, @digests).files
 
-  apply(@plan.changes_of(variant.combination), @sources)
+  apply(@plan.changes_of(variant.combination), @sources, @digests)
 }
 
 pub fn Inputs.fingerprint(self) -> Fingerprint { digest.of_bytes(bytes.encode(self)) }
@@ -165,46 +170,70 @@ fn linked_files(plan: Plan, names: [Text]) -> Set<Text> {
   linked
 }
 
-pub fn inputs_of(combination: [Text], plan: Plan, sources: Sources) -> Inputs {
+fn edits_in(permitted: [Combination], plan: Plan, sources: Sources) -> Set<Edit> {
+  var found = Set<Edit>()
+  for combination in permitted {
+    changes = plan.changes_of(combination)
+    found.extend(changes.filter_map(change => edit_for(change.file, changes, sources)))
+  }
+
+  found
+}
+
+pub fn inputs_of(
+  combination: [Text],
+  plan: Plan,
+  sources: Sources,
+  digests: edits.Digests,
+) -> Inputs {
   // No folder or file of the base is left out.
   claim result.folders == sources.folders and result.files.size == sources.files.size
   claim every at, entry in sources.files.entry_list() {
-    result.files[at] == recipe_for(entry.key, plan.changes_of(combination), sources).input
+    result.files[at] == recipe_for(entry.key, plan.changes_of(combination), sources, digests).input
   }
 
-  recipes = apply(plan.changes_of(combination), sources)
+  recipes = apply(plan.changes_of(combination), sources, digests)
   Inputs { folders: sources.folders, files: recipes.map(recipe => copy recipe.input) }
 }
 
-fn apply(changes: [Change], sources: Sources) -> List<Recipe> {
-  sources.files.map((name, _) => recipe_for(name, changes, sources))
+fn apply(changes: [Change], sources: Sources, digests: edits.Digests) -> List<Recipe> {
+  sources.files.map((name, _) => recipe_for(name, changes, sources, digests))
 }
 
-fn recipe_for(name: Str, changes: [Change], sources: Sources) -> Recipe {
+fn recipe_for(name: Str, changes: [Change], sources: Sources, digests: edits.Digests) -> Recipe {
   // The input describes the file that the recipe makes.
   claim result.input.name == name
     and result.input.is_executable == is_executable(result.source.mode)
-  claim result.input.digest
-    == if result.edited is some(text) { digest.of_bytes(text) } else { result.source.digest }
+  claim if edits.are_right(digests, sources) {
+    result.input.digest == match result.edited {
+      none => result.source.digest
+      some(made) => digest.of_bytes(made.contents(sources))
+    }
+  }
 
   // That's the file that the options chose, with the values that they set.
   claim result.source == sources.chosen_file(name, changes)
   claim match result.edited {
     none => values_for(name, changes).is_empty()
-    some(text) => text == sources.settings_in(result.source).with_values(values_for(name, changes))
+    some(made) => made.original == result.source
+      and made.values == values_for(name, changes).map((key, value) => (key, value))
   }
 
   source = sources.chosen_file(name, changes)
-  values = values_for(name, changes)
-  edited = if values.is_empty() {
-    none
-  } else {
-    some(sources.settings_in(source).with_values(values))
+  edited = edit_for(name, changes, sources)
+  contents = match edited {
+    none => copy source.digest
+    some(made) => copy (digests.get(made) else panic("every permitted edit has been hashed"))
   }
 
-  contents = if edited is some(text) { digest.of_bytes(text) } else { copy source.digest }
   input = Input { name, digest: contents, is_executable: is_executable(source.mode) }
   Recipe { input, source, edited }
+}
+
+fn edit_for(name: Str, changes: [Change], sources: Sources) -> Edit? {
+  values = values_for(name, changes).map((key, value) => (copy key, copy value))
+  if values.is_empty() { return none }
+  Edit { original: sources.chosen_file(name, changes), values }
 }
 
 fn values_for(name: Str, changes: [Change]) -> Map<Key, Text> {

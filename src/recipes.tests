@@ -28,7 +28,7 @@ test "settings are applied to the replacement, whichever option comes first" {
   recipes = recipes_for("option a=1\nset car: wing = 2\noption b=1\nreplace car = heavy")
   files = recipes.of(recipes.variants[0])
   expect files.map(file => copy file.input.name) == ["car", "track/cache", "track/mesh"]
-  expect files[0].edited?.utf8_lossy() == "wing = 2\nkg = 90\n"
+  expect files[0].edited?.contents(recipes.sources).utf8_lossy() == "wing = 2\nkg = 90\n"
 }
 
 test "the fingerprint goes by the effective inputs, however they came about" {
