@@ -49,7 +49,8 @@ pub fn build(
   // linked.
   claim if succeeds { Record.save(name: record.file_name) returned _ }
   claim before Record.save(saved, _, _) {
-    saved.inputs() == inputs_of(variant.combination, recipes.plan, recipes.sources, recipes.digests)
+    saved.inputs()
+        == inputs_of(variant.combination, recipes.plan, recipes.sources, recipes.edit_digests)
       and every file in saved.files { file.is_linked == recipes.is_linked(file.input.name) }
   }
 

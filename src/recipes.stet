@@ -31,7 +31,7 @@ pub type Recipes {
   pub readonly plan: Plan,
   pub readonly sources: Sources,
   pub readonly variants: List<Variant>,
-  pub readonly digests: edits.Digests,
+  pub readonly edit_digests: edits.Digests,
   linked: Set<Text>,
 }
   claim every name in @linked { not @plan.is_written(name) }
@@ -60,9 +60,10 @@ pub type Recipes {
   }
 
   // A variant's fingerprint is that of all its inputs.
-  claim edits.are_right(@digests, @sources)
+  claim edits.are_right(@edit_digests, @sources)
   claim every variant in @variants {
-    variant.fingerprint == inputs_of(variant.combination, @plan, @sources, @digests).fingerprint()
+    variant.fingerprint
+      == inputs_of(variant.combination, @plan, @sources, @edit_digests).fingerprint()
   }
 
 spec fn Variant.is_named_by_options(self) -> Bool {
@@ -97,7 +98,7 @@ pub fn Recipes.new(take plan: Plan, take sources: Sources) -> Recipes {
   })
 
   linked = linked_files(plan, sources.files.keys())
-  Recipes { plan, sources, variants, digests, linked }
+  Recipes { plan, sources, variants, edit_digests: digests, linked }
 }
 
 pub fn Recipes.is_linked(self, name: Str) -> Bool {
@@ -109,9 +110,9 @@ pub fn Recipes.is_linked(self, name: Str) -> Bool {
 // Returns a recipe for each of the variant's files.
 pub fn Recipes.of(self, variant: Variant) -> List<Recipe> {
   claim result.map(recipe => recipe.input)
-    == inputs_of(variant.combination, @plan, @sources, @digests).files
+    == inputs_of(variant.combination, @plan, @sources, @edit_digests).files
 
-  apply(@plan.changes_of(variant.combination), @sources, @digests)
+  apply(@plan.changes_of(variant.combination), @sources, @edit_digests)
 }
 
 pub fn Inputs.fingerprint(self) -> Fingerprint { digest.of_bytes(bytes.encode(self)) }

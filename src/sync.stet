@@ -124,8 +124,8 @@ fn decide(top: io.Folder, recipes: Recipes, edit digests: digest.Cache) -> Work 
   }
 
   hard_links.check_unshared(top, work.reused(), recipes.plan)
-  changed_in_place = work.staying().filter(path => builder.needs_unsharing(top, path, recipes))
-  in_use.check_idle(top, work.leaving() + changed_in_place)
+  to_unshare = work.staying().filter(path => builder.needs_unsharing(top, path, recipes))
+  in_use.check_idle(top, work.leaving() + to_unshare)
   work
 }
 

@@ -2,7 +2,7 @@
 # A large linked input costs the built program, $PROGRAM, its time once, and not for each variant.
 set -eu
 
-ulimit -t 20 # seconds of processor time for each run, which needs about three
+ulimit -t 20 # seconds of processor time for each run, which needs about one
 
 mkdir base
 printf 'a = 0\nb = 0\nc = 0\n' > base/car
