@@ -1,17 +1,30 @@
 # Notes
 
 ## Open questions
+- **Should a change follow a link inside the base folder?** If `current` is a link to `car`, a
+  variant gets two separate files. A `set` or `replace` of `car` leaves `current` as it was, with no
+  warning, and changes to the two never conflict. Changing both would retire such a plan's results.
 - **Which files are results?** The program doesn't start the simulator, so it goes by what it finds.
   Any file that it didn't put in a variant is a result, and so is a change to a file that the plan
   lists under `writes`. So it can't notice an input that someone adds by hand, or a hand edit of a
   file that the simulator writes too. Nor can it tell a finished run from one that crashed.
+- **Should an input that's swapped for one run and then put back be noticed?** It isn't if it keeps
+  its time, as after `sed -i.bak` and `mv`, so those results stay. Going by ctime would catch that,
+  but would retire every result in a tree that has been copied or restored.
+- **Should a simulator that isn't under `flock` be looked for?** If it has no file open for writing,
+  its folder can be moved or removed while it runs. /proc would show those that work in the folder.
 - **What is a setting?** The spec names no format. It's taken to be a `key = value` line in a text
   file, under an optional `[section]`. A file in any other format can be replaced whole.
 - **May `writes` name a file that the simulator creates?** It's refused, since such a line can't be
   told from a misspelled one, and isn't needed.
 - **Which folders in the tree are mine?** There's no index, so rule 6 goes by what's found. One with
-  `=` in its name and a `.variant` file is taken for a variant, even if it's my own copy of one. An
-  empty one with `=` in its name, or an empty retired/N, is taken for a leftover and removed.
+  `=` in its name and a `.variant` file is taken for a variant, even if it's my own copy of one, so
+  a=1.bak is retired, reused or removed. An empty one with `=` in its name, or an empty retired/N, is
+  taken for a leftover and removed. To tell a copy, each record would have to hold its folder's path.
+- **Should folders keep their permissions?** Only files do. So a file that's private only because its
+  folder in the base is, can be read by anyone who can enter the tree.
+- **Should results follow names too, where inputs are identical?** They don't. If run=b and run=a
+  change nothing, adding a group can give each the other's results.
 - **Is the simulator an input?** Only if it's in the base folder.
 
 ## Rules that must always hold

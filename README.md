@@ -18,7 +18,7 @@ The last command says what it would do, and without `--dry-run` it does it:
 
 It exits with 1 if it refuses the plan or the tree, and then no variant has been added, moved or
 removed. It exits with 2 for a wrong command line, and 3 if a file can't be read or written. After a
-failure or a crash, just run it again.
+failure or a crash, run it again before you clear out retired/, since renamed folders pass through it.
 
 ## The plan
 [example/race.plan](example/race.plan) is a whole one. Lines that begin with `#` are comments.
@@ -33,6 +33,9 @@ failure or a crash, just run it again.
 | `set FILE: [SECTION] KEY = VALUE` | The option above changes a `key = value` line, after any `replace`. The section is optional. |
 | `forbid tires=slick,soft weather=rain` | Leave out every variant that matches all of the terms. |
 
+A symbolic link in the base becomes a separate copy, so change a file by the name that the simulator
+reads.
+
 ## The tree
 | It prints | When |
 |-|-|
@@ -43,8 +46,10 @@ failure or a crash, just run it again.
 | `remove` | No variant needs a folder that's still just as it was built. |
 
 - **Start the simulator under `flock FOLDER`,** as above. A run is refused if a folder that has to
-  move, or to have a link replaced by a copy, is locked or has a file open for writing. It can't
-  notice a simulator that does neither.
+  move, or to have a link replaced by a copy, is locked that way. Without the lock, it only notices a
+  simulator of yours that has a file open for writing on a local disk.
+- **Keep your own copies of variants outside the tree,** or in a folder with no `=` in its name.
+  Otherwise they're taken for variants.
 - **Keep files' times if you copy a tree,** as `cp -a`, `rsync -aH` and `tar` do. An input with a new
   time counts as changed. Leave the `.variant` file in each folder, which lists its inputs.
 - Every run reads all the inputs again. With a 2 GB linked file and 20 small ones, 10,000 variants
@@ -58,12 +63,13 @@ they say is done holds for a run that succeeds. The numbers are those of the rul
 1. **Written files aren't shared.** Every `writes` line of an accepted plan covers something in the
    base. It always covers the path that it spells, and all below it. A new variant never links a
    file that's covered. In a folder that's kept, renamed or restored, each such file that its record
-   lists as linked is replaced. Matching globs, and that the replacement is a true copy, are only
-   tested.
+   lists as linked is replaced. Matching globs, that the replacement is a true copy, and noticing hard
+   links that you make yourself are only tested.
 2. **Conflicts come first.** Nothing is written if two changes of any permitted combination clash:
-   two `set`s, two `replace`s, or a `replace` and a `set`. A clash is only reported if there is one.
-   In an accepted plan, no `set`'s value is dropped for another's. Finding and changing a value in a
-   settings file, and the wording of the report, are only tested.
+   two `set`s, two `replace`s, or a `set` and a `replace` that changes that value from the base's. A
+   clash is only reported if there is one. In an accepted plan, no `set`'s value is dropped for
+   another's. Finding and changing a value in a settings file, and the wording of the report, are only
+   tested.
 3. **Results stay only with the same inputs.**
    - A variant's fingerprint covers every folder of the base, and the path, SHA-256 and executable
      bit of every file, after its options. Two that differ in any of those have different
@@ -72,16 +78,17 @@ they say is done holds for a run that succeeds. The numbers are those of the rul
      files passed the checks for changes, apart from its own copies of what `writes` covers. No
      folder is matched twice.
    - Each matched folder is moved to its variant's path, if it isn't there already.
-   - The checks themselves (kind, time, executable bit and contents), hashing files, the cache of
-     hashes, reading a record back and the order of the moves are only tested.
+   - The checks themselves (kind, time, executable bit and contents), hashing and writing files, the
+     cache of their hashes, reading a record back and the order of the moves are only tested.
 4. **Results follow their inputs, and aren't deleted.**
    - Unaltered results are only left over if every variant with their inputs has other results.
    - A run deletes only empty folders, files in .variants/store, and .variants/scratch. A folder is
      only moved into .variants if the latest inspection was of that folder and found it unused: it
      had no new names, and every file passed the checks above.
-   - In an existing folder, a run replaces only the record and the files that it lists as linked.
-   - Noticing new names, and that no result arrives between the inspection and the move, are only
-     tested.
+   - In an existing folder, a run replaces only the record and the files that it lists as linked, and
+     only after it has checked that the folder is idle and taken its lock.
+   - Noticing new names or a running simulator, and that no result arrives between a check and the
+     change, are only tested.
 5. **One folder for each permitted combination.** The variants are exactly the permitted
    combinations, each with a path of its own that spells out its options. Each is given a folder, and
    every other live folder that was found is moved to retired/. Finding the folders is only tested.
@@ -98,11 +105,13 @@ A dry run only reads and locks.
   the right folder. Whole runs are compared with a plain model of the spec.
 - No result is lost at a kill, a power failure or a disk error, and two runs at once take turns.
   These are simulated, and the scripts in test/ also kill the real program.
-- A simulator under `flock` keeps its result at whatever moment its folder is being removed, and an
-  input that's edited at any moment of a build never passes for the old one.
+- A simulator under `flock` keeps its result at whatever moment its folder is being removed or a
+  link is being replaced, and an input that's edited at any moment of a build never passes for the
+  old one.
 - Your own files are left alone (rule 6), the tree can't overlap its inputs, and a folder that's in
   use isn't moved.
 
 Nothing can check that `writes` lists all that the simulator changes. A linked file that you leave
 out is only protected by being read-only. A run notices hard links that you make to a `writes` file,
-but not those to a file that the simulator created.
+but not those to a file that the simulator created. Nor does it notice an input that you add to a
+variant, or swap and put back with its old time. NOTES.md has these open questions.
