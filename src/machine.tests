@@ -1,6 +1,7 @@
 // What the end-to-end tests share: a race team's files on a simulated machine.
 import file_details
 import io
+import system
 import unix { Metadata }
 import server/scenarios { CommandResult, main_host, run_command, write_file }
 import ./main
@@ -59,6 +60,14 @@ pub fn on_machine<R: Owned>(f: fn() -> R fails io.Error) -> R {
 
 pub fn metadata(path: Path) -> Metadata {
   on_machine(() => file_details.metadata(path, follow: false)) else panic("it's missing")
+}
+
+// Makes a symbolic link at `at`, and any folders above it.
+pub fn symlink(target: Str, at: Str) {
+  on_machine(() => {
+    if at.cut_last('/') is (folder, some(_)) { io.make_folders(system.any_path(folder)) }
+    file_details.make_symlink(system.any_path(target), system.any_path(at))
+  })
 }
 
 pub fn exists(path: Path) -> Bool { on_machine(() => io.exists(path)) }
