@@ -1,9 +1,6 @@
 # Notes
 
 ## Open questions
-- **Should a change follow a link inside the base folder?** If `current` is a link to `car`, a
-  variant gets two separate files. A `set` or `replace` of `car` leaves `current` as it was, with no
-  warning, and changes to the two never conflict. Changing both would retire such a plan's results.
 - **Which files are results?** The program doesn't start the simulator, so it goes by what it finds.
   Any file that it didn't put in a variant is a result, and so is a change to a file that the plan
   lists under `writes`. So it can't notice an input that someone adds by hand, or a hand edit of a
@@ -36,11 +33,15 @@
    program is killed or the power fails.
 5. I get one folder for each permitted combination, and none for a forbidden one.
 6. My base folder, my option files and anything else of mine in the tree are never changed.
+7. A change to a file by its own name, which is its path in the base with no symbolic link in it,
+   reaches every name in the base that leads to it by symbolic links.
 
 ## Other rules
 - An input is its path, its contents and whether it's executable. Empty folders count too.
 - Symbolic links in the base folder are followed, and a variant gets what they lead to. A pipe, a
   device or a link to nothing is an error.
+- A link that leaves the base and comes back into it counts like any other. A `writes` that covers a
+  folder's own name covers the links to that folder too. A `link` line only covers the names it matches.
 - The plan can't be inside the base folder, and the tree can't overlap any input. A new tree has to
   be missing or empty.
 - Options conflict only if a permitted variant has both. Values are compared as text, so 1.0 and

@@ -33,8 +33,10 @@ failure or a crash, run it again before you clear out retired/, since renamed fo
 | `set FILE: [SECTION] KEY = VALUE` | The option above changes a `key = value` line, after any `replace`. The section is optional. |
 | `forbid tires=slick,soft weather=rain` | Leave out every variant that matches all of the terms. |
 
-A symbolic link in the base becomes a separate copy, so change a file by the name that the simulator
-reads.
+A symbolic link in the base becomes a separate copy of what it leads to. A file's *own name* is its
+path in the base with no symbolic link in it. A `set`, `replace` or `writes` by that name applies to
+every name that leads to the file by symbolic links, and can conflict with a change to any of them. One
+by a link's name applies to that name alone. Hard links are separate files.
 
 ## The tree
 | It prints | When |
@@ -92,6 +94,11 @@ they say is done holds for a run that succeeds. The numbers are those of the rul
 5. **One folder for each permitted combination.** The variants are exactly the permitted
    combinations, each with a path of its own that spells out its options. Each is given a folder, and
    every other live folder that was found is moved to retired/. Finding the folders is only tested.
+6. **Your own files are left alone.** That isn't proved. See below.
+7. **Changes follow links.** A variant's changes are its options' lines, each for the name that it
+   gives and for every link whose own name that is, and for no other name. Rules 2 and 3 are proved of
+   all those changes. A `writes` that covers a link's own name covers the link. Finding where each link
+   leads is only tested.
 
 A dry run only reads and locks.
 

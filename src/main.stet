@@ -28,7 +28,8 @@ fn run(options: Options) {
   // A real run that succeeds has synced the tree with the plan that was read.
   claim if succeeds and not options.dry_run { sync.run returned _ }
   claim before sync.run(synced, _) {
-    last plan.parse returned wanted and identical(synced.plan, wanted)
+    last plan.parse returned wanted
+      and identical(synced.plan, plan.Plan { ..wanted, own_names: synced.sources.own_names })
   }
 
   tree = options.tree.path()

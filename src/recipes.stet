@@ -34,6 +34,9 @@ pub type Recipes {
   pub readonly edit_digests: edits.Digests,
   linked: Set<Text>,
 }
+  // The plan's changes and its `writes` lines follow the links that are in the base.
+  claim identical(@plan.own_names, @sources.own_names)
+
   claim every name in @linked { not @plan.is_written(name) }
 
   // Every `writes` line covers a file or a folder of the base.
@@ -75,16 +78,18 @@ spec fn finds_input(pattern: FilePattern, sources: Sources) -> Bool {
     or any name in sources.folders { pattern.covers(name) }
 }
 
-pub fn Recipes.new(take plan: Plan, take sources: Sources) -> Recipes {
-  proved require plan.has_usable_labels() and not plan.groups.is_empty()
+pub fn Recipes.new(take parsed: Plan, take sources: Sources) -> Recipes {
+  proved require parsed.has_usable_labels() and not parsed.groups.is_empty()
   claim if succeeds {
-    identical(result.plan, plan) and identical(result.sources, sources)
+    identical(result.plan, Plan { ..parsed, own_names: sources.own_names })
+      and identical(result.sources, sources)
   }
 
   if sources.files.has(record.file_name) or sources.folders.has(record.file_name) {
     fail Refusal.because("remove {record.file_name} from the base folder: that name is reserved")
   }
 
+  plan = Plan { ..parsed, own_names: sources.own_names }
   check_writes(plan, sources.files.keys() + sources.folders)
   permitted = combinations.permitted(plan.groups, plan.bans)
   if permitted.is_empty() { fail Refusal.because("the plan forbids every combination") }

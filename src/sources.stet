@@ -4,7 +4,7 @@ import io
 import system
 import unix { Metadata }
 import ./digest { Digest }
-import ./plan { Change, Plan }
+import ./plan { Change, OwnNames, Plan, through_links }
 import ./refusal { Refusal }
 import ./settings_file { SettingsFile }
 
@@ -13,20 +13,24 @@ pub type Mode = Int where 0 <= it <= 0o777
 pub data Source { location: Text, digest: Digest, mode: Mode }
 
 pub data Sources {
-  folders: List<Text> = [],  // by path inside the base folder, parents first
+  folders: List<Text> = [],          // by path inside the base folder, parents first
   files: Map<Text, Source> = Map(),  // by path inside the base folder
-  replacements: Map<Text, Source> = Map(),  // by path as the plan writes it
+  real_base: Text,                   // the base folder's absolute path, with no link in it
+  own_names: OwnNames = Map(),
+  replacements: Map<Text, Source> = Map(),            // by path as the plan writes it
   settings_files: Map<Digest, SettingsFile> = Map(),  // each version of a file that a `set` names
 }
 
 // `plan_folder` is where the plan's relative paths start. Nothing may be read from `tree`.
 pub fn load(plan: Plan, plan_folder: Str, tree: Path) -> Sources {
-  var sources = Sources {}
   base = locate(plan_folder, plan.base)
   check_apart(base, tree)
-  sources.add_folder(base, "", [metadata_at(base)], tree)
+  real_base = io.real_path(path_to(base))
+  var sources = Sources { real_base }
+  sources.add_folder(base, real_base, "", [metadata_at(base)], tree)
 
-  changes = plan.groups.flat_map(group => group.options.flat_map(option => copy option.changes))
+  lines = plan.groups.flat_map(group => group.options.flat_map(option => copy option.changes))
+  changes = through_links(lines, sources.own_names)
   for change in changes {
     if not sources.files.has(change.file) {
       fail Refusal.at_line(change.line, "the base folder has no file {change.file}")
@@ -119,10 +123,21 @@ fn read_source(location: Str) -> Source {
 
 // Symbolic links are followed, since a copied link would share whatever it leads to. `entered` has
 // this folder and those above it.
-fn Sources.add_folder(edit self, location: Str, prefix: Str, entered: [Metadata], tree: Path) {
+fn Sources.add_folder(
+  edit self,
+  location: Str,
+  real_folder: Str,
+  prefix: Str,
+  entered: [Metadata],
+  tree: Path,
+) {
   for name in io.list_names(path_to(location)) {
     inner = "{location}/{name}"
-    if io.stat_no_follow(path_to(inner))?.kind == :link { check_apart(inner, tree) }
+    is_link = io.stat_no_follow(path_to(inner))?.kind == :link
+    if is_link { check_apart(inner, tree) }
+
+    real_path = if is_link { io.real_path(path_to(inner)) } else { "{real_folder}/{name}" }
+    @note_own_name("{prefix}{name}", real_path)
 
     metadata = metadata_at(inner)
     if metadata.kind is not :folder {
@@ -131,9 +146,14 @@ fn Sources.add_folder(edit self, location: Str, prefix: Str, entered: [Metadata]
       fail Refusal.because("{inner} leads back to a folder above it")
     } else {
       @folders.push("{prefix}{name}")
-      @add_folder(inner, "{prefix}{name}/", entered + [metadata], tree)
+      @add_folder(inner, real_path, "{prefix}{name}/", entered + [metadata], tree)
     }
   }
+}
+
+fn Sources.note_own_name(edit self, name: Str, real_path: Str) {
+  own_name = real_path.strip_prefix("{@real_base}/") else return
+  if own_name != name { @own_names[name] = own_name }
 }
 
 fn Sources.load_settings_file(edit self, change: Change) {
