@@ -59,6 +59,27 @@ test "results survive a group's coming, moving and going" with scenarios {
   })
 }
 
+test "repeat runs keep their own results when they're regrouped or restored" with scenarios {
+  with_inputs(() => {
+    runs = "option run=b\noption run=a\n"
+    expect sync_to(runs) == ["add      run=b", "add      run=a"]
+    for name in ["a", "b"] { write_file("tree/run={name}/out", name) }
+    expect sync_to("{runs}option w=dry") == [
+      "rename   run=b -> run=b/w=dry (has results)",
+      "rename   run=a -> run=a/w=dry (has results)",
+    ]
+    expect sync_to("option w=fine\noption run=c\n{runs}") == [
+      "add      w=fine/run=c",
+      "rename   run=b/w=dry -> w=fine/run=b (has results)",
+      "rename   run=a/w=dry -> w=fine/run=a (has results)",
+    ]
+
+    _ = sync_to("option kg=1\nset car: kg = 1")
+    expect sync_to(runs)[0] == "restore  retired/1/w=fine/run=b -> run=b (has results)"
+    for name in ["a", "b"] { expect text_of("tree/run={name}/out") == name }
+  })
+}
+
 test "results are retired with their option, and come back with it" with scenarios {
   with_finished_runs(() => {
     expect sync_to("{tires}forbid tires=soft")[1]
