@@ -60,3 +60,62 @@ test "as many results are kept as can be, and none is moved without need" (
     if present.get(at) == (inputs, State.has_results) { expect chosen[at] == at }
   }
 }
+
+test "the closest names are paired first, but only where the inputs are the same" {
+  expect paths([variant("a=1/b=2", "1"), variant("a=1/b=1", "1")], [results("b=1/a=1", "1")])
+    == "new b=1/a=1"
+  expect paths([variant("a=1/b=1", "1")], [results("a=1", "2"), results("a=2", "1")]) == "a=2"
+  expect paths([variant("a=1/b=1", "1")], [unused("a=1", "1"), results("a=2", "1")]) == "a=2"
+}
+
+type Part = a | b | c | d | e
+type Parts = List<Part> where 1 <= it.size <= 4
+data Place { parts: Parts, has_other_inputs: Bool }
+
+fn Place.path(self) -> Text { @parts.map(part => "{part}=1").join("/") }
+
+fn Place.inputs(self) -> Inputs {
+  if @has_other_inputs { :y } else { :x }
+}
+
+fn parts_in_common(one: Str, other: Str) -> Int {
+  Part.all.count(part => one.contains("{part}=1") and other.contains("{part}=1"))
+}
+
+// Ranks every possible pair, and takes each in turn if both are still free.
+fn plainly_chosen(variants: [Variant], folders: [Found]) -> List<Size?> {
+  var ranked = List<((Bool, Bool, Int, Bool), Size, Size)>()
+  for at, wanted in variants {
+    suitable = [Condition.has_results(wanted.fingerprint), Condition.unused(wanted.fingerprint)]
+    has_folder = folders.any(own => own.path == wanted.folder and suitable.has(own.condition))
+    for index, folder in folders {
+      if not suitable.has(folder.condition) { continue }
+      common = parts_in_common(folder.path, wanted.folder)
+      rank = (folder.condition is :unused(_), folder.path != wanted.folder, -common, has_folder)
+      ranked.push((rank, at, index))
+    }
+  }
+
+  var chosen: List<Size?> = variants.map(_ => none)
+  for (_, at, index) in ranked.sorted() {
+    if chosen[at] is none and not chosen.has(index) { chosen[at] = index }
+  }
+
+  chosen
+}
+
+test "pairs go by results, then by place, then by names, and then by order" (
+  wanted: List<Place>,
+  present: List<(Place, State, Bool)>,
+) {
+  variants =
+    Map.of(wanted, place => (place.path(), variant(place.path(), place.inputs().name))).values()
+  folders = Map
+    .of(present, ((place, state, is_retired)) => {
+      path = if is_retired { "retired/1/{place.path()}" } else { place.path() }
+      (copy path, found(path, place.inputs(), state))
+    })
+    .values()
+
+  expect Matching(variants, folders).chosen == plainly_chosen(variants, folders)
+}
