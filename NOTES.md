@@ -20,8 +20,6 @@
   taken for a leftover and removed. To tell a copy, each record would have to hold its folder's path.
 - **Should folders keep their permissions?** Only files do. So a file that's private only because its
   folder in the base is, can be read by anyone who can enter the tree.
-- **Should results follow names too, where inputs are identical?** They don't. If run=b and run=a
-  change nothing, adding a group can give each the other's results.
 - **Is the simulator an input?** Only if it's in the base folder.
 
 ## Rules that must always hold
@@ -35,6 +33,7 @@
 6. My base folder, my option files and anything else of mine in the tree are never changed.
 7. A change to a file by its own name, which is its path in the base with no symbolic link in it,
    reaches every name in the base that leads to it by symbolic links.
+8. Names only choose among folders with identical inputs.
 
 ## Other rules
 - An input is its path, its contents and whether it's executable. Empty folders count too.
@@ -58,6 +57,8 @@
 - A pattern is read both as a glob and as it's spelled, so `lap[1].csv` covers lap[1].csv and
   lap1.csv. One with no slash matches that name at any depth.
 - Of several variants with identical inputs, only one gets each folder of results. They aren't copied.
+- Where names tie, variants with no folder at their path choose first, and then in the plan's order.
+  Each takes a live folder before a retired one, the latest retired first, and then by path.
 - A file that's newly listed under `link` stays a copy in the folders that already exist.
 - A late `writes` line brings back results that were retired because the simulator changed that
   file, unless the file was linked then.

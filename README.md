@@ -47,6 +47,10 @@ by a link's name applies to that name alone. Hard links are separate files.
 | `retire` | No variant needs a folder that has results, or one of its inputs was changed by hand. It moves to retired/N/, which is yours to delete. |
 | `remove` | No variant needs a folder that's still just as it was built. |
 
+Where several variants have identical inputs, as repeat runs do, folders with results are placed before
+unused ones. Of each kind, those already at their path stay. The rest are paired by how many GROUP=NAME
+parts their paths have in common, in any order, with the most first.
+
 - **Start the simulator under `flock FOLDER`,** as above. A run is refused if a folder that has to
   move, or to have a link replaced by a copy, is locked that way. Without the lock, it only notices a
   simulator of yours that has a file open for writing on a local disk.
@@ -99,6 +103,8 @@ they say is done holds for a run that succeeds. The numbers are those of the rul
    gives and for every link whose own name that is, and for no other name. Rules 2 and 3 are proved of
    all those changes. A `writes` that covers a link's own name covers the link. Finding where each link
    leads is only tested.
+8. **Names only choose among folders with identical inputs.** That's the proof about matching in rule 3.
+   Which of those folders a variant gets is only tested, against a plain ranking of all pairs.
 
 A dry run only reads and locks.
 

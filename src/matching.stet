@@ -2,6 +2,7 @@
 part proofs/matching
 
 import ./inspection { Condition }
+import ./name_index { NameIndex }
 import ./recipes { Fingerprint, Variant }
 
 // A variant's folder that's in the tree now, live or retired.
@@ -42,8 +43,8 @@ pub spec fn has_inputs_of(folder: Found, variant: Variant) -> Bool {
   }
 }
 
-// Keeping results matters most, and then leaving folders where they are. Where several folders
-// would do equally well, an earlier one is chosen.
+// Keeping results matters most, then leaving folders where they are, and then keeping their names.
+// Where several folders would do equally well, an earlier one is chosen.
 pub fn Matching.new(variants: [Variant], folders: [Found]) -> Matching {
   claim result.variants == variants and result.folders == folders
 
@@ -71,8 +72,8 @@ pub fn Matching.new(variants: [Variant], folders: [Found]) -> Matching {
     if fits(folders[index], variant) { some(index) } else { none }
   })
 
-  // Options that make no difference give several variants the same inputs. Results that have to
-  // move then go first to those variants that have no folder yet.
+  // Options that make no difference give several variants the same inputs. Where names don't
+  // decide, results that have to move go first to those variants that have no folder yet.
   order = List.filled_by(variants.size, at => at).sorted_by(at => in_place[at] is not none)
   matching.hand_out(in_place, order, with_results: true)
   matching.hand_out(in_place, order, with_results: false)
@@ -92,7 +93,8 @@ fn fits(folder: Found, variant: Variant) -> Bool {
   folder.fingerprint() is some(fingerprint) and fingerprint == variant.fingerprint
 }
 
-fn Matching.offer(edit self, at: Int, index: Int) {
+fn Matching.offer(edit self, at: Int, index: Int, with_results: Bool) {
+  if @folders[index].has_results() != with_results { return }
   if @chosen[at] is none and not @is_taken[index] and fits(@folders[index], @variants[at]) {
     @chosen[at] = index
     @is_taken[index] = true
@@ -104,10 +106,33 @@ fn Matching.hand_out(edit self, in_place: [Int?], order: [Int], with_results: Bo
   claim every at in order { @is_settled(at, with_results) }
 
   for at, folder in in_place {
-    if folder is some(index) and @folders[index].has_results() == with_results { @offer(at, index) }
+    if folder is some(index) { @offer(at, index, with_results) }
   }
 
+  @hand_out_by_name(order, with_results)
   @hand_out_spares(order, with_results)
+}
+
+// Pairs those whose paths have GROUP=NAME parts in common, beginning with those that have the most.
+fn Matching.hand_out_by_name(edit self, order: [Int], with_results: Bool) {
+  claim @adds_to(old self, with_results)
+
+  var names = NameIndex()
+  for index, folder in @folders {
+    if @is_taken[index] or folder.has_results() != with_results { continue }
+    if folder.fingerprint() is some(fingerprint) { names.add(index, fingerprint, folder.path) }
+  }
+
+  parts = @variants.map(variant => names.parts_of(variant.fingerprint, variant.folder))
+  most = parts.map(own => own.size).max() else return
+  for in_common in reverse 1..=most {
+    names.drop_taken(@is_taken)
+    for at in order {
+      if @chosen[at] is not none { continue }
+      index = names.first_with(parts[at], in_common, @is_taken) else continue
+      @offer(at, index, with_results)
+    }
+  }
 }
 
 // The positions of the free folders that have each fingerprint, with the earliest last.
@@ -141,6 +166,6 @@ fn Matching.hand_out_spares(edit self, order: [Int], with_results: Bool) {
 
     if @chosen[at] is not none { continue }
     edit same_inputs = spares.get(@variants[at].fingerprint) else continue
-    if same_inputs.pop() is some(index) { @offer(at, index) }
+    if same_inputs.pop() is some(index) { @offer(at, index, with_results) }
   }
 }

@@ -79,7 +79,7 @@ fn Place.inputs(self) -> Inputs {
 }
 
 fn parts_in_common(one: Str, other: Str) -> Int {
-  Part.all.count(part => one.contains("{part}=1") and other.contains("{part}=1"))
+  Set.of(one.split('/').list()).count(part => other.split('/').has(part))
 }
 
 // Ranks every possible pair, and takes each in turn if both are still free.
@@ -117,5 +117,11 @@ test "pairs go by results, then by place, then by names, and then by order" (
     })
     .values()
 
+  expect Matching(variants, folders).chosen == plainly_chosen(variants, folders)
+}
+
+test "that holds with more parts than a summary has bits" {
+  variants = List.filled_by(150, n => variant("a={n % 50}/b={n % 47}/c={n % 7}", "x"))
+  folders = List.filled_by(140, n => results("c={n % 5}/b={n * 3 % 53}/a={n % 41}", "x"))
   expect Matching(variants, folders).chosen == plainly_chosen(variants, folders)
 }
