@@ -1,8 +1,9 @@
 import file_details
 import io
+import sim
 import system
-import server/scenarios { write_file }
-import ./machine { metadata, on_machine, sync_to, text_of, with_inputs }
+import server/scenarios { run_command, write_file }
+import ./machine { metadata, on_machine, symlink, sync_to, text_of, with_inputs, write_plan }
 
 fn chmod(name: Str, mode: Int) {
   on_machine(() => file_details.chmod(system.any_path(name), mode))
@@ -20,6 +21,7 @@ fn readable_by(group: Int, name: Str) -> List<Text> {
   on_machine(() => io.list_names(path)).flat_map(inner => readable_by(group, "{name}/{inner}"))
 }
 
+const team = 7
 const outsiders = 99
 
 test "a private folder stays private, even if its file is linked" with scenarios {
@@ -47,5 +49,81 @@ test "folders' permissions aren't inputs" with scenarios {
     // The stored copy was made while the folder was public.
     on_machine(() => io.remove_tree("tree/a=1"))
     expect not readable_by(outsiders, "tree").has("mesh")
+  })
+}
+
+table Rights     | bits: Int {
+  read_and_enter | 0o5
+  nothing        | 0o0
+  enter          | 0o1
+  list           | 0o4
+  everything     | 0o7
+}
+
+data Access { group: Rights, others: Rights, is_teams: Bool }
+
+// Ways for the file to get a name in a variant that isn't below its own folders.
+type Detour = link_to_file | link_to_folder | replacement | link_to_replaced_file
+
+fn Detour.set_up(self) -> Str {
+  match self {
+    :link_to_file | :link_to_replaced_file => symlink("../secret/inner/plan", "base/open/plan")
+    :link_to_folder => symlink("../secret/inner", "base/open/inner")
+    :replacement => return "replace open/notes = base/secret/inner/plan"
+  }
+
+  if self is :link_to_replaced_file { "replace secret/inner/plan = next" } else { "" }
+}
+
+test "the tree shows a file to just those whom the base's folders let in" (
+  accesses: [Access; 4],
+  detour: Detour?,
+  is_linked: Bool,
+  is_written_later: Bool,
+) with scenarios {
+  set_time_limit(120s)
+  with_inputs(() => {
+    for name in ["base/secret/inner/plan", "next"] { write_file(name, "one stop") }
+    write_file("base/open/notes", "")
+    options = "{if is_linked { "link *" } else { "" }}\noption a=1\n{detour?.set_up() else ""}"
+    folders = ["", "/secret", "/secret/inner", "/open"]
+    for at, access in accesses {
+      name = "base{folders[at]}"
+      chmod(name, 0o500 + access.group.bits * 8 + access.others.bits)
+      if access.is_teams {
+        on_machine(() => file_details.chown(system.any_path(name), none, team))
+      }
+    }
+
+    _ = sync_to(options)
+    if is_written_later { _ = sync_to("writes open\n{options}") }
+    for name in folders {
+      expect mode_of("tree/a=1{name}") == (mode_of("base{name}") | 0o700)
+    }
+
+    for group in [metadata("tree").group, team, outsiders] {
+      expect readable_by(group, "tree").has("one stop")
+        == readable_by(group, "base").has("one stop")
+    }
+  })
+}
+
+test "nor can a private file be read at any moment of a run" with scenarios {
+  set_time_limit(300s)
+  last_operation = 400
+  with_inputs(() => {
+    chmod("base/track", 0o700)
+    write_file("base/track/cache", "mesh")
+    write_plan("option a=1")
+    operation = each(1..=last_operation)
+    (run, could_read) = sim.pause_at_file_operation(
+      operation,
+      1m,
+      () => run_command("plan tree"),
+      _ => machine.exists("tree") and readable_by(outsiders, "tree").has("mesh"),
+    )
+
+    if operation == last_operation { expect could_read is none }  // So no moment was left out.
+    expect run.exit_code == 0 and could_read != true
   })
 }
