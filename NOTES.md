@@ -18,8 +18,6 @@
   `=` in its name and a `.variant` file is taken for a variant, even if it's my own copy of one, so
   a=1.bak is retired, reused or removed. An empty one with `=` in its name, or an empty retired/N, is
   taken for a leftover and removed. To tell a copy, each record would have to hold its folder's path.
-- **Should folders keep their permissions?** Only files do. So a file that's private only because its
-  folder in the base is, can be read by anyone who can enter the tree.
 - **Is the simulator an input?** Only if it's in the base folder.
 
 ## Rules that must always hold
@@ -41,6 +39,9 @@
   device or a link to nothing is an error.
 - A link that leaves the base and comes back into it counts like any other. A `writes` that covers a
   folder's own name covers the links to that folder too. A `link` line only covers the names it matches.
+- A folder's permissions are its whole mode, whatever the umask, with its group and its POSIX access
+  ACL. If I can't give it that group, the group and others get only what both had, or with an ACL, nothing.
+- A folder counts as private if it has an ACL, or its group or others can't both read and enter it.
 - The plan can't be inside the base folder, and the tree can't overlap any input. A new tree has to
   be missing or empty.
 - Options conflict only if a permitted variant has both. Values are compared as text, so 1.0 and

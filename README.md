@@ -61,6 +61,15 @@ parts their paths have in common, in any order, with the most first.
 - Every run reads all the inputs again. With a 2 GB linked file and 20 small ones, 10,000 variants
   took 19 s to build and 7 s to check, in 15 MB of memory.
 
+### Private folders
+In a new variant, each folder gets the permissions of its folder in the base, with the owner's read,
+write and enter added. The variant's own folder takes the base folder's. They aren't inputs, so existing
+variants keep theirs, and their results: to close one of those, use `chmod`.
+
+If a symbolic link or a `replace` brings a file out of a private folder of the base, only its owner can
+read that copy. If the base has a private folder and the plan links any file, .variants/store is closed
+to everyone else, and from then on only the store's owner can update that tree.
+
 ## What's proved
 The proofs are about the plan as it was parsed, the base folder as it was listed, and the file
 operations that one run asks for, by the paths that it gives them. They don't rule out a panic. What
@@ -121,6 +130,8 @@ A dry run only reads and locks.
 - A simulator under `flock` keeps its result at whatever moment its folder is being removed or a
   link is being replaced, and an input that's edited at any moment of a build never passes for the
   old one.
+- Folders get their permissions, and someone whom the base's folders shut out can't read the file
+  anywhere in a new tree, even during a run.
 - Your own files are left alone (rule 6), the tree can't overlap its inputs, and a folder that's in
   use isn't moved.
 

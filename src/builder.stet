@@ -4,6 +4,7 @@ import io
 import system { FileTime }
 import ./digest
 import ./in_use
+import ./permissions
 import ./recipes { Input, Recipe, Recipes, Variant, inputs_of }
 import ./record { BuiltFile, Record }
 import ./sources { Sources, is_executable }
@@ -36,6 +37,8 @@ pub fn build(
     io.Folder.make_folders,
     io.Folder.rename,
     file_details.make_hard_link_in,
+    file_details.copy_permissions,
+    file_details.set_metadata,
     write,
     Record.save,
   ]
@@ -65,13 +68,18 @@ pub fn build(
     modified = if is_linked {
       link(tree, recipe, recipes.sources, "{at}/{name}", edit digests)
     } else {
-      write(folder, name, recipe, recipes.sources, copy_mode(recipe))
+      write(folder, name, recipe, recipes.sources, copy_mode(recipe, recipes.sources))
     }
 
     files.push(BuiltFile { input: recipe.input, is_linked, modified })
   }
 
   Record { folders: recipes.sources.folders, files }.save(folder, record.file_name)
+
+  permissions.copy_to_folder(recipes.sources.open_folder(""), folder)
+  for name in recipes.sources.folders {
+    permissions.copy_to_folder(recipes.sources.open_folder(name), folder.subfolder(name))
+  }
 }
 
 spec fn was_made(wanted: Recipe, recipes: Recipes) -> Bool {
@@ -134,7 +142,7 @@ pub fn unshare(tree: io.Folder, at: Str, recipes: Recipes, variant: Variant) {
 
     // The copy keeps the link's time, so the record is true both before and after the swap.
     recipe = by_name.get(name) else fail folder.error(record.file_name, :changed)
-    _ = write(tree, draft, recipe, recipes.sources, copy_mode(recipe))
+    _ = write(tree, draft, recipe, recipes.sources, copy_mode(recipe, recipes.sources))
     file_details.set_metadata(tree, draft, modified: file.modified)
     if folder.open(name).stat().modified != file.modified { fail folder.error(name, :changed) }
     tree.rename(draft, name, into: folder)
@@ -155,7 +163,9 @@ fn has_unwanted_links(built: Record, recipes: Recipes) -> Bool {
 }
 
 // A copy can always be written by its owner, even if the base folder is kept read-only.
-fn copy_mode(recipe: Recipe) -> Int { recipe.source.mode | 0o600 }
+fn copy_mode(recipe: Recipe, sources: Sources) -> Int {
+  sources.mode_for(recipe.input.name, recipe.source) | 0o600
+}
 
 // Links to a copy in the store, and not to the user's file, so that editing the base folder can't
 // change a variant that already has results. Returns the file's modification time.
@@ -166,7 +176,7 @@ fn link(
   to: Str,
   edit digests: digest.Cache,
 ) -> FileTime {
-  mode = (recipe.source.mode & 0o555) | 0o400
+  mode = (sources.mode_for(recipe.input.name, recipe.source) & 0o555) | 0o400
   stored = "{store}/{recipe.input.digest}-{mode.to_radix(8, 3)}"
   if not is_sound(tree, stored, recipe.input, edit digests) {
     put_in_store(tree, stored, recipe, sources, mode)

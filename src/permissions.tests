@@ -127,3 +127,23 @@ test "nor can a private file be read at any moment of a run" with scenarios {
     expect run.exit_code == 0 and could_read != true
   })
 }
+
+test "a link's copy stays readable if it's as well protected as its file" with scenarios {
+  with_inputs(() => {
+    symlink("track/mesh", "base/current")
+    for name in ["base", "base/track"] { chmod(name, 0o750) }
+    _ = sync_to("option a=1")
+    expect mode_of("tree/a=1/current") == 0o644
+  })
+}
+
+test "a new folder is mine, and if it can't have its group, mine gains no rights" with scenarios {
+  with_inputs(() => {
+    (user, mode, expected) = each((0, 0o3775, 0o3775), (3, 0o775, 0o755), (3, 0o705, 0o700))
+    on_machine(() => file_details.chown("base/track", 5, team))
+    chmod("base/track", mode)
+    scenarios.main_host().edit_disk(disk => disk.user = user)
+    _ = sync_to("option a=1")
+    expect mode_of("tree/a=1/track") == expected and metadata("tree/a=1/track").user == user
+  })
+}

@@ -112,6 +112,10 @@ pub fn Recipes.is_linked(self, name: Str) -> Bool {
   @linked.has(name)
 }
 
+pub fn Recipes.may_link_private_files(self) -> Bool {
+  not @linked.is_empty() and not @sources.private_folders.is_empty()
+}
+
 // Returns a recipe for each of the variant's files.
 pub fn Recipes.of(self, variant: Variant) -> List<Recipe> {
   claim result.map(recipe => recipe.input)

@@ -4,21 +4,24 @@ import io
 import system
 import unix { Metadata }
 import ./digest { Digest }
+import ./permissions { PrivateFolders }
 import ./plan { Change, OwnNames, Plan, through_links }
 import ./refusal { Refusal }
 import ./settings_file { SettingsFile }
 
 pub type Mode = Int where 0 <= it <= 0o777
 
-pub data Source { location: Text, digest: Digest, mode: Mode }
+pub data Source { location: Text, real_path: Text, digest: Digest, mode: Mode }
 
 pub data Sources {
-  folders: List<Text> = [],          // by path inside the base folder, parents first
+  base: Text,  // the base folder's location
+  real_base: Text,  // its absolute path, with no link in it
+  folders: List<Text> = [],  // by path inside the base folder, parents first
   files: Map<Text, Source> = Map(),  // by path inside the base folder
-  real_base: Text,                   // the base folder's absolute path, with no link in it
-  own_names: OwnNames = Map(),
-  replacements: Map<Text, Source> = Map(),            // by path as the plan writes it
+  replacements: Map<Text, Source> = Map(),  // by path as the plan writes it
   settings_files: Map<Digest, SettingsFile> = Map(),  // each version of a file that a `set` names
+  own_names: OwnNames = Map(),
+  private_folders: PrivateFolders = PrivateFolders(),
 }
 
 // `plan_folder` is where the plan's relative paths start. Nothing may be read from `tree`.
@@ -26,7 +29,7 @@ pub fn load(plan: Plan, plan_folder: Str, tree: Path) -> Sources {
   base = locate(plan_folder, plan.base)
   check_apart(base, tree)
   real_base = io.real_path(path_to(base))
-  var sources = Sources { real_base }
+  var sources = Sources { base, real_base }
   sources.add_folder(base, real_base, "", [metadata_at(base)], tree)
 
   lines = plan.groups.flat_map(group => group.options.flat_map(option => copy option.changes))
@@ -39,7 +42,7 @@ pub fn load(plan: Plan, plan_folder: Str, tree: Path) -> Sources {
     if change.action is :replace(written) and not sources.replacements.has(written) {
       location = locate(plan_folder, written)
       check_apart(location, tree)
-      sources.replacements[written] = read_source(location)
+      sources.replacements[written] = read_source(location, io.real_path(path_to(location)))
     }
   }
 
@@ -96,6 +99,19 @@ fn path_to(location: Str) -> Path { system.any_path(location) }
 
 pub fn Source.open(self) -> io.File { file_details.open_regular_file(path_to(@location)) }
 
+// `name` is "" for the base folder itself.
+pub fn Sources.open_folder(self, name: Str) -> io.Folder {
+  io.Folder.open_to_read(path_to("{@base}/{name}"))
+}
+
+// Returns the mode for a variant's file that's made from `source`. If a link or a `replace` brings
+// it out of a private folder, only its owner may use it.
+pub fn Sources.mode_for(self, name: Str, source: Source) -> Mode {
+  is_exposed = @private_folders.would_expose(source.real_path, name)
+    or @private_folders.would_expose(@base_file(name).real_path, name)
+  if is_exposed { source.mode & 0o700 } else { source.mode }
+}
+
 pub fn is_executable(mode: Int) -> Bool { (mode & 0o100) != 0 }
 
 fn locate(plan_folder: Str, written: Str) -> Text {
@@ -115,10 +131,10 @@ fn check_apart(location: Str, tree: Path) {
   }
 }
 
-fn read_source(location: Str) -> Source {
+fn read_source(location: Str, real_path: Str) -> Source {
   file = file_details.open_regular_file(path_to(location))
   mode = file_details.metadata_of(file).mode & 0o777
-  Source { location, digest: file.fail_if_changed(() => digest.of_file(file)), mode }
+  Source { location, real_path, digest: file.fail_if_changed(() => digest.of_file(file)), mode }
 }
 
 // Symbolic links are followed, since a copied link would share whatever it leads to. `entered` has
@@ -131,6 +147,8 @@ fn Sources.add_folder(
   entered: [Metadata],
   tree: Path,
 ) {
+  folder = prefix.trim_suffix("/")
+  @private_folders.add_if_private(@open_folder(folder), folder, real_folder)
   for name in io.list_names(path_to(location)) {
     inner = "{location}/{name}"
     is_link = io.stat_no_follow(path_to(inner))?.kind == :link
@@ -141,8 +159,8 @@ fn Sources.add_folder(
 
     metadata = metadata_at(inner)
     if metadata.kind is not :folder {
-      @files["{prefix}{name}"] = read_source(inner)
-    } else if entered.any(folder => folder.is_same_file(metadata)) {
+      @files["{prefix}{name}"] = read_source(inner, real_path)
+    } else if entered.any(above => above.is_same_file(metadata)) {
       fail Refusal.because("{inner} leads back to a folder above it")
     } else {
       @folders.push("{prefix}{name}")

@@ -210,6 +210,7 @@ fn carry_out(top: io.Folder, recipes: Recipes, work: Work, edit digests: digest.
   // A run that was killed may have left moves that aren't durable yet.
   top.sync_all(work.branches + [""])
   tree.prepare(top)
+  if recipes.may_link_private_files() { tree.make_store_private(top) }
 
   // Building is what's slow and likely to fail, so it's done before anything is moved.
   make_ready(top, recipes, work.steps, edit digests)

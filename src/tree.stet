@@ -1,4 +1,5 @@
 // The folder that holds the variants, and the places in it that the program keeps for itself.
+import file_details
 import io
 import ./plan { is_at_or_below }
 import ./refusal { Refusal }
@@ -27,7 +28,13 @@ pub fn prepare(tree: io.Folder) {
   tree.make_folders(store)
   tree.sync(scratch)  // Otherwise a power failure could undo a killed run's moves into it.
   tree.remove_tree(scratch)
-  tree.make_folders(scratch)
+  tree.make_folders(scratch, mode: 0o700)  // Files from private folders pass through it.
+}
+
+// No variant's folders protect the stored copies. Variants reach them by their own links.
+pub fn make_store_private(tree: io.Folder) {
+  file_details.set_metadata(tree, store, mode: 0o700)
+  tree.sync(store)
 }
 
 // Returns "" for a name at the top of the tree.

@@ -53,6 +53,22 @@ sed -i 's/fuel_kg = 40/fuel_kg = 10/' "$first/race.ini"
 sed -i 's/fuel_kg = 10/fuel_kg = 40/' "$first/race.ini"
 expect_sync '1 add 5 keep 1 retire'
 
+# A change reaches the links to its file, and folders keep their permissions whatever the umask.
+mkdir -p base/secret "base/$odd"
+echo 'fuel = 70' > base/secret/race.ini
+echo cold > "base/$odd/state"
+ln -s secret/race.ini base/current.ini
+ln -s "$PWD/base/$odd/state" base/latest
+chmod 755 base
+chmod 700 base/secret
+chmod 644 base/secret/race.ini
+chmod 1777 "base/$odd"
+printf 'base base\nlink *\nwrites state\noption a=1\nset secret/race.ini: fuel = 40\n' > plan
+(umask 022; "$PROGRAM" plan tree > out)
+test "$(cat tree/a=1/current.ini)" = 'fuel = 40'
+test "$(stat -c %h tree/a=1/latest)" = 1
+test "$(cd tree/a=1; stat -c %a . secret "$odd" current.ini ../.variants/store | xargs)" = '755 700 1777 400 700'
+
 # A pipe can't be an input, and doesn't hang the program.
 mkfifo example/base/pipe
 code=0
