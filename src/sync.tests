@@ -145,6 +145,21 @@ test "the user's own files stay, and stop a run if they're in its way" with scen
   })
 }
 
+test "a file named retired stops a run that moves a folder, and its dry run" with scenarios {
+  with_inputs(() => {
+    expect sync_to("option a=1\nset car: kg = 40") == ["add      a=1"]
+    write_file("tree/retired", "my notes")
+    write_file("tree/a=1/out", "r")
+    write_plan("option a=2\nset car: kg = 40")
+    for command in ["--dry-run plan tree", "plan tree"] {
+      expect run_command(command) == refused("retired is in the way: move it out of the tree")
+    }
+
+    expect sync_to("option a=1\nset car: kg = 40\noption a=3\nset car: kg = 90")
+      == ["keep     a=1 (has results)", "add      a=3"]
+  })
+}
+
 test "a folder that has lost its record is the user's" with scenarios {
   with_finished_runs(() => {
     remove_file("tree/tires=soft/.variant")
