@@ -211,6 +211,47 @@ test "wherever another tree is, a run changes nothing in it" with scenarios {
   })
 }
 
+test "whatever is where a run needs a folder, it and its dry run refuse, and change nothing"
+    with scenarios {
+  with_finished_runs(() => {
+    unused = "option tires=wet\nset car: wing = 9"
+    _ = sync_to("{tires}{unused}")
+    place = each("retired", ".variants", ".variants/store", ".variants/scratch")
+    target = each("", "/tmp", "nowhere")
+    on_machine(() => io.Folder.open_to_edit("tree").remove_tree(place))
+    if target == "" {
+      write_file("tree/{place}", "mine")
+    } else {
+      machine.symlink(target, "tree/{place}")
+    }
+
+    // These keep, add, rename, retire and remove.
+    (options, moves) = each(
+      ("{tires}{unused}", false),
+      ("{tires}{unused}\noption tires=new", false),
+      ("{tires}{unused}\n{fuel}", true),
+      ("{unused}", true),
+      ("{tires}", true),
+    )
+    write_plan(options)
+    before = whole_tree()
+    preview = run_command("-n plan tree")
+    expect run_command("plan tree") == preview
+
+    is_cleared = place == ".variants/scratch" and target == ""
+    if (place == "retired" and not moves) or is_cleared {
+      expect preview.exit_code == 0
+    } else {
+      expect preview == refused("{place} is in the way: move it out of the tree")
+      expect whole_tree() == before
+    }
+  })
+}
+
+fn whole_tree() -> List<Text> {
+  own_files(on_machine(() => io.walk("tree", enter: _ => true).map(entry => copy entry.name)))
+}
+
 // Makes `to` another name for `from`, as `cp -al` and tools that merge duplicates do.
 fn hard_link(from: Str, to: Str) {
   on_machine(() => {
