@@ -65,6 +65,8 @@
   file, unless the file was linked then.
 - Anything in the tree that isn't in a variant's folder is left alone. If it's where a variant has to
   go, the run is refused. That includes another tree.
+- If retired is a file or a symbolic link, a run that has to move or remove a folder is refused, and so
+  is its dry run. Every run is refused if a file or a link keeps it from making its folders in .variants.
 - A run waits for any other on the same tree, and for anyone who holds `flock` on the tree.
 - Linked files are read-only, which doesn't stop root. If one is written anyway, the next run retires
   every variant that shared it. The base folder isn't affected.

@@ -68,9 +68,10 @@ pub fn Survey.check_room_for(self, targets: [Text]) {
       or taken.has(stray)
       or ancestors_of(stray).any(folder => taken.has(folder))
   )
-  if not in_the_way.is_empty() {
-    fail Refusal {
-      reasons: in_the_way.map(stray => "{stray} is in the way: move it out of the tree"),
-    }
-  }
+  if not in_the_way.is_empty() { fail Refusal.in_the_way(in_the_way) }
+}
+
+// Every folder that's moved or removed goes by way of retired/.
+pub fn Survey.check_room_to_move(self) {
+  if @strays.has(retired) { fail Refusal.in_the_way([retired]) }
 }

@@ -113,6 +113,7 @@ fn decide(top: io.Folder, recipes: Recipes, edit digests: digest.Cache) -> Work 
   }
 
   tree.check_is_ours(top)
+  tree.check_room_to_prepare(top)
   survey = Survey.of(top)
   survey.check_room_for(recipes.variants.map(variant => copy variant.folder))
 
@@ -123,6 +124,7 @@ fn decide(top: io.Folder, recipes: Recipes, edit digests: digest.Cache) -> Work 
     branches: survey.branches,
   }
 
+  if not work.leaving().is_empty() { survey.check_room_to_move() }
   hard_links.check_unshared(top, work.reused(), recipes.plan)
   to_unshare = work.staying().filter(path => builder.needs_unsharing(top, path, recipes))
   in_use.check_idle(top, work.leaving() + to_unshare)

@@ -23,6 +23,15 @@ pub fn check_is_ours(tree: io.Folder) {
   }
 }
 
+// Refuses if `prepare` couldn't make its folders.
+pub fn check_room_to_prepare(tree: io.Folder) {
+  for path in [own_folder, store, scratch] {
+    found = file_details.metadata_in(tree, path) else continue
+    is_cleared_away = path == scratch and found.kind is :file
+    if found.kind is not :folder and not is_cleared_away { fail Refusal.in_the_way([path]) }
+  }
+}
+
 // Marks the folder as a tree, and clears away what an interrupted run left.
 pub fn prepare(tree: io.Folder) {
   tree.make_folders(store)
