@@ -1,24 +1,11 @@
 # Notes
 
 ## Open questions
-- **Which files are results?** The program doesn't start the simulator, so it goes by what it finds.
-  Any file that it didn't put in a variant is a result, and so is a change to a file that the plan
-  lists under `writes`. So it can't notice an input that someone adds by hand, or a hand edit of a
-  file that the simulator writes too. Nor can it tell a finished run from one that crashed.
-- **Should an input that's swapped for one run and then put back be noticed?** It isn't if it keeps
-  its time, as after `sed -i.bak` and `mv`, so those results stay. Going by ctime would catch that,
-  but would retire every result in a tree that has been copied or restored.
-- **Should a simulator that isn't under `flock` be looked for?** If it has no file open for writing,
-  its folder can be moved or removed while it runs. /proc would show those that work in the folder.
-- **What is a setting?** The spec names no format. It's taken to be a `key = value` line in a text
-  file, under an optional `[section]`. A file in any other format can be replaced whole.
-- **May `writes` name a file that the simulator creates?** It's refused, since such a line can't be
-  told from a misspelled one, and isn't needed.
-- **Which folders in the tree are mine?** There's no index, so rule 6 goes by what's found. One with
-  `=` in its name and a `.variant` file is taken for a variant, even if it's my own copy of one, so
-  a=1.bak is retired, reused or removed. An empty one with `=` in its name, or an empty retired/N, is
-  taken for a leftover and removed. To tell a copy, each record would have to hold its folder's path.
-- **Is the simulator an input?** Only if it's in the base folder.
+- **Should a variant's `.variant` file be private too?** It lists the name and SHA-256 of every input,
+  even one in a private folder, so whoever can enter the variant could confirm a guess at its contents.
+  It's left readable, since anyone else's run or dry run needs it.
+- **Should a private folder outside the base count?** It doesn't, unless a link makes it a folder of the
+  base. So a file that a link or a `replace` takes from my private home folder keeps its own mode.
 
 ## Rules that must always hold
 1. A file that the simulator writes is never shared, with another variant or with the base folder.
@@ -28,13 +15,21 @@
 4. When I change the options, my results follow their inputs. They're never deleted, even if the
    program is killed or the power fails.
 5. I get one folder for each permitted combination, and none for a forbidden one.
-6. My base folder, my option files and anything else of mine in the tree are never changed.
+6. My base folder, my option files and anything else of mine in the tree are never changed. A folder
+   that's taken for a variant or a leftover is the program's, and not mine. That's one with `=` in its
+   name and a `.variant` file, even my own copy such as a=1.bak, or an empty one that has `=` in its
+   name or is retired or retired/N.
 7. A change to a file by its own name, which is its path in the base with no symbolic link in it,
    reaches every name in the base that leads to it by symbolic links.
 8. Names only choose among folders with identical inputs.
 
 ## Other rules
 - An input is its path, its contents and whether it's executable. Empty folders count too.
+- Any new file in a variant, or change to a `writes` file, is a result, even if the run crashed. An input
+  that's added by hand, or put back with its time, isn't noticed.
+- A setting is a `key = value` line.
+- `writes` may not name a file that the simulator creates.
+- The simulator is an input only if it's in the base. It isn't looked for beyond `flock` and open files.
 - Symbolic links in the base folder are followed, and a variant gets what they lead to. A pipe, a
   device or a link to nothing is an error.
 - A link that leaves the base and comes back into it counts like any other. A `writes` that covers a

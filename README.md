@@ -132,10 +132,19 @@ A dry run only reads and locks.
   old one.
 - Folders get their permissions, and someone whom the base's folders shut out can't read the file
   anywhere in a new tree, even during a run.
+- A run and its dry run both refuse if a file or a link is where they need a folder, such as retired.
 - Your own files are left alone (rule 6), the tree can't overlap its inputs, and a folder that's in
   use isn't moved.
 
-Nothing can check that `writes` lists all that the simulator changes. A linked file that you leave
-out is only protected by being read-only. A run notices hard links that you make to a `writes` file,
-but not those to a file that the simulator created. Nor does it notice an input that you add to a
-variant, or swap and put back with its old time. NOTES.md has these open questions.
+## Limits
+- Any new file in a variant, or change to a `writes` file, is a result, whoever made it. An input that
+  you add by hand, or swap and put back with its old time, isn't noticed.
+- A setting is a `key = value` line. To change a file in another format, `replace` it.
+- `writes` may not name a file that the simulator creates, and nothing can check that it lists all that
+  the simulator changes. A linked file that you leave out is only protected by being read-only. A run
+  notices hard links that you make to a `writes` file, but not those to a file that the simulator created.
+- The simulator is an input only if it's in the base, so a new version elsewhere retires nothing. A
+  running one isn't looked for beyond `flock` and open files, so with neither, its folder can be moved
+  or removed.
+- A folder that's taken for a variant or a leftover is the program's. So a copy such as a=1.bak is
+  retired, reused or removed, and an empty folder with `=` in its name is removed.
