@@ -1,17 +1,15 @@
 # Notes
 
 ## Open questions
-- **Should a variant's `.variant` file be private too?** It lists the name and SHA-256 of every input,
-  even one in a private folder, so whoever can enter the variant could confirm a guess at its contents.
-  It's left readable, since anyone else's run or dry run needs it.
-- **Should a private folder outside the base count?** It doesn't, unless a link makes it a folder of the
-  base. So a file that a link or a `replace` takes from my private home folder keeps its own mode.
+- **Should a file error in one variant stop the other simulators?** The ticket doesn't say. They may be
+  hours in, so they go on. Its line is `failed   PATH (the error)`, and the program exits with 3, not 4.
 
 ## Rules that must always hold
 1. A file that the simulator writes is never shared, with another variant or with the base folder.
 2. If two options of one variant set the same value differently, I'm told before any folder is
    built or moved.
 3. Results stay with a variant only if all of its inputs are identical to those that produced them.
+   The command's text is an input of each folder that it was started in, if the plan has a `run` line.
 4. When I change the options, my results follow their inputs. They're never deleted, even if the
    program is killed or the power fails.
 5. I get one folder for each permitted combination, and none for a forbidden one.
@@ -22,11 +20,15 @@
 7. A change to a file by its own name, which is its path in the base with no symbolic link in it,
    reaches every name in the base that leads to it by symbolic links.
 8. Names only choose among folders with identical inputs.
+9. A folder is finished only if its command exited with 0, it changed no input other than what `writes`
+   covers, and all its results are safely on disk, even if the program is killed or the power fails.
+10. A command only starts in a folder that's just as it was built, with that variant's inputs, and never
+    twice in one folder.
 
 ## Other rules
 - An input is its path, its contents and whether it's executable. Empty folders count too.
-- Any new file in a variant, or change to a `writes` file, is a result, even if the run crashed. An input
-  that's added by hand, or put back with its time, isn't noticed.
+- Where `--run` started nothing, any new file in a variant, or change to a `writes` file, is a result,
+  even if my own run crashed. An input that's added by hand, or put back with its time, isn't noticed.
 - A setting is a `key = value` line.
 - `writes` may not name a file that the simulator creates.
 - The simulator is an input only if it's in the base. It isn't looked for beyond `flock` and open files.
@@ -62,10 +64,19 @@
   go, the run is refused. That includes another tree.
 - If retired is a file or a symbolic link, a run that has to move or remove a folder is refused, and so
   is its dry run. Every run is refused if a file or a link keeps it from making its folders in .variants.
-- A run waits for any other on the same tree, and for anyone who holds `flock` on the tree.
+- A run waits for any other on the same tree, and for anyone who holds `flock` on the tree. So does
+  each start of a command. Nothing waits for a simulator that another run started.
 - Linked files are read-only, which doesn't stop root. If one is written anyway, the next run retires
   every variant that shared it. The base folder isn't affected.
 - A run is refused while a variant's copy of a `writes` file has a hard link outside that variant,
   as after `cp -al` or merging duplicates. Folders that stay in retired/ may be merged.
 - A folder that gets results while a run is about to remove it stays in retired/, and the run prints
   a `spare` line for it.
+- The command is the rest of its line, without the blanks around it, and is compared as text. If both it
+  and a file have changed, the line says `(command was changed)`.
+- A folder says `(running)` if it was started, hasn't finished and is locked, by anyone. My own `flock` on
+  any other folder doesn't change its line.
+- A running folder whose input or command has changed would have to move, so that update is refused.
+- A folder is also skipped if, when its turn comes, a file that `writes` covers is shared (rule 1).
+- A command that changes or removes `.variant` fails with `(.variant was changed)`.
+- Simulators, and whatever they leave running, are stopped by SIGKILL. So is one that reads the terminal.
