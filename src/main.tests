@@ -86,6 +86,18 @@ test "a base folder can't have a file with the record's name" with scenarios {
   })
 }
 
+test "nor can it have the log's name at its top, if the plan has a command" with scenarios {
+  with_inputs(() => {
+    write_file("base/track/variant.log", "")
+    expect sync_to("run sim\n{tires}").size == 2
+
+    write_file(each("base/variant.log", "base/variant.log/old"), "")
+    expect run_command("plan tree")
+      == refused("remove variant.log from the base folder: that name is reserved")
+    expect sync_to(tires).size == 4
+  })
+}
+
 test "the plan can't be one of the inputs" with scenarios {
   with_inputs(() => {
     write_file("base/plan", "base .\noption a=1")

@@ -8,6 +8,7 @@ pub data Plan {
   writes: List<FilePattern>,
   groups: List<Group>,
   bans: List<Ban>,
+  command: Text? = none,        // the `run` line
   own_names: OwnNames = Map(),  // empty until the base folder has been read
 }
 
@@ -199,6 +200,7 @@ pub fn parse(text: Str) -> Plan {
     open_group = none
     match keyword {
       "base" => plan.set_base(line, rest)
+      "run" => plan.set_command(line, rest)
       "link" => plan.links.push(parse_pattern(line, rest))
       "writes" => plan.writes.push(parse_pattern(line, rest))
       "option" => open_group = plan.add_option(line, rest)
@@ -221,6 +223,12 @@ fn Plan.set_base(edit self, line: Int, folder: Str) {
   if folder.is_empty() { fail Refusal.at_line(line, "expected `base FOLDER`") }
   if not @base.is_empty() { fail Refusal.at_line(line, "there's already a `base`") }
   @base = folder
+}
+
+fn Plan.set_command(edit self, line: Int, command: Str) {
+  if command.is_empty() { fail Refusal.at_line(line, "expected `run COMMAND`") }
+  if @command is not none { fail Refusal.at_line(line, "there's already a `run`") }
+  @command = command
 }
 
 // Returns the position of the option's group.

@@ -67,6 +67,13 @@ test "says what's wrong, and where" {
   expect problem_with("link !a").contains("bad pattern")
 }
 
+test "a plan may have one command, which is the rest of its line" {
+  expect parse(example).command is none
+  expect parse("{example}\nrun \t./sim  'a = b' # c ").command == "./sim  'a = b' # c"
+  expect problem_with(each("run", "run \t")) == "line 1: expected `run COMMAND`"
+  expect problem_with("run a\nrun a") == "line 2: there's already a `run`"
+}
+
 test "an option's name is always one folder's name" {
   expect problem_with("option {each("", "a", "a=", "=b", "a=b/c", "a=b c", "a=b=c", "a=b,c")}")
     .contains("expected `option")

@@ -85,9 +85,8 @@ pub fn Recipes.new(take parsed: Plan, take sources: Sources) -> Recipes {
       and identical(result.sources, sources)
   }
 
-  if sources.files.has(record.file_name) or sources.folders.has(record.file_name) {
-    fail Refusal.because("remove {record.file_name} from the base folder: that name is reserved")
-  }
+  check_name_is_free(record.file_name, sources)
+  if parsed.command is not none { check_name_is_free(record.log_name, sources) }
 
   plan = Plan { ..parsed, own_names: sources.own_names }
   check_writes(plan, sources.files.keys() + sources.folders)
@@ -135,6 +134,12 @@ pub proof fn fingerprint_tells_inputs_apart(one: Inputs, other: Inputs) {
 
   // Different inputs have different bytes, since those can be read back.
   prove bytes.try_decode<Inputs>(bytes.encode(one)) == one
+}
+
+fn check_name_is_free(name: Str, sources: Sources) {
+  if sources.files.has(name) or sources.folders.has(name) {
+    fail Refusal.because("remove {name} from the base folder: that name is reserved")
+  }
 }
 
 // A `writes` line that silently missed its file would let that file be shared. So would one

@@ -7,6 +7,9 @@ import ./recipes { Input, Inputs }
 
 pub const file_name = ".variant"
 
+// The command's output and errors go to this file, beside the record.
+pub const log_name = "variant.log"
+
 pub data Record { folders: List<Text>, files: List<BuiltFile> }
 
 // `modified` is the time that the file had when the folder was built.
