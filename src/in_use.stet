@@ -13,6 +13,11 @@ pub fn check_idle(top: io.Folder, paths: [Text]) {
   if not reasons.is_empty() { fail Refusal { reasons } }
 }
 
+pub fn is_locked(folder: io.Folder) -> Bool {
+  _lock = folder.lock(wait: 0s, shared: true) catch io.Error { reason: :busy, .. } { return true }
+  false
+}
+
 fn sign_of_use(folder: io.Folder) -> Text? {
   _lock = folder.lock(wait: 0s, shared: true) catch io.Error { reason: :busy, .. } {
     return "it's locked"

@@ -3,6 +3,7 @@ import file_details
 import io
 import unix { Metadata }
 import ./digest
+import ./in_use
 import ./plan { Plan }
 import ./recipes { Fingerprint }
 import ./record { BuiltFile, Record }
@@ -11,7 +12,17 @@ import ./sources { is_executable }
 pub type Condition =
   | unused(Fingerprint)       // It's just as it was built.
   | has_results(Fingerprint)  // Only what the simulator writes is different.
+  | finished(Fingerprint)     // The same, and the program ran a command there, which succeeded.
+  | running(Fingerprint)      // The same, but the command hasn't ended.
+  | unfinished(Fingerprint)   // The same, but the command failed or was stopped.
   | altered(name: Text)       // This input has changed, so what produced any results isn't known.
+
+pub fn Condition.fingerprint(self) -> Str? {
+  match self {
+    :unused(own) | :has_results(own) | :finished(own) | :running(own) | :unfinished(own) => own
+    :altered(_) => none
+  }
+}
 
 // Inspects the variant's folder at `path` in the tree. Results whose fingerprint isn't `wanted`
 // will be retired whatever their inputs hold, so those inputs aren't read.
@@ -22,47 +33,98 @@ pub fn condition_of(
   wanted: Set<Fingerprint>,
   edit digests: digest.Cache,
 ) -> Condition {
-  // A folder only counts as unused if it has no new names, and every file was found as it was
-  // built.
+  // A folder only counts as unused if nothing was started in it, it has no new names, and every
+  // file was found as it was built.
   claim if succeeds and result is :unused(found) {
     last record.load returned some(saved)
       and found == saved.inputs().fingerprint()
-      and has_new_names(built: saved) returned false
-      and every file in saved.files { was_found_intact(file) }
+      and was_found_as_built(saved)
   }
 
   // The same goes for results that a variant may get, apart from its own copies of what the
   // simulator writes.
-  claim if succeeds and result is :has_results(found) and wanted.has(found) {
+  claim if succeeds and result.fingerprint() is some(found) and wanted.has(found) {
     last record.load returned some(saved)
       and found == saved.inputs().fingerprint()
       and were_found_unaltered(saved.files, plan)
   }
 
+  // No variant gets a folder that another command was started in.
+  claim if succeeds and result is not :altered(_) and plan.command is some(command) {
+    last record.load returned some(saved) and (saved.run is none or saved.run?.command == command)
+  }
+
+  // A folder only counts as finished if its record says so.
+  claim if succeeds and result is :finished(_) {
+    last record.load returned some(saved) and saved.run is some(run) and run.is_finished
+  }
+
   folder = tree.subfolder(path)
-  built = record.load(folder) else return :altered(record.file_name)
+  var built = record.load(folder) else return :altered(record.file_name)
+  is_running = built.is_unfinished() and in_use.is_locked(folder)
+  if built.is_unfinished() and not is_running {
+    // It may have finished just before the lock was tried.
+    built = record.load(folder) else return :altered(record.file_name)
+  }
+
+  if built.run is some(run) and plan.command is some(command) and run.command != command {
+    return :altered("command")
+  }
+
   fingerprint = built.inputs().fingerprint()
-  var has_results = has_new_names(folder, built)
+  match compare(folder, built, plan, wanted.has(fingerprint), edit digests) {
+    :nothing => :unused(fingerprint)
+    :input(name) => :altered(name)
+    :results if built.run is none => :has_results(fingerprint)
+    :results if is_running => :running(fingerprint)
+    :results if built.is_unfinished() => :unfinished(fingerprint)
+    :results => :finished(fingerprint)
+  }
+}
+
+// What has changed in a folder since it was built.
+pub type Difference = nothing | results | input(name: Text)
+
+// If there are results, the inputs' contents are only read if `is_wanted`.
+pub fn compare(
+  folder: io.Folder,
+  built: Record,
+  plan: Plan,
+  is_wanted: Bool,
+  edit digests: digest.Cache,
+) -> Difference {
+  claim if succeeds and result is :nothing { was_found_as_built(built) }
+  claim if succeeds and result is not :input(_) and is_wanted {
+    were_found_unaltered(built.files, plan)
+  }
+
+  var has_results = built.run is not none or has_new_names(folder, built)
   for name in built.folders {
     if metadata_at(folder, name)?.kind == :folder { continue }
-    if not plan.is_written(name) { return :altered(name) }
+    if not plan.is_written(name) { return :input(name) }
     has_results = true
   }
 
   for at, file in built.files {
-    invariant if wanted.has(fingerprint) { were_found_unaltered(built.files[..at], plan) }
+    invariant if is_wanted { were_found_unaltered(built.files[..at], plan) }
 
-    needs_reading = not has_results or (wanted.has(fingerprint) and not may_change(file, plan))
+    needs_reading = not has_results or (is_wanted and not may_change(file, plan))
     if looks_untouched(folder, file)
         and (not needs_reading or has_same_contents(folder, file, edit digests)) {
       continue
     }
 
-    if not may_change(file, plan) { return :altered(file.input.name) }
+    if not may_change(file, plan) { return :input(file.input.name) }
     has_results = true
   }
 
-  if has_results { :has_results(fingerprint) } else { :unused(fingerprint) }
+  if has_results { :results } else { :nothing }
+}
+
+spec fn was_found_as_built(saved: Record) -> Bool {
+  saved.run is none
+    and has_new_names(built: saved) returned false
+    and every file in saved.files { was_found_intact(file) }
 }
 
 spec fn was_found_intact(listed: BuiltFile) -> Bool {

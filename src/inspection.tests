@@ -31,6 +31,9 @@ fn after(more: Str = "", change: fn(io.Folder) fails io.Error) -> Text {
   ) {
     :unused(found) if found == fingerprint => "unused"
     :has_results(found) if found == fingerprint => "results"
+    :finished(found) if found == fingerprint => "finished"
+    :running(found) if found == fingerprint => "running"
+    :unfinished(found) if found == fingerprint => "unfinished"
     :altered(name) => "altered {name}"
     else => "wrong fingerprint"
   }
@@ -110,4 +113,33 @@ test "a late `writes` line excuses a change to a copy, but not to a shared file"
 
 test "a damaged record vouches for nothing" {
   expect after(folder => folder.save(".variant", "\{")) == "altered .variant"
+}
+
+fn record_run(folder: io.Folder, is_finished: Bool) {
+  run = record.Run { command: "sim", is_finished }
+  Record { ..record.load_again(folder), run }.save(folder, record.file_name)
+}
+
+test "a started folder depends on its command, if the plan has one" {
+  (is_finished, state) = each((true, "finished"), (false, "unfinished"))
+  line = each("", "run sim", "run sim wet")
+  expect after(line, folder => record_run(folder, is_finished))
+    == if line == "run sim wet" { "altered command" } else { state }
+}
+
+test "and on its files" {
+  expect after(folder => {
+    record_run(folder, is_finished: each(true, false))
+    overwrite_keeping_time(folder, "car")
+  }) == "altered car"
+}
+
+test "a lock only means running in a folder that was started and hasn't finished" {
+  state = each("unused", "results", "finished", "running")
+  var locks = List<io.Lock>()
+  expect after("run sim", folder => {
+    if state == "results" { folder.save("times", "1:21") }
+    if state is "finished" | "running" { record_run(folder, is_finished: state == "finished") }
+    locks.push(folder.lock())
+  }) == state
 }

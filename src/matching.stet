@@ -8,6 +8,9 @@ import ./recipes { Fingerprint, Variant }
 // A variant's folder that's in the tree now, live or retired.
 pub data Found { path: Text, condition: Condition }
 
+// Among folders with identical inputs, these kinds are handed out in this order.
+type Rank = results | unfinished | unused
+
 // `chosen` has, for each variant, the position of its folder, or none if it needs a new one.
 pub type Matching {
   pub readonly variants: [Variant],
@@ -38,7 +41,8 @@ pub type Matching {
 
 pub spec fn has_inputs_of(folder: Found, variant: Variant) -> Bool {
   match folder.condition {
-    :unused(fingerprint) | :has_results(fingerprint) => fingerprint == variant.fingerprint
+    :unused(own) | :has_results(own) | :finished(own) | :running(own) | :unfinished(own) =>
+      own == variant.fingerprint
     :altered(_) => false
   }
 }
@@ -51,10 +55,11 @@ pub fn Matching.new(variants: [Variant], folders: [Found]) -> Matching {
   // Results are only left over if every variant with their inputs has been given other results.
   claim every index, folder in folders {
     every at, variant in variants {
-      if folder.condition is :has_results(_)
+      if folder.condition is :has_results(_) | :finished(_) | :running(_)
           and not result.is_taken[index]
           and has_inputs_of(folder, variant) {
-        result.chosen[at] is some(other) and folders[other].condition is :has_results(_)
+        result.chosen[at] is some(other)
+          and folders[other].condition is :has_results(_) | :finished(_) | :running(_)
       }
     }
   }
@@ -75,51 +80,54 @@ pub fn Matching.new(variants: [Variant], folders: [Found]) -> Matching {
   // Options that make no difference give several variants the same inputs. Where names don't
   // decide, results that have to move go first to those variants that have no folder yet.
   order = List.filled_by(variants.size, at => at).sorted_by(at => in_place[at] is not none)
-  matching.hand_out(in_place, order, with_results: true)
-  matching.hand_out(in_place, order, with_results: false)
+  matching.hand_out(in_place, order, :results)
+  matching.hand_out(in_place, order, :unfinished)
+  matching.hand_out(in_place, order, :unused)
   matching
 }
 
-pub fn Found.has_results(self) -> Bool { @condition is :has_results(_) }
-
-fn Found.fingerprint(self) -> Str? {
+fn Found.rank(self) -> Rank? {
   match @condition {
-    :unused(fingerprint) | :has_results(fingerprint) => fingerprint
+    :has_results(_) | :finished(_) | :running(_) => :results
+    :unfinished(_) => :unfinished
+    :unused(_) => :unused
     :altered(_) => none
   }
 }
+
+fn Found.fingerprint(self) -> Str? { @condition.fingerprint() }
 
 fn fits(folder: Found, variant: Variant) -> Bool {
   folder.fingerprint() is some(fingerprint) and fingerprint == variant.fingerprint
 }
 
-fn Matching.offer(edit self, at: Int, index: Int, with_results: Bool) {
-  if @folders[index].has_results() != with_results { return }
+fn Matching.offer(edit self, at: Int, index: Int, rank: Rank) {
+  if @folders[index].rank() != rank { return }
   if @chosen[at] is none and not @is_taken[index] and fits(@folders[index], @variants[at]) {
     @chosen[at] = index
     @is_taken[index] = true
   }
 }
 
-fn Matching.hand_out(edit self, in_place: [Int?], order: [Int], with_results: Bool) {
-  claim @adds_to(old self, with_results)
-  claim every at in order { @is_settled(at, with_results) }
+fn Matching.hand_out(edit self, in_place: [Int?], order: [Int], rank: Rank) {
+  claim @adds_to(old self, rank)
+  claim every at in order { @is_settled(at, rank) }
 
   for at, folder in in_place {
-    if folder is some(index) { @offer(at, index, with_results) }
+    if folder is some(index) { @offer(at, index, rank) }
   }
 
-  @hand_out_by_name(order, with_results)
-  @hand_out_spares(order, with_results)
+  @hand_out_by_name(order, rank)
+  @hand_out_spares(order, rank)
 }
 
 // Pairs those whose paths have GROUP=NAME parts in common, beginning with those that have the most.
-fn Matching.hand_out_by_name(edit self, order: [Int], with_results: Bool) {
-  claim @adds_to(old self, with_results)
+fn Matching.hand_out_by_name(edit self, order: [Int], rank: Rank) {
+  claim @adds_to(old self, rank)
 
   var names = NameIndex()
   for index, folder in @folders {
-    if @is_taken[index] or folder.has_results() != with_results { continue }
+    if @is_taken[index] or folder.rank() != rank { continue }
     if folder.fingerprint() is some(fingerprint) { names.add(index, fingerprint, folder.path) }
   }
 
@@ -130,7 +138,7 @@ fn Matching.hand_out_by_name(edit self, order: [Int], with_results: Bool) {
     for at in order {
       if @chosen[at] is not none { continue }
       index = names.first_with(parts[at], in_common, @is_taken) else continue
-      @offer(at, index, with_results)
+      @offer(at, index, rank)
     }
   }
 }
@@ -138,14 +146,14 @@ fn Matching.hand_out_by_name(edit self, order: [Int], with_results: Bool) {
 // The positions of the free folders that have each fingerprint, with the earliest last.
 type Spares = Map<Fingerprint, List<Int>>
 
-fn Matching.spares(self, with_results: Bool) -> Spares {
-  claim @has_spares(result, 0, with_results)
+fn Matching.spares(self, rank: Rank) -> Spares {
+  claim @has_spares(result, 0, rank)
 
   var spares = Spares()
   for index, folder in reverse @folders {
-    invariant @has_spares(spares, index, with_results)
+    invariant @has_spares(spares, index, rank)
 
-    if @is_taken[index] or folder.has_results() != with_results { continue }
+    if @is_taken[index] or folder.rank() != rank { continue }
     if folder.fingerprint() is some(fingerprint) {
       spares.get_or_insert(fingerprint, []).push(index)
     }
@@ -154,18 +162,18 @@ fn Matching.spares(self, with_results: Bool) -> Spares {
   spares
 }
 
-fn Matching.hand_out_spares(edit self, order: [Int], with_results: Bool) {
-  claim @adds_to(old self, with_results)
-  claim every at in order { @is_settled(at, with_results) }
+fn Matching.hand_out_spares(edit self, order: [Int], rank: Rank) {
+  claim @adds_to(old self, rank)
+  claim every at in order { @is_settled(at, rank) }
 
-  var spares = @spares(with_results)
+  var spares = @spares(rank)
   for done, at in order {
-    invariant @adds_to(old self, with_results)
-    invariant @has_spares(spares, 0, with_results)
-    invariant every earlier in order[..done] { @is_settled(earlier, with_results) }
+    invariant @adds_to(old self, rank)
+    invariant @has_spares(spares, 0, rank)
+    invariant every earlier in order[..done] { @is_settled(earlier, rank) }
 
     if @chosen[at] is not none { continue }
     edit same_inputs = spares.get(@variants[at].fingerprint) else continue
-    if same_inputs.pop() is some(index) { @offer(at, index, with_results) }
+    if same_inputs.pop() is some(index) { @offer(at, index, rank) }
   }
 }

@@ -28,12 +28,17 @@ test "among variants with the same inputs, results are kept and little is moved"
 }
 
 type Inputs = x | y | z
-type State = unused | has_results | altered
+type State = unused | has_results | finished | running | unfinished | altered
+
+fn State.is_results(self) -> Bool { self is :has_results | :finished | :running }
 
 fn found(path: Str, inputs: Inputs, state: State) -> Found {
   match state {
     :unused => unused(path, inputs.name)
     :has_results => results(path, inputs.name)
+    :finished => Found { path, condition: :finished(inputs.name) }
+    :running => Found { path, condition: :running(inputs.name) }
+    :unfinished => Found { path, condition: :unfinished(inputs.name) }
     :altered => Found { path, condition: :altered("car") }
   }
 }
@@ -50,14 +55,18 @@ test "as many results are kept as can be, and none is moved without need" (
     demand = wanted.count(each => each == inputs)
     given =
       chosen.filter_map(index => index).map(index => present[index]).filter(p => p.0 == inputs)
-    finished = present.count(each => each == (inputs, State.has_results))
+    finished = present.count(each => each.0 == inputs and each.1.is_results())
+    unfinished = present.count(each => each == (inputs, State.unfinished))
     spare = present.count(each => each == (inputs, State.unused))
-    expect given.count(each => each.1 is :has_results) == min(demand, finished)
-    expect given.size == min(demand, finished + spare)
+    expect given.count(each => each.1.is_results()) == min(demand, finished)
+    expect given.count(each => each.1 is not :unused) == min(demand, finished + unfinished)
+    expect given.size == min(demand, finished + unfinished + spare)
   }
 
   for at, inputs in wanted {
-    if present.get(at) == (inputs, State.has_results) { expect chosen[at] == at }
+    if present.get(at) is some((own, state)) and own == inputs and state.is_results() {
+      expect chosen[at] == at
+    }
   }
 }
 
@@ -84,14 +93,22 @@ fn parts_in_common(one: Str, other: Str) -> Int {
 
 // Ranks every possible pair, and takes each in turn if both are still free.
 fn plainly_chosen(variants: [Variant], folders: [Found]) -> List<Size?> {
-  var ranked = List<((Bool, Bool, Int, Bool), Size, Size)>()
+  var ranked = List<(((Bool, Bool), Bool, Int, Bool), Size, Size)>()
   for at, wanted in variants {
-    suitable = [Condition.has_results(wanted.fingerprint), Condition.unused(wanted.fingerprint)]
+    same = wanted.fingerprint
+    suitable = [
+      Condition.has_results(same),
+      :finished(same),
+      :running(same),
+      :unfinished(same),
+      :unused(same),
+    ]
     has_folder = folders.any(own => own.path == wanted.folder and suitable.has(own.condition))
     for index, folder in folders {
       if not suitable.has(folder.condition) { continue }
       common = parts_in_common(folder.path, wanted.folder)
-      rank = (folder.condition is :unused(_), folder.path != wanted.folder, -common, has_folder)
+      kind = (folder.condition is :unused(_), folder.condition is :unfinished(_))
+      rank = (kind, folder.path != wanted.folder, -common, has_folder)
       ranked.push((rank, at, index))
     }
   }

@@ -10,7 +10,10 @@ pub const file_name = ".variant"
 // The command's output and errors go to this file, beside the record.
 pub const log_name = "variant.log"
 
-pub data Record { folders: List<Text>, files: List<BuiltFile> }
+// `run` is none until the program is about to start a command in the folder.
+pub data Record { folders: List<Text>, files: List<BuiltFile>, run: Run? = none }
+
+pub data Run { command: Text, is_finished: Bool }
 
 // `modified` is the time that the file had when the folder was built.
 pub data BuiltFile { input: Input, is_linked: Bool, modified: FileTime }
@@ -20,6 +23,8 @@ pub Record is Json { is_saved = true }
 pub fn Record.inputs(self) -> Inputs {
   Inputs { folders: @folders, files: @files.map(file => copy file.input) }
 }
+
+pub fn Record.is_unfinished(self) -> Bool { @run is some(run) and not run.is_finished }
 
 // The caller has to sync it.
 pub fn Record.save(self, folder: io.Folder, name: Str) {

@@ -113,6 +113,9 @@ fn note_on(found: Found) -> Text {
   match found.condition {
     :unused(_) => ""
     :has_results(_) => " (has results)"
+    :finished(_) => " (finished)"
+    :running(_) => " (running)"
+    :unfinished(_) => " (unfinished)"
     :altered(name) => " ({name} was changed)"
   }
 }

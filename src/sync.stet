@@ -12,6 +12,7 @@ import ./in_use
 import ./inspection { condition_of }
 import ./matching { Found, Matching }
 import ./recipes { Recipes }
+import ./refusal { Refusal }
 import ./steps { Step, parked, steps_for }
 import ./survey { Survey }
 import ./tree { Move, is_own, is_retired, move_all, retired, scratch, store, was_moved }
@@ -128,7 +129,17 @@ fn decide(top: io.Folder, recipes: Recipes, edit digests: digest.Cache) -> Work 
   hard_links.check_unshared(top, work.reused(), recipes.plan)
   to_unshare = work.staying().filter(path => builder.needs_unsharing(top, path, recipes))
   in_use.check_idle(top, work.leaving() + to_unshare)
+  work.check_running_folders_stay()
   work
+}
+
+// A simulator that has ended since the inspection has left its folder in an unknown state.
+fn Work.check_running_folders_stay(self) {
+  for step in @steps {
+    if step.leaving() is some(found) and found.condition is :running(_) {
+      fail Refusal.because("{found.path} is in use: it's locked")
+    }
+  }
 }
 
 fn inspect(

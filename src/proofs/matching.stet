@@ -2,7 +2,7 @@
 part of matching
 
 // Whether the only change since `earlier` is that variants with no folder got ones of this kind.
-spec fn Matching.adds_to(self, earlier: Matching, with_results: Bool) -> Bool {
+spec fn Matching.adds_to(self, earlier: Matching, rank: Rank) -> Bool {
   @variants == earlier.variants
     and @folders == earlier.folders
     and (every index in 0..@folders.size {
@@ -12,30 +12,28 @@ spec fn Matching.adds_to(self, earlier: Matching, with_results: Bool) -> Bool {
       @chosen[at] == earlier.chosen[at]
         or (earlier.chosen[at] is none
           and @chosen[at] is some(index)
-          and @folders[index].has_results() == with_results)
+          and @folders[index].rank() == rank)
     }
 }
 
-spec fn Matching.is_spare(self, index: Int, with_results: Bool) -> Bool {
-  0 <= index < @folders.size
-    and not @is_taken[index]
-    and @folders[index].has_results() == with_results
+spec fn Matching.is_spare(self, index: Int, rank: Rank) -> Bool {
+  0 <= index < @folders.size and not @is_taken[index] and @folders[index].rank() == rank
 }
 
 // Whether the variant has a folder, or else there's no spare one of this kind for it.
-spec fn Matching.is_settled(self, at: Int, with_results: Bool) -> Bool {
+spec fn Matching.is_settled(self, at: Int, rank: Rank) -> Bool {
   0 <= at < @variants.size
     and (@chosen[at] is not none or every index in 0..@folders.size {
-      not (@is_spare(index, with_results) and has_inputs_of(@folders[index], @variants[at]))
+      not (@is_spare(index, rank) and has_inputs_of(@folders[index], @variants[at]))
     })
 }
 
 // Whether `spares` lists just the spare folders from position `from` on, each once.
-spec fn Matching.has_spares(self, spares: Spares, from: Int, with_results: Bool) -> Bool {
+spec fn Matching.has_spares(self, spares: Spares, from: Int, rank: Rank) -> Bool {
   (every fingerprint, listed in spares {
     (every index in listed {
       from <= index
-        and @is_spare(index, with_results)
+        and @is_spare(index, rank)
         and @folders[index].fingerprint() is some(own)
         and own == fingerprint
     })
@@ -44,7 +42,7 @@ spec fn Matching.has_spares(self, spares: Spares, from: Int, with_results: Bool)
       }
   })
     and every index in from..@folders.size {
-      if @is_spare(index, with_results) and @folders[index].fingerprint() is some(fingerprint) {
+      if @is_spare(index, rank) and @folders[index].fingerprint() is some(fingerprint) {
         spares.get(fingerprint) is some(listed) and listed.has(index)
       }
     }
