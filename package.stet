@@ -6,3 +6,5 @@ limits src/main.stet
   may read anything
   may edit $2
   only src/sources may use system.any_path
+  may run /bin/sh -c -- *
+  only src/simulator may use programs, exec.any_program

@@ -8,9 +8,7 @@ import ./permissions
 import ./recipes { Input, Recipe, Recipes, Variant, inputs_of }
 import ./record { BuiltFile, Record }
 import ./sources { Sources, is_executable }
-import ./tree { lock_for_change, scratch, store }
-
-const draft = "{scratch}/draft"
+import ./tree { draft, lock_for_change, store }
 
 // Builds the variant at `at`, a new name in the tree. The caller has to sync it.
 pub fn build(
@@ -51,7 +49,7 @@ pub fn build(
   // The record lists exactly the inputs that the variant's fingerprint covers, and says which are
   // linked.
   claim if succeeds { Record.save(name: record.file_name) returned _ }
-  claim before Record.save(saved, _, _) {
+  claim before Record.save(saved, _, _, _) {
     saved.inputs()
         == inputs_of(variant.combination, recipes.plan, recipes.sources, recipes.edit_digests)
       and every file in saved.files { file.is_linked == recipes.is_linked(file.input.name) }
@@ -117,7 +115,7 @@ pub fn unshare(tree: io.Folder, at: Str, recipes: Recipes, variant: Variant) {
       and checked.has(at)
   }
 
-  claim before Record.save(_, _, name) { name == draft }
+  claim before Record.save(_, _, name, _) { name == draft }
   claim never uses files except [
     files.read,
     io.Folder.lock,

@@ -2,7 +2,7 @@
 import io
 import ./inspection { may_change, metadata_at }
 import ./plan { Plan }
-import ./record
+import ./record { Record }
 import ./refusal { Refusal }
 
 // Refuses if, in any of these folders, a copy of an input that the simulator writes also has a name
@@ -22,6 +22,15 @@ pub fn check_unshared(top: io.Folder, paths: [Text], plan: Plan) {
   }
 
   if not reasons.is_empty() { fail Refusal { reasons } }
+}
+
+// Whether the simulator would write to an input that's also outside this folder. A linked one can
+// only be there if another plan built the folder.
+pub fn shares_written_file(folder: io.Folder, built: Record, plan: Plan) -> Bool {
+  built.files.any(
+    file => plan.is_written(file.input.name)
+      and (file.is_linked or has_name_outside(folder, file.input.name))
+  )
 }
 
 fn has_name_outside(folder: io.Folder, name: Str) -> Bool {

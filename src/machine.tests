@@ -4,6 +4,7 @@ import io
 import system
 import unix { Metadata }
 import server/scenarios { CommandResult, main_host, run_command, write_file }
+import ./fake_shell
 import ./main
 
 pub const car = "wing = 1\nkg = 50\n"
@@ -24,7 +25,7 @@ pub const fuel = """
   """
 
 pub fn with_inputs(scene: fn()) {
-  scenarios.run(main.main, autostart: false, () => {
+  scenarios.run(main.main, autostart: false, other_programs: _ => fake_shell.main(), () => {
     write_inputs()
     scene()
   })

@@ -4,6 +4,7 @@ import io
 import printf
 import system
 import ./conflicts
+import ./jobs
 import ./plan
 import ./recipes { Recipes }
 import ./refusal { Refusal }
@@ -13,33 +14,55 @@ import ./sync
 // Fills TREE with a folder for each combination of options that PLAN permits.
 data Options {
   dry_run: Bool,  // say what would be done, and change nothing
+  run: Bool,      // then run the plan's command in each unused folder
   plan: cli.File,
   tree: cli.File,
 }
 
 Options is cli.Cli { dry_run as "-n --dry-run", plan as "PLAN", tree as "TREE" }
 
-fn run(options: Options) {
-  // Only `sync.run` changes anything, and only once the options have been checked for conflicts.
-  claim never uses files except [files.read, sync.preview, sync.run]
-  claim before sync.run(_, _) { conflicts.check returned _ }
+// Returns false if the command failed in any folder.
+fn run(options: Options) -> Bool {
+  // Only `sync.run` and then `jobs.run_all` change anything, and only once the options have been
+  // checked for conflicts.
+  claim never uses files except [files.read, sync.preview, sync.run, jobs.run_all]
+  claim before sync.run(_, _, _) { conflicts.check returned _ }
+  claim before jobs.run_all(command: _) { options.run and sync.run(will_run: true) returned _ }
   claim if options.dry_run { sync.run never called }
 
   // A real run that succeeds has synced the tree with the plan that was read.
   claim if succeeds and not options.dry_run { sync.run returned _ }
-  claim before sync.run(synced, _) {
+  claim before sync.run(synced, _, _) {
     last plan.parse returned wanted
       and identical(synced.plan, plan.Plan { ..wanted, own_names: synced.sources.own_names })
   }
 
   tree = options.tree.path()
   parsed = plan.parse(io.read_text(options.plan.path()))
+  if options.run and parsed.command is none {
+    fail Refusal.because("the plan has no `run` line, which --run needs")
+  }
+
   plan_folder = options.plan.setting().parent_folder()
   files = sources.load(parsed, plan_folder, tree)
   files.check_plan_is_no_input(options.plan.path())
   recipes = Recipes(parsed, files)
-  lines = if options.dry_run { sync.preview(recipes, tree) } else { sync.run(recipes, tree) }
-  for line in lines { Console.print(printf.replace_control_chars(line)) }
+  update = if options.dry_run {
+    sync.preview(recipes, tree, options.run)
+  } else {
+    sync.run(recipes, tree, options.run)
+  }
+
+  for line in update.lines { Console.print(printf.replace_control_chars(line)) }
+  if options.run and parsed.command is some(command) {
+    if not options.dry_run {
+      return jobs.run_all(command, tree, update.unused, recipes.plan)
+    }
+
+    for variant in update.unused { Console.print("start    {variant.folder}") }
+  }
+
+  true
 }
 
 fn report(exit_code: u8, messages: [Text]) -> u8 {
@@ -49,12 +72,12 @@ fn report(exit_code: u8, messages: [Text]) -> u8 {
 
 fn main() -> u8 {
   options = cli.read<Options>("variants") catch e { return cli.report(e) }
-  run(options) catch failure {
+  has_succeeded = run(options) catch failure {
     return match failure {
       Refusal(refusal) => report(1, refusal.reasons)
       io.Error(e) => report(3, [e.unquoted()])
     }
   }
 
-  0
+  if has_succeeded { 0 } else { 4 }
 }

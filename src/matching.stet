@@ -49,8 +49,13 @@ pub spec fn has_inputs_of(folder: Found, variant: Variant) -> Bool {
 
 // Keeping results matters most, then leaving folders where they are, and then keeping their names.
 // Where several folders would do equally well, an earlier one is chosen.
-pub fn Matching.new(variants: [Variant], folders: [Found]) -> Matching {
+pub fn Matching.new(variants: [Variant], folders: [Found], will_run: Bool = false) -> Matching {
   claim result.variants == variants and result.folders == folders
+
+  // If the command is about to be run, no variant gets an unfinished folder.
+  claim every chosen in result.chosen {
+    if will_run and chosen is some(index) { folders[index].condition is not :unfinished(_) }
+  }
 
   // Results are only left over if every variant with their inputs has been given other results.
   claim every index, folder in folders {
@@ -74,6 +79,7 @@ pub fn Matching.new(variants: [Variant], folders: [Found]) -> Matching {
   by_path = Map.of_pairs(List.filled_by(folders.size, index => (folders[index].path[..], index)))
   in_place = variants.map(variant => {
     index = try by_path.get(variant.folder)
+    if will_run and folders[index].condition is :unfinished(_) { return none }
     if fits(folders[index], variant) { some(index) } else { none }
   })
 
@@ -81,7 +87,7 @@ pub fn Matching.new(variants: [Variant], folders: [Found]) -> Matching {
   // decide, results that have to move go first to those variants that have no folder yet.
   order = List.filled_by(variants.size, at => at).sorted_by(at => in_place[at] is not none)
   matching.hand_out(in_place, order, :results)
-  matching.hand_out(in_place, order, :unfinished)
+  if not will_run { matching.hand_out(in_place, order, :unfinished) }
   matching.hand_out(in_place, order, :unused)
   matching
 }

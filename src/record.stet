@@ -26,9 +26,19 @@ pub fn Record.inputs(self) -> Inputs {
 
 pub fn Record.is_unfinished(self) -> Bool { @run is some(run) and not run.is_finished }
 
-// The caller has to sync it.
-pub fn Record.save(self, folder: io.Folder, name: Str) {
-  folder.save(name, json.encode(self), durable: false)
+// Unless it's `durable`, the caller has to sync it.
+pub fn Record.save(self, folder: io.Folder, name: Str, durable: Bool = false) {
+  folder.save(name, json.encode(self), durable: durable)
+}
+
+// Durably replaces the folder's record, and keeps its permissions, by way of `draft` in `drafts`.
+pub fn Record.replace_in(self, folder: io.Folder, drafts: io.Folder, draft: Str) {
+  folder.stage(file_name, json.encode(self), at: draft, drafts: drafts)
+  drafts.rename(draft, file_name, into: folder)
+}
+
+pub fn Record.is_saved_in(self, folder: io.Folder) -> Bool {
+  folder.stat(file_name)?.kind == :file and load(folder) == self
 }
 
 // Returns none if the record is damaged.

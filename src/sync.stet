@@ -11,14 +11,17 @@ import ./hard_links
 import ./in_use
 import ./inspection { condition_of }
 import ./matching { Found, Matching }
-import ./recipes { Recipes }
+import ./recipes { Recipes, Variant }
 import ./refusal { Refusal }
 import ./steps { Step, parked, steps_for }
 import ./survey { Survey }
 import ./tree { Move, is_own, is_retired, move_all, retired, scratch, store, was_moved }
 
-// Returns a line for each folder.
-pub fn run(recipes: Recipes, path: Path) -> List<Text> {
+// A line for each folder, and the variants whose folders are then unused, in the plan's order.
+pub data Report { lines: List<Text>, unused: List<Variant> }
+
+// `will_run` says that the command is to be run afterwards.
+pub fn run(recipes: Recipes, path: Path, will_run: Bool) -> Report {
   // What's carried out is what was decided.
   claim before carry_out(work: done) { last decide returned decided and done == decided }
   claim if succeeds { carry_out returned _ }
@@ -54,24 +57,27 @@ pub fn run(recipes: Recipes, path: Path) -> List<Text> {
   top = io.Folder.open_or_create(path)
   _lock = top.lock()
   var digests = digest.Cache()
-  work = decide(top, recipes, edit digests)
+  work = decide(top, recipes, will_run, edit digests)
   carry_out(top, recipes, work, edit digests)
   spared = clean_up(top, recipes, work, edit digests)
-  work.describe() + spared.map(folder => "spare    {folder} (it changed during this run)")
+  notes = spared.map(folder => "spare    {folder} (it changed during this run)")
+  Report { lines: work.describe() + notes, unused: work.unused() }
 }
 
-// Returns the lines that `run` would.
-pub fn preview(recipes: Recipes, path: Path) -> List<Text> {
+// Returns what `run` would.
+pub fn preview(recipes: Recipes, path: Path, will_run: Bool) -> Report {
   claim never uses files except [files.read, io.Folder.lock]
 
   if not io.exists(path) {
-    return recipes.variants.map(variant => Step.add(variant).describe(""))
+    lines = recipes.variants.map(variant => Step.add(variant).describe(""))
+    return Report { lines, unused: recipes.variants }
   }
 
   top = io.Folder.open_to_read(path)
   _lock = top.lock(shared: true)
   var digests = digest.Cache()
-  decide(top, recipes, edit digests).describe()
+  work = decide(top, recipes, will_run, edit digests)
+  Report { lines: work.describe(), unused: work.unused() }
 }
 
 // `batch` is the new folder in retired/ for whatever leaves its place in this run.
@@ -97,12 +103,21 @@ fn Work.reused(self) -> List<Text> {
   })
 }
 
-fn decide(top: io.Folder, recipes: Recipes, edit digests: digest.Cache) -> Work {
+fn Work.unused(self) -> List<Variant> {
+  @steps.filter_map(step => match step {
+    :add(variant) => some(copy variant)
+    :keep(found, variant) | :move(found, variant) if found.condition is :unused(_) =>
+      some(copy variant)
+    :keep(_, _) | :move(_, _) | :retire(_) | :remove(_) => none
+  })
+}
+
+fn decide(top: io.Folder, recipes: Recipes, will_run: Bool, edit digests: digest.Cache) -> Work {
   // The steps come from matching all the variants with all the folders that were surveyed.
   claim if succeeds {
     last Survey.of returned surveyed
       and last inspect(paths: surveyed.folders) returned found
-      and last Matching.new(recipes.variants, found) returned matched
+      and last Matching.new(recipes.variants, found, will_run) returned matched
       and last steps_for(matched) returned decided
       and decided == result.steps
   }
@@ -120,7 +135,7 @@ fn decide(top: io.Folder, recipes: Recipes, edit digests: digest.Cache) -> Work 
 
   folders = inspect(top, survey.folders, recipes, edit digests)
   work = Work {
-    steps: steps_for(Matching(recipes.variants, folders)),
+    steps: steps_for(Matching(recipes.variants, folders, will_run)),
     batch: "{retired}/{survey.last_batch + 1}",
     branches: survey.branches,
   }

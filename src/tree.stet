@@ -12,6 +12,9 @@ pub const store = ".variants/store"
 // What's half built or half removed. Nothing here is ever a result.
 pub const scratch = ".variants/scratch"
 
+// Where a file is written before it's renamed into place, by whoever has locked the tree.
+pub const draft = "{scratch}/draft"
+
 // Folders that no variant needs are kept here, in a numbered folder for each run.
 pub const retired = "retired"
 

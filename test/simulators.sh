@@ -1,0 +1,49 @@
+#!/bin/sh
+# Runs real commands with the built program, $PROGRAM.
+set -eu
+
+# Checks the exit code and the lines, joined by |, of the program with the remaining arguments.
+expect() {
+  wanted="$1 $2"
+  shift 2
+  code=0
+  timeout 60 "$PROGRAM" "$@" plan tree > out || code=$?
+  got="$code $(tr -s ' ' < out | paste -sd '|')"
+  [ "$got" = "$wanted" ] || { printf 'expected %s\nbut got  %s\n' "$wanted" "$got"; exit 1; }
+}
+
+# Starts again with the command $1, and an option for each other argument.
+fresh() {
+  rm -rf tree
+  printf 'base base\nlink mesh\nwrites laps\nrun %s\n' "$1" > plan
+  shift
+  for name in "$@"; do printf 'option f=%s\nset car: fuel = %s\n' "$name" "$name" >> plan; done
+}
+
+mkdir base
+echo 'fuel = 70' > base/car
+echo mesh > base/mesh
+: > base/laps
+
+# The command runs in its locked folder, with no input, and prints to the log.
+fresh 'cat; cat car; echo oops >&2; echo lap >> laps; mkfifo pipe; ln -s nowhere link; ! flock -sn . true' a b
+echo typed | expect 0 'add f=a|add f=b|done f=a|done f=b' --run
+test "$(xargs < tree/f=b/variant.log)" = 'fuel = b oops'
+expect 0 'keep f=a (finished)|keep f=b (finished)' --run
+
+fresh 'kill -9 $$' a
+expect 4 'add f=a|failed f=a (signal 9)' --run
+expect 0 'keep f=a (unfinished)'
+
+fresh 'rm .variant' a
+expect 4 'add f=a|failed f=a (.variant was changed)' --run
+
+# A write to a linked file is noticed even if its size and time are kept, and nobody else runs on it.
+fresh 'touch -r mesh old; chmod u+w mesh; echo mush > mesh; touch -r old mesh' a b
+expect 4 'add f=a|add f=b|failed f=a (mesh was changed)|skip f=b' --run
+
+# The record stays readable, whatever the umask of the run.
+fresh true a
+(umask 022; expect 0 'add f=a')
+(umask 077; expect 0 'keep f=a|done f=a' --run)
+test "$(stat -c %a tree/f=a/.variant)" = 644
