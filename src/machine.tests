@@ -24,6 +24,12 @@ pub const fuel = """
 
   """
 
+// Returns a command and options, from words such as "a=40" for the option f=a with that weight.
+pub fn loads(words: Str, command: Str = "sh sim") -> Text {
+  "run {command}\n"
+    + words.words().map(word => "option f={word.replace("=", "\nset car: kg = ")}\n").join("")
+}
+
 pub fn with_inputs(scene: fn()) {
   scenarios.run(main.main, autostart: false, other_programs: _ => fake_shell.main(), () => {
     write_inputs()

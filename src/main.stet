@@ -13,13 +13,16 @@ import ./sync
 
 // Fills TREE with a folder for each combination of options that PLAN permits.
 data Options {
-  dry_run: Bool,  // say what would be done, and change nothing
-  run: Bool,      // then run the plan's command in each unused folder
+  dry_run: Bool,      // say what would be done, and change nothing
+  run: Bool,          // then run the plan's command in each unused folder
+  jobs: jobs.Count?,  // run it in N folders at once, and not one by one
   plan: cli.File,
   tree: cli.File,
-}
+} where run or jobs is none, "--jobs needs --run"
 
-Options is cli.Cli { dry_run as "-n --dry-run", plan as "PLAN", tree as "TREE" }
+Options is cli.Cli {
+  dry_run as "-n --dry-run", jobs as "--jobs N", plan as "PLAN", tree as "TREE"
+}
 
 // Returns false if the command failed in any folder.
 fn run(options: Options) -> Bool {
@@ -56,7 +59,7 @@ fn run(options: Options) -> Bool {
   for line in update.lines { Console.print(printf.replace_control_chars(line)) }
   if options.run and parsed.command is some(command) {
     if not options.dry_run {
-      return jobs.run_all(command, tree, update.unused, recipes.plan)
+      return jobs.run_all(command, tree, update.unused, recipes.plan, options.jobs else 1)
     }
 
     for variant in update.unused { Console.print("start    {variant.folder}") }

@@ -23,25 +23,30 @@ pub type Outcome =
 // An unused folder that has been locked and recorded as started.
 type Reservation { folder: io.Folder, lock: io.Lock, started: Record }
 
-// `path` is the tree's.
-pub fn run(
+// Dropping it stops the command, and unlocks its folder.
+pub type Simulator { command: Text, child: exec.Child, reserved: Reservation }
+
+// `path` is the tree's. Returns none if the variant's folder has to be skipped.
+pub fn Simulator.start(
   command: Str,
   path: Path,
   variant: Variant,
   plan: Plan,
   edit digests: digest.Cache,
-) -> Outcome {
-  reserved = reserve(command, path, variant, plan, edit digests) else return :skipped
-  child = start(command, reserved)
-  match exec.wait_for_end(child) {
-    :exited(0) => finish(command, reserved, plan, edit digests)
+) -> Simulator? {
+  reserved = try reserve(command, path, variant, plan, edit digests)
+  Simulator { command, child: start_shell(command, reserved), reserved }
+}
+
+pub fn Simulator.wait(self, plan: Plan, edit digests: digest.Cache) -> Outcome {
+  match exec.wait_for_end(@child) {
+    :exited(0) => finish(@command, @reserved, plan, edit digests)
     :exited(code) => :exited(code)
     :killed(signal) => :killed(signal)
     :gone | :timed_out => fail shell_error(:canceled)
   }
 }
 
-// Returns none if the folder has to be skipped.
 fn reserve(
   command: Str,
   path: Path,
@@ -80,7 +85,7 @@ fn open_locked(top: io.Folder, path: Str) -> (io.Folder, io.Lock, Record)? {
   }
 }
 
-fn start(command: Str, reserved: Reservation) -> exec.Child {
+fn start_shell(command: Str, reserved: Reservation) -> exec.Child {
   log = for_child(reserved.folder.create_new(record.log_name, replacing: none).handle)
   lock = for_child(reserved.lock.file)
 

@@ -1,13 +1,7 @@
 import server/scenarios { CommandResult, run_command, write_file }
-import ./machine { exists, refused, sync_to, text_of, with_inputs, write_plan }
+import ./machine { exists, loads, refused, sync_to, text_of, with_inputs, write_plan }
 
-// Returns a command and options, from words such as "a=40" for the option f=a with that weight.
-pub fn loads(words: Str, command: Str = "sh sim") -> Text {
-  "run {command}\n"
-    + words.words().map(word => "option f={word.replace("=", "\nset car: kg = ")}\n").join("")
-}
-
-pub fn printed(exit_code: Int, lines: [Str]) -> CommandResult {
+fn printed(exit_code: Int, lines: [Str]) -> CommandResult {
   CommandResult { exit_code, stdout: lines.map(line => "{line}\n").join("") }
 }
 

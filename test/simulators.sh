@@ -31,6 +31,10 @@ echo typed | expect 0 'add f=a|add f=b|done f=a|done f=b' --run
 test "$(xargs < tree/f=b/variant.log)" = 'fuel = b oops'
 expect 0 'keep f=a (finished)|keep f=b (finished)' --run
 
+# Lines keep the plan's order. The first of these can only end once the last has started.
+fresh 'touch began; case $PWD in *a) until [ -e ../f=c/began ]; do sleep 0.05; done;; *b) exit 7;; esac' a b c
+expect 4 'add f=a|add f=b|add f=c|done f=a|failed f=b (exit 7)|done f=c' --run --jobs 2
+
 fresh 'kill -9 $$' a
 expect 4 'add f=a|failed f=a (signal 9)' --run
 expect 0 'keep f=a (unfinished)'
