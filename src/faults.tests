@@ -1,9 +1,12 @@
 // Results have to survive a kill, a power failure, a failing disk and a second run at any moment.
 import io
+import sim
+import tasks
 import server/scenarios { check_concurrent, run_command, write_file }
 import ./machine {
-  exists, metadata, on_machine, own_files, sync_to, text_of, with_inputs, write_plan,
+  exists, loads, metadata, on_machine, own_files, sync_to, text_of, with_inputs, write_plan,
 }
+import ./record
 
 const before = """
   option kg=a
@@ -94,5 +97,96 @@ test "two runs at once act as if one ran after the other" with scenarios {
     finish_runs()
     write_file("other", machine.header + after)
     check_concurrent("other tree", each("plan tree", "-n other tree"), reads: ["-n plan tree"])
+  })
+}
+
+// The fake simulator adds a line to `laps` each time that it's started.
+fn expect_no_folder_was_run_twice() {
+  names = on_machine(() => io.walk("tree", enter: _ => true).map(entry => copy entry.name))
+  for name in names.filter(name => name.ends_with("/laps")) {
+    expect text_of("tree/{name}") is some("" | "lap\n")
+  }
+}
+
+fn has_whole_results(folder: Str) -> Bool {
+  text_of("tree/{folder}/laps") == "lap\n"
+    and text_of("tree/{folder}/variant.log") == "noise\n"
+    and text_of("tree/{folder}/out/result") == text_of("tree/{folder}/car")
+}
+
+test "whatever fails, a finished folder has all its results, and none is run twice" with scenarios {
+  set_time_limit(300s)
+  with_inputs(() => {
+    kg = each(1, 0, 99)  // These succeed, exit with 7 and change an input.
+    options = loads("a={kg}")
+    _ = sync_to(options)
+    on_machine(() => io.sync_tree("."))
+    run = simulate(() => run_command("--run plan tree"))
+    was_started = text_of("tree/f=a/laps") != ""
+    scenarios.power_loss()
+
+    lines = sync_to(options)
+    is_finished = lines == ["keep     f=a (finished)"]
+    if run.stdout.contains("done") { expect is_finished }
+    if is_finished { expect kg == 1 and has_whole_results("f=a") }
+    if was_started { expect lines != ["keep     f=a"] }
+    expect lines != ["keep     f=a (has results)"]
+
+    expect run_command("--run plan tree").exit_code == if kg == 1 { 0 } else { 4 }
+    expect has_whole_results("f=a") == (kg == 1)
+    expect_no_folder_was_run_twice()
+  })
+}
+
+// Two fake shells can mistake each other's folders if one is held up, so test/simulators.sh has the
+// race for many variants.
+test "two --runs and an update at once run a variant exactly once" with scenarios {
+  set_time_limit(300s)
+  with_inputs(() => {
+    options = loads("a=1")
+    write_plan(options)
+    commands: List<Str> = ["--run --jobs 2 plan tree", "--run plan tree", "plan tree"]
+    runs = simulate(only: [:slow], () => tasks.map(commands, command => run_command(command)))
+    expect runs.all(run => run.exit_code == 0)
+    expect runs.sum(run => run.stdout.count("done ")) == 1
+    expect not runs.any(run => run.stdout.contains("unfinished"))
+    expect sync_to(options) == ["keep     f=a (finished)"]
+    expect has_whole_results("f=a") and not exists("tree/retired")
+  })
+}
+
+test "a folder isn't taken for unfinished, at whatever moment of an update it finishes"
+    with scenarios {
+  set_time_limit(300s)
+  last_operation = 250
+  with_inputs(() => {
+    _ = sync_to(loads("a=1"))
+
+    // A pause stops every process, so the test plays the run that has the folder.
+    held = on_machine(() => io.File.of(io.Folder.open_to_edit("tree/f=a").into_handle(), "f=a"))
+    on_machine(() => held.lock())
+    record_run(is_finished: false)
+    operation = each(1..=last_operation)
+    (run, ended) = sim.pause_at_file_operation(
+      operation,
+      1m,
+      () => run_command("--run plan tree"),
+      _ => {
+        record_run(is_finished: true)
+        on_machine(() => held.unlock())
+      },
+    )
+
+    if operation == last_operation { expect ended is none }  // So no moment was left out.
+    expect run.exit_code == 0
+    expect run.stdout is "keep     f=a (running)\n" | "keep     f=a (finished)\n"
+  })
+}
+
+fn record_run(is_finished: Bool) {
+  on_machine(() => {
+    folder = io.Folder.open_to_edit("tree/f=a")
+    run = record.Run { command: "sh sim", is_finished }
+    record.Record { ..record.load_again(folder), run }.save(folder, record.file_name)
   })
 }

@@ -51,3 +51,38 @@ fresh true a
 (umask 022; expect 0 'add f=a')
 (umask 077; expect 0 'keep f=a|done f=a' --run)
 test "$(stat -c %a tree/f=a/.variant)" = 644
+
+# Waits until the command $1 succeeds.
+await() { timeout 60 sh -c "until $1; do sleep 0.02; done"; }
+
+# This leaves a process in a session of its own, which locks the file `alive` for as long as it lives.
+linger="(setsid flock -s '$PWD/alive' sh -c 'trap \"\" TERM HUP INT; touch began; sleep 100' &)"
+linger="$linger; until [ -e began ]; do sleep 0.02; done"
+
+fresh "flock -n '$PWD/alive' true || exit 5; $linger" a b
+expect 0 'add f=a|add f=b|done f=a|done f=b' --run
+flock -n alive true
+
+# `timeout` gives the program a process group, as a shell does for a job. A - signals all of it.
+for signal in 'INT -' 'TERM ' 'HUP -' 'KILL ' 'KILL -'; do
+  fresh "case \$PWD in *a) exit;; esac; $linger; sleep 100" a b c d
+  timeout 100 sh -c 'echo $$ > pid; exec "$0" --run --jobs 2 plan tree' "$PROGRAM" > first &
+  case $signal in *-) target=-$!;; *) target=;; esac
+  await '[ -e tree/f=b/began ] && [ -e tree/f=c/began ] && grep -q ^done first'
+  flock -n tree/f=a true
+  expect 0 'keep f=a (finished)|keep f=b (running)|keep f=c (running)|keep f=d'
+
+  kill -s "${signal% *}" -- "${target:-$(cat pid)}"
+  wait
+  flock -w 20 tree/f=b flock -w 20 tree/f=c flock -n alive true
+  expect 0 'keep f=a (finished)|keep f=b (unfinished)|keep f=c (unfinished)|keep f=d'
+done
+
+# Three runs at once share out the variants, and run each of them once.
+fresh 'echo lap >> laps; cp car result' $(seq 400)
+for run in 1 2 3; do ("$PROGRAM" --run --jobs 50 plan tree || echo "exit $?") > "race$run" & done
+wait
+test "$(cat race? | grep -c '^done ') $(cat race? | grep -cvE '^(add|keep|skip|done) ')" = '400 0'
+test "$(cat tree/f=*/laps | wc -l)" = 400
+test "$(cat tree/f=*/result)" = "$(cat tree/f=*/car)"
+test "$("$PROGRAM" plan tree | grep -c '^keep .*(finished)$')" = 400
