@@ -79,4 +79,5 @@
 - A running folder whose input or command has changed would have to move, so that update is refused.
 - A folder is also skipped if, when its turn comes, a file that `writes` covers is shared (rule 1).
 - A command that changes or removes `.variant` fails with `(.variant was changed)`.
-- Simulators, and whatever they leave running, are stopped by SIGKILL. So is one that reads the terminal.
+- Ctrl-C, SIGTERM and SIGHUP are passed on to the simulators, which are killed 2 s later. What a command
+  leaves running is killed at once. So is a command that reads the terminal, which fails with `(signal 9)`.

@@ -39,7 +39,7 @@ pub fn Simulator.start(
 }
 
 pub fn Simulator.wait(self, plan: Plan, edit digests: digest.Cache) -> Outcome {
-  match exec.wait_for_end(@child) {
+  match wait_for_shell(@child) {
     :exited(0) => finish(@command, @reserved, plan, edit digests)
     :exited(code) => :exited(code)
     :killed(signal) => :killed(signal)
@@ -106,6 +106,18 @@ fn start_shell(command: Str, reserved: Reservation) -> exec.Child {
     :not_runnable => fail shell_error(:invalid)
     :failed(reason) => fail shell_error(reason)
   }
+}
+
+fn wait_for_shell(child: exec.Child) -> exec.StopResult {
+  // With this on, the only stop that's reported is for using the terminal, which would last
+  // forever.
+  Exec.defer_reaping(child, true)
+  if Exec.wait(child) is :stopped(_) { return exec.stop(child, :kill, forever) }
+
+  // Leftovers are no failure. Unless it's asked about them, the runtime prints a warning.
+  _ = exec.wait_and_kill_leftovers(child)
+  Exec.defer_reaping(child, false)
+  exec.wait_for_end(child)
 }
 
 fn for_child(file: system.OpenFile) -> net.Conn {

@@ -60,8 +60,16 @@ linger="(setsid flock -s '$PWD/alive' sh -c 'trap \"\" TERM HUP INT; touch began
 linger="$linger; until [ -e began ]; do sleep 0.02; done"
 
 fresh "flock -n '$PWD/alive' true || exit 5; $linger" a b
-expect 0 'add f=a|add f=b|done f=a|done f=b' --run
+expect 0 'add f=a|add f=b|done f=a|done f=b' --run 2> err
 flock -n alive true
+test ! -s err
+
+# A command may be paused, but one that asks a question on the terminal would never get its answer.
+fresh '(sleep 0.3; while kill -CONT $$; do sleep 0.1; done) & kill -STOP $$' a
+expect 0 'add f=a|done f=a' --run
+fresh 'read answer < /dev/tty' a
+timeout 60 script -qc '"$PROGRAM" --run plan tree > out' /dev/null < /dev/null
+grep -qx 'failed   f=a (signal 9)' out
 
 # `timeout` gives the program a process group, as a shell does for a job. A - signals all of it.
 for signal in 'INT -' 'TERM ' 'HUP -' 'KILL ' 'KILL -'; do
