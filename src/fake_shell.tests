@@ -24,10 +24,10 @@ fn simulate_race() -> u8 {
 // takes the locked folder whose log is still empty. test/simulators.sh checks the real thing.
 fn working_folder() -> io.Folder {
   top = io.Folder.open_to_edit("tree")
-  for name in top.list_names() {
-    log = "{name}/variant.log"
-    if top.stat(log)?.size == 0 and in_use.is_locked(top.subfolder(name)) {
-      top.open_to_write(log, durable: false).add("noise\n")
+  for log in top.walk(enter: below => below.split('/').all(name => name.has('='))) {
+    name = log.name.strip_suffix("/variant.log") else continue
+    if log.stat.size == 0 and in_use.is_locked(top.subfolder(name)) {
+      top.open_to_write(log.name, durable: false).add("noise\n")
       return top.subfolder(name)
     }
   }

@@ -5,9 +5,10 @@ import ./machine { metadata, on_machine, own_files, sync_to, text_of, with_input
 
 type Name = a | b | c
 type Small = Int where 1 <= it <= 3
+type Weight = Int where 0 <= it <= 3  // The simulator crashes with 0.
 
 type Action =
-  | define(Name, kg: Small)
+  | define(Name, kg: Weight)
   | drop(Name)
   | toggle_weather
   | toggle_ban
@@ -15,11 +16,16 @@ type Action =
   | resurface(Small)
   | simulate_in(Size)
   | edit_and_simulate_in(Size)
+  | set_command(Name?)
+  | run_with(Name)
 
 type Actions = List<Action> where it.size <= 10
 
 // The user's own files in the tree.
 const notes: List<Text> = ["notes", "load=z/notes", "retired/notes", "retired/1/notes"]
+
+// A folder that --run has started the command in.
+data Start { inputs: Text, command: Name }
 
 data Model {
   loads: Map<Name, Int> = Map.of_pairs([(:a, 1), (:b, 2)]),
@@ -29,10 +35,13 @@ data Model {
   surface: Int = 1,
   sound_runs: List<Text> = [],  // the inputs of each run that wasn't edited by hand
   run_count: Int = 0,
+  command: Name? = none,
+  starts: List<Start> = [],
 }
 
 fn Model.options(self) -> Text {
   var text = ""
+  if @command is some(command) { text.add("run sim {command}\n") }
   if @writes_mesh { text.add("writes track/mesh\n") }
   for name, kg in @loads { text.add("option load={name}\nset car: kg = {kg}\n") }
   if @has_weather {
@@ -66,7 +75,7 @@ fn inputs_in(folder: Str) -> Text {
 fn Model.simulate_in(edit self, choice: Size, edits_first: Bool) {
   variants = @variants()
   folder = variants[choice % variants.size].0
-  if text_of("tree/{folder}/result") is not none { return }
+  if text_of("tree/{folder}/result") is not none or was_started(folder) { return }
 
   if edits_first {
     write_file("tree/{folder}/car", "by hand")
@@ -79,6 +88,36 @@ fn Model.simulate_in(edit self, choice: Size, edits_first: Bool) {
   @run_count += 1
 }
 
+fn was_started(folder: Str) -> Bool { text_of("tree/{folder}/variant.log") is not none }
+
+fn crashes(inputs: Str) -> Bool { inputs.contains("kg = 0") }
+
+// Counts the started folders that a variant with these inputs could have.
+fn Model.usable_starts(self, inputs: Str) -> Int {
+  @starts.count(start => start.inputs == inputs and (@command is none or @command == start.command))
+}
+
+// The command has to run once for each variant that no results are left for.
+fn Model.run_with(edit self, command: Name) {
+  @command = command
+  var earlier = List<Text>(), needed = List<Text>()
+  for (_, inputs) in @variants() {
+    finished = if crashes(inputs) { 0 } else { @usable_starts(inputs) }
+    by_hand = @sound_runs.count(run => run == inputs)
+    if earlier.count(twin => twin == inputs) >= finished + by_hand { needed.push(inputs) }
+    earlier.push(inputs)
+  }
+
+  machine.write_plan(@options())
+  outcome = run_command("--run plan tree")
+  failed = needed.count(inputs => crashes(inputs))
+  expect outcome.stderr == "" and outcome.exit_code == if failed > 0 { 4 } else { 0 }
+  expect outcome.stdout.count("failed ") == failed
+  expect outcome.stdout.count("done ") == needed.size - failed
+  @starts += needed.map(inputs => Start { inputs, command })
+  @run_count += needed.size - failed
+}
+
 fn Model.act(edit self, action: Action) {
   match action {
     :define(name, kg) => @loads[name] = kg
@@ -89,6 +128,8 @@ fn Model.act(edit self, action: Action) {
     :resurface(surface) => @surface = surface
     :simulate_in(choice) => @simulate_in(choice, edits_first: false)
     :edit_and_simulate_in(choice) => @simulate_in(choice, edits_first: true)
+    :set_command(command) => @command = command
+    :run_with(command) => @run_with(command)
   }
 }
 
@@ -108,6 +149,7 @@ fn Model.sync_and_check(self) {
     .filter(f => not f.starts_with("retired/"))
   expect live.sorted() == variants.map(variant => copy variant.0).sorted()
   expect names.count(name => name.ends_with("/result")) == @run_count
+  expect names.count(name => name.ends_with("/variant.log")) == @starts.size
 
   here: Path = "tree"
   for (folder, inputs) in variants {
@@ -120,12 +162,23 @@ fn Model.sync_and_check(self) {
 
     match text_of("tree/{folder}/result") {
       some(result) => expect result == inputs and text_of("tree/{folder}/laps") == "58"
+      none if was_started(folder) => {
+        expect text_of("tree/{folder}/laps") == "lap\n"
+        state = if crashes(inputs) { "unfinished" } else { "finished" }
+        expect outcome.stdout.contains(" {folder} ({state})\n")
+      }
       none => expect text_of("tree/{folder}/laps") == ""
     }
 
     twins = variants.filter(other => other.1 == inputs)
-    expect twins.count(twin => text_of("tree/{twin.0}/result") is not none)
-      == min(twins.size, @sound_runs.count(run => run == inputs))
+    by_hand = @sound_runs.count(run => run == inputs)
+    kept_by_hand = twins.count(twin => text_of("tree/{twin.0}/result") is not none)
+    started = @usable_starts(inputs)
+    expect kept_by_hand + twins.count(twin => was_started(twin.0))
+      == min(twins.size, by_hand + started)
+
+    // Only finished folders rank with the user's own results.
+    if started == 0 or crashes(inputs) { expect kept_by_hand == min(twins.size, by_hand) }
   }
 }
 
