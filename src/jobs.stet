@@ -1,4 +1,5 @@
 // Gives each unused folder its turn with the command, and prints how each one ended.
+import exec
 import io
 import printf
 import tasks
@@ -46,6 +47,9 @@ fn Progress.report(edit self, at: Int, take line: Text) -> List<Text> {
 // Returns whether none of them failed. A file error in one folder doesn't stop the others, which
 // may be hours in, so it's only passed on at the end.
 pub fn run_all(command: Str, path: Path, variants: [Variant], plan: Plan, at_once: Count) -> Bool {
+  claim never uses files except [Simulator.start, Simulator.wait]
+  claim never uses exec.start except [Simulator.start]
+
   outcomes = with Turns = Progress {} {
     tasks.map_index(variants.size, max_tasks: at_once, at => {
       outcome = take_turn(at, command, path, variants[at], plan) catch e { Outcome.error(e) }

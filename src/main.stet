@@ -31,7 +31,13 @@ fn run(options: Options) -> Bool {
   claim never uses files except [files.read, sync.preview, sync.run, jobs.run_all]
   claim before sync.run(_, _, _) { conflicts.check returned _ }
   claim before jobs.run_all(command: _) { options.run and sync.run(will_run: true) returned _ }
-  claim if options.dry_run { sync.run never called }
+  claim if options.dry_run { sync.run never called and jobs.run_all never called }
+
+  // Nothing is run but the plan's command.
+  claim never uses programs except [jobs.run_all]
+  claim before jobs.run_all(command: started) {
+    last plan.parse returned wanted and wanted.command == started
+  }
 
   // A real run that succeeds has synced the tree with the plan that was read.
   claim if succeeds and not options.dry_run { sync.run returned _ }

@@ -34,11 +34,77 @@ pub fn Simulator.start(
   plan: Plan,
   edit digests: digest.Cache,
 ) -> Simulator? {
+  // The command only starts in a locked folder that was found just as it was built, with this
+  // variant's inputs, none of them shared and written, and nothing started before.
+  claim before exec.start(_, _) {
+    last record.load returned some(found)
+      and found.run is none
+      and found.inputs().fingerprint() == variant.fingerprint
+      and last compare(built: found) returned :nothing
+      and last hard_links.shares_written_file(built: found) returned false
+  }
+
+  claim before open_locked(_, opened) { opened == variant.folder }
+  claim before record.load(_) { io.Folder.lock(wait: 0s, shared: false) returned _ }
+
+  // By then its record durably says so, which rules out a second start.
+  claim before exec.start(_, _) {
+    io.Folder.rename(to: record.file_name, durable: true) returned _
+  }
+
+  claim before Record.replace_in(saved, _, _, _) {
+    last record.load returned some(found)
+      and saved == Record { ..found, run: Run { command, is_finished: false } }
+  }
+
+  claim exec.start.calls.size <= 1
+  claim if succeeds and result is none { exec.start never called and io.Folder.rename never called }
+
+  // No result is deleted or replaced.
+  claim before io.Folder.remove_tree(_, deleted) { deleted == scratch }
+  claim before io.Folder.rename(_, from, to) { from == draft and to == record.file_name }
+  claim never uses files except [
+    files.read,
+    io.Folder.open_to_edit,
+    io.Folder.lock,
+    io.Folder.make_folders,
+    io.Folder.sync,
+    io.Folder.stage,
+    io.Folder.rename,
+    io.Folder.create_new,
+    io.Folder.remove_folder_if_empty,
+    io.Folder.remove_tree,
+    exec.start,
+  ]
+
   reserved = try reserve(command, path, variant, plan, edit digests)
   Simulator { command, child: start_shell(command, reserved), reserved }
 }
 
 pub fn Simulator.wait(self, plan: Plan, edit digests: digest.Cache) -> Outcome {
+  // A folder is only recorded as finished once its command has exited with 0, and after that its
+  // inputs were found unchanged and all that's in it was synced.
+  claim before Record.save(_, _, _, _) {
+    last exec.wait_for_end returned :exited(0)
+      and last compare(built: @reserved.started, is_wanted: true) returned :nothing | :results
+      and io.Folder.sync_tree(_, "") returned _
+  }
+
+  claim before compare(plan: under) {
+    identical(under, plan) and exec.wait_for_end returned :exited(0)
+  }
+
+  claim before io.Folder.sync_tree(_, _) { exec.wait_for_end returned :exited(0) }
+
+  // It's reported as done just when that record is durable, and nothing else is written.
+  claim if succeeds { (result is :done) == (Record.save(durable: true) returned _) }
+  claim before Record.save(saved, _, name, _) {
+    name == record.file_name
+      and saved == Record { ..@reserved.started, run: Run { command: @command, is_finished: true } }
+  }
+
+  claim never uses files except [files.read, io.Folder.sync_tree, Record.save]
+
   match wait_for_shell(@child) {
     :exited(0) => finish(@command, @reserved, plan, edit digests)
     :exited(code) => :exited(code)
@@ -112,7 +178,7 @@ fn wait_for_shell(child: exec.Child) -> exec.StopResult {
   // With this on, the only stop that's reported is for using the terminal, which would last
   // forever.
   Exec.defer_reaping(child, true)
-  if Exec.wait(child) is :stopped(_) { return exec.stop(child, :kill, forever) }
+  if Exec.wait(child) is :stopped(_) { _ = Exec.signal(child, :kill, group: true) }
 
   // Leftovers are no failure. Unless it's asked about them, the runtime prints a warning.
   _ = exec.wait_and_kill_leftovers(child)
