@@ -3,22 +3,24 @@
 Multiplies one simulation folder into a tree of permitted variants, on Linux. Large read-only inputs
 are shared by hard links, and everything else is copied. When the options change, run it again: it
 adds, renames or retires folders, and results stay wherever the effective inputs are the same.
+It can also run the simulator wherever that's still needed.
 
     stet build                                 # writes tmp/main
     tmp/main example/race.plan tmp/runs        # builds six variants
-    for v in tmp/runs/tires=*/*/*; do flock $v $v/simulate; done
+    tmp/main --run --jobs 4 example/race.plan tmp/runs
     sed 's/=heavy/=full/' example/race.plan > example/next.plan
     tmp/main --dry-run example/next.plan tmp/runs
 
 The last command says what it would do, and without `--dry-run` it does it:
 
-    keep     tires=slick/fuel=light/weather=dry (has results)
-    rename   tires=slick/fuel=heavy/weather=dry -> tires=slick/fuel=full/weather=dry (has results)
+    keep     tires=slick/fuel=light/weather=dry (finished)
+    rename   tires=slick/fuel=heavy/weather=dry -> tires=slick/fuel=full/weather=dry (finished)
     …
 
 It exits with 1 if it refuses the plan or the tree, and then no variant has been added, moved or
-removed. It exits with 2 for a wrong command line, and 3 if a file can't be read or written. After a
-failure or a crash, run it again before you clear out retired/, since renamed folders pass through it.
+removed. It exits with 2 for a wrong command line, 3 if a file can't be read or written, and 4 if the
+simulator failed anywhere. After a failure or a crash, run it again before you clear out retired/, since
+renamed folders pass through it.
 
 ## The plan
 [example/race.plan](example/race.plan) is a whole one. Lines that begin with `#` are comments.
@@ -28,6 +30,7 @@ failure or a crash, run it again before you clear out retired/, since renamed fo
 | `base FOLDER` | The folder to multiply. This and each SOURCE start from the plan's own folder. |
 | `link PATTERN` | Share these inputs, read-only. A pattern is a path in the base, or a glob such as `**/*.mesh`. A folder covers all that's in it. |
 | `writes PATTERN` | The simulator changes these inputs. They're copied even if `link` covers them. Don't list the files that it creates: a line that matches nothing in the base is refused. |
+| `run COMMAND` | What `--run` runs, with /bin/sh. A plan has at most one, and its base then can't have variant.log at its top. |
 | `option GROUP=NAME` | One choice. A variant has one from each group, and its path names them in order. |
 | `replace FILE = SOURCE` | The option above puts SOURCE in place of one of the base's files. |
 | `set FILE: [SECTION] KEY = VALUE` | The option above changes a `key = value` line, after any `replace`. The section is optional. |
@@ -44,14 +47,15 @@ by a link's name applies to that name alone. Hard links are separate files.
 | `keep`, `rename` | A folder's inputs are exactly those that a variant needs. |
 | `restore` | The same, for a folder in retired/. |
 | `add` | No folder has them. |
-| `retire` | No variant needs a folder that has results, or one of its inputs was changed by hand. It moves to retired/N/, which is yours to delete. |
+| `retire` | No variant needs a folder that has results, or one of its inputs was changed, or it's unfinished and you gave `--run`. It moves to retired/N/, which is yours to delete. |
 | `remove` | No variant needs a folder that's still just as it was built. |
 
-Where several variants have identical inputs, as repeat runs do, folders with results are placed before
-unused ones. Of each kind, those already at their path stay. The rest are paired by how many GROUP=NAME
-parts their paths have in common, in any order, with the most first.
+Where several variants have identical inputs, as repeat runs do, folders with results are placed first,
+whether they're finished, running or your own, then unfinished ones, and then unused ones. Of each kind,
+those already at their path stay. The rest are paired by how many GROUP=NAME parts their paths have in
+common, in any order, with the most first.
 
-- **Start the simulator under `flock FOLDER`,** as above. A run is refused if a folder that has to
+- **If you start a simulator yourself, use `flock FOLDER`.** A run is refused if a folder that has to
   move, or to have a link replaced by a copy, is locked that way. Without the lock, it only notices a
   simulator of yours that has a file open for writing on a local disk.
 - **Keep your own copies of variants outside the tree,** or in a folder with no `=` in its name.
@@ -59,7 +63,32 @@ parts their paths have in common, in any order, with the most first.
 - **Keep files' times if you copy a tree,** as `cp -a`, `rsync -aH` and `tar` do. An input with a new
   time counts as changed. Leave the `.variant` file in each folder, which lists its inputs.
 - Every run reads all the inputs again. With a 2 GB linked file and 20 small ones, 10,000 variants
-  took 19 s to build and 7 s to check, in 15 MB of memory.
+  took 19 s to build and 7 s to check, in 15 MB of memory. `--run` adds about 3 ms a variant.
+
+### Running the simulator
+`--run` updates the tree, and then runs the command in each variant's unused folder, starting them in the
+plan's order. `--jobs N` allows N at once, and the default is 1. The command gets no input, and its
+output and errors go to variant.log in its folder. Each of those folders gets a line, in the plan's order:
+
+| It prints | When |
+|-|-|
+| `done` | The command exited with 0, and changed no input but what `writes` covers. Its results are on disk. |
+| `failed` | It didn't, and the line says why: `(exit 7)`, `(signal 9)` or `(race.ini was changed)`. The others still run. |
+| `skip` | When its turn came, the folder was locked, gone, used or had other inputs. That's no failure. |
+| `start` | With `--dry-run`, in place of all three. Nothing starts. |
+
+Later lines call a started folder `(finished)`, `(running)` or `(unfinished)`. With `--run`, an unfinished
+one is retired, and its variant gets another. Results that you made yourself say `(has results)`, and are
+never run over. Under a different `run` line, started folders are retired with `(command was changed)`,
+and they're restored if it changes back. With no `run` line, commands aren't compared.
+
+- **To have any variant run again,** delete its folder or move it out of the tree, and use `--run`. Try
+  `--dry-run --run` first. If that would `restore` older results for it, take those out of retired/ too.
+- **Other updates don't wait for the simulators.** A running folder is kept, and an update that would
+  have to move it is refused.
+- **Don't `flock` the folder in the command.** It's already locked, so that would wait forever.
+- **If the program is interrupted or killed,** its simulators stop, with all that they started, and their
+  folders are unfinished. Whatever a command leaves running is stopped before its folder is judged.
 
 ### Private folders
 In a new variant, each folder gets the permissions of its folder in the base, with the owner's read,
@@ -91,17 +120,19 @@ they say is done holds for a run that succeeds. The numbers are those of the rul
      fingerprints, unless SHA-256 collides. A new folder's record lists exactly those inputs.
    - A variant is only matched with a folder whose record has its fingerprint, and each of whose
      files passed the checks for changes, apart from its own copies of what `writes` covers. No
-     folder is matched twice.
+     folder is matched twice. If the plan has a command, the record names that one or none.
    - Each matched folder is moved to its variant's path, if it isn't there already.
    - The checks themselves (kind, time, executable bit and contents), hashing and writing files, the
      cache of their hashes, reading a record back and the order of the moves are only tested.
 4. **Results follow their inputs, and aren't deleted.**
-   - Unaltered results are only left over if every variant with their inputs has other results.
+   - Unaltered results are only left over if every variant with their inputs has other results. An
+     unfinished folder doesn't count as results here, and with `--run` no variant is matched with one.
    - A run deletes only empty folders, files in .variants/store, and .variants/scratch. A folder is
      only moved into .variants if the latest inspection was of that folder and found it unused: it
      had no new names, and every file passed the checks above.
-   - In an existing folder, a run replaces only the record and the files that it lists as linked, and
-     only after it has checked that the folder is idle and taken its lock.
+   - In an existing folder, an update replaces only the record and the files that it lists as linked, and
+     only after it has checked that the folder is idle and taken its lock. Starting a command and judging
+     its folder replace only the record.
    - Noticing new names or a running simulator, and that no result arrives between a check and the
      change, are only tested.
 5. **One folder for each permitted combination.** The variants are exactly the permitted
@@ -114,11 +145,19 @@ they say is done holds for a run that succeeds. The numbers are those of the rul
    leads is only tested.
 8. **Names only choose among folders with identical inputs.** That's the proof about matching in rule 3.
    Which of those folders a variant gets is only tested, against a plain ranking of all pairs.
+9. **Finished means finished.** Judging a folder only records it as finished if the command exited with
+   0, and after that its inputs passed the checks of rule 3 and the whole folder was synced. It's only
+   `done` once that record is durable, and a later update only finds it finished if its record says so.
+10. **A command starts once, in a fresh folder.** It's the plan's command, and only starts with `--run`.
+    Before it does, the folder's record showed the variant's fingerprint and no earlier start, the
+    folder was found unused as in rule 4, and the record was durably replaced by one that says it has
+    started. That the command runs in that same folder, and that the locks keep two runs apart, are
+    only tested.
 
-A dry run only reads and locks.
+A dry run only reads and locks. Nothing is proved about what the command itself does.
 
 ## What's checked as it runs
-- The limits in package.stet deny any write outside TREE (rule 6).
+- The limits in package.stet deny any write outside TREE (rule 6), except by the command.
 - Each file is hashed again as it's copied, and the run fails if it has changed since it was read.
 
 ## What's only tested
@@ -130,6 +169,9 @@ A dry run only reads and locks.
 - A simulator under `flock` keeps its result at whatever moment its folder is being removed or a
   link is being replaced, and an input that's edited at any moment of a build never passes for the
   old one.
+- Every unused folder gets its turn, in order and within `--jobs`, with the right line and exit code.
+- Rules 9 and 10 hold through a simulated kill, power failure or disk error, and with several runs at
+  once. test/simulators.sh checks that real commands, and all that they started, are stopped.
 - Folders get their permissions, and someone whom the base's folders shut out can't read the file
   anywhere in a new tree, even during a run.
 - A run and its dry run both refuse if a file or a link is where they need a folder, such as retired.
@@ -137,6 +179,13 @@ A dry run only reads and locks.
   use isn't moved.
 
 ## Limits
+- The command has your full rights. Nothing confines it to its folder, so only `--run` a plan that you
+  trust. What it starts as another user, or hands to a service or another machine, can't be stopped.
+- Each running command takes six open files, out of `ulimit -Hn`. Beyond that, a folder's line is `failed`.
+- A variant's `.variant` file stays readable. It lists the command, and the name and SHA-256 of every
+  input, even one in a private folder.
+- A private folder outside the base doesn't count, so a file that a link or a `replace` takes from one
+  keeps its own mode.
 - Any new file in a variant, or change to a `writes` file, is a result, whoever made it. An input that
   you add by hand, or swap and put back with its old time, isn't noticed.
 - A setting is a `key = value` line. To change a file in another format, `replace` it.

@@ -2,6 +2,7 @@
 base base
 link track
 writes history.txt
+run ./simulate
 
 option tires=slick
 option tires=wet
