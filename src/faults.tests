@@ -100,11 +100,12 @@ test "two runs at once act as if one ran after the other" with scenarios {
   })
 }
 
-// The fake simulator adds a line to `laps` each time that it's started.
+// The fake simulator adds a line to `laps` each time that it's started. This goes by size, since a
+// power failure may garble that line in a folder that didn't finish.
 fn expect_no_folder_was_run_twice() {
   names = on_machine(() => io.walk("tree", enter: _ => true).map(entry => copy entry.name))
   for name in names.filter(name => name.ends_with("/laps")) {
-    expect text_of("tree/{name}") is some("" | "lap\n")
+    expect text_of("tree/{name}") is some(laps) and laps.size <= "lap\n".size
   }
 }
 
