@@ -1,8 +1,10 @@
 # Notes
 
 ## Open questions
-- **Should a file error in one variant stop the other simulators?** The ticket doesn't say. They may be
-  hours in, so they go on. Its line is `failed   PATH (the error)`, and the program exits with 3, not 4.
+- **Should results that I made myself depend on the names that the command uses?** The ticket doesn't
+  say, and no command is recorded for them, so they still go by their files alone. Under `{{seed}}`, mine
+  in seed=7 are renamed to seed=8 if that replaces it, and seed=8 then isn't run. They rank with finished
+  folders too, so they can take the only variant that a finished one fits, which is then retired.
 
 ## Rules that must always hold
 1. A file that the simulator writes is never shared, with another variant or with the base folder.
@@ -10,6 +12,7 @@
    built or moved.
 3. Results stay with a variant only if all of its inputs are identical to those that produced them.
    The command's text is an input of each folder that it was started in, if the plan has a `run` line.
+   That's the text with the names put in, so such a folder only goes to a variant with the same text.
 4. When I change the options, my results follow their inputs. They're never deleted, even if the
    program is killed or the power fails.
 5. I get one folder for each permitted combination, and none for a forbidden one.
@@ -24,6 +27,8 @@
    covers, and all its results are safely on disk, even if the program is killed or the power fails.
 10. A command only starts in a folder that's just as it was built, with that variant's inputs, and never
     twice in one folder.
+11. A command gets the names of the variant that it's started for, and no other part of its text is
+    changed. So a `run` line with no `{{` is run and compared just as it's written, in older trees too.
 
 ## Other rules
 - An input is its path, its contents and whether it's executable. Empty folders count too.
@@ -74,6 +79,13 @@
   a `spare` line for it.
 - The command is the rest of its line, without the blanks around it, and is compared as text. If both it
   and a file have changed, the line says `(command was changed)`.
+- A started folder that's retired says `(command was changed)` unless the `run` line, with the names in that
+  folder's path, gives the command that it ran. So one whose option was dropped or renamed says `(finished)`
+  or `(unfinished)`.
+- The `run` line is read from the left, so `{{{a}}}` asks for a group named `{a`.
+- The limit on names in a group that the command uses also covers an option that's always forbidden.
+- A file error in one variant doesn't stop the other simulators. Its line is `failed   PATH (the error)`,
+  and the program exits with 3, not 4.
 - A folder says `(running)` if it was started, hasn't finished and is locked, by anyone. My own `flock` on
   any other folder doesn't change its line.
 - A running folder whose input or command has changed would have to move, so that update is refused.
