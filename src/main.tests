@@ -53,6 +53,16 @@ test "a conflict is reported before anything is built" with scenarios {
   })
 }
 
+test "so is a name that can't be put into the command, whatever the flags" with scenarios {
+  with_inputs(() => {
+    (command, quoted) = each((`echo {{lasp}}`, "`lasp`"), (`echo {{sky}}`, "sky=sun&rain"))
+    write_plan("run {command}\noption laps=10\noption sky=dry\noption sky=sun&rain")
+    result = run_command("{each("", "--run", "--dry-run", "--dry-run --run")} plan tree")
+    expect result.exit_code == 1 and result.stdout == "" and result.stderr.contains(quoted)
+    expect not exists("tree")
+  })
+}
+
 test "a dry run says what a real one does, and changes nothing" with scenarios {
   with_inputs(() => {
     write_plan(tires)

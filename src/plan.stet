@@ -1,5 +1,6 @@
 // The plan: the file in which the user lists the base folder, the options and what to forbid.
 import glob
+import ./placeholders
 import ./refusal { Refusal }
 
 pub data Plan {
@@ -177,6 +178,7 @@ pub fn parse(text: Str) -> Plan {
 
   var plan = Plan { base: "", links: [], writes: [], groups: [], bans: [] }
   var open_group: Size? = none  // the group whose last option takes the next change
+  var command_line = 0
   for index, raw_line in text.replace("\r\n", "\n").replace("\r", "\n").lines() {
     line = index + 1
     statement = raw_line.trim()
@@ -200,7 +202,10 @@ pub fn parse(text: Str) -> Plan {
     open_group = none
     match keyword {
       "base" => plan.set_base(line, rest)
-      "run" => plan.set_command(line, rest)
+      "run" => {
+        plan.set_command(line, rest)
+        command_line = line
+      }
       "link" => plan.links.push(parse_pattern(line, rest))
       "writes" => plan.writes.push(parse_pattern(line, rest))
       "option" => open_group = plan.add_option(line, rest)
@@ -210,6 +215,7 @@ pub fn parse(text: Str) -> Plan {
   }
 
   plan.check_complete()
+  plan.check_placeholders(command_line)
   plan
 }
 
@@ -273,6 +279,20 @@ fn Plan.check_complete(self) {
     for term in ban.terms {
       if term.first_where(label => not @has_option(label)) is some(unknown) {
         fail Refusal.at_line(ban.line, "there's no option {unknown}")
+      }
+    }
+  }
+}
+
+fn Plan.check_placeholders(self, line: Int) {
+  command = @command else return
+  for used in placeholders.groups_in(command) {
+    group = @groups.first_where(group => group.name == used)
+      else fail Refusal.at_line(line, "the command uses `{used}`, but there's no such group")
+    for option in group.options {
+      if not placeholders.is_plain(option.label.trim_prefix("{used}=")) {
+        rule = "its name may have only ASCII letters, digits, `.`, `_`, `+` and `-`"
+        fail Refusal.at_line(line, "the command uses {option.label}, so {rule}")
       }
     }
   }

@@ -74,6 +74,28 @@ test "a plan may have one command, which is the rest of its line" {
   expect problem_with("run a\nrun a") == "line 2: there's already a `run`"
 }
 
+fn problem_running(command: Str, more: Str = "") -> Text {
+  problem_with("base b\nrun {command}\noption laps=10\noption sky=dry\n{more}")
+}
+
+test "the text between double braces has to be exactly a group's name" {
+  text = each("lasp", "", " laps ", "Laps", "lap", "laps=10", `{laps`, `x {{laps`, `laps} `)
+  expect problem_running(`sim {{sky}} {{` + text + `}}`)
+    == "line 2: the command uses `{text}`, but there's no such group"
+  expect problem_running(each(`{{laps}}{{laps}}}`, `${HOME} {x}`, `}} {{x}`, `{{sky}} {{`))
+    == "none"
+}
+
+test "only the groups that the command uses need plain names" {
+  name = each("sun&rain", "$x", "a;b", "'", "*", "~", "a:b", "é", "٣", `{{laps}}`)
+  more = "option sky={name}\n{each("", "forbid sky={name}")}"
+  expect problem_running(`sim {{laps}} {{sky}}`, more)
+    == "line 2: the command uses sky={name}, so its name may have only ASCII letters, digits, "
+      + "`.`, `_`, `+` and `-`"
+  expect problem_running(`sim {{laps}} {sky} {{sky`, more) == "none"
+  expect problem_running(`sim {{é&}}`, "option é&=-1.09e+2_AZaz") == "none"
+}
+
 test "an option's name is always one folder's name" {
   expect problem_with("option {each("", "a", "a=", "=b", "a=b/c", "a=b c", "a=b=c", "a=b,c")}")
     .contains("expected `option")
