@@ -9,15 +9,19 @@ import ./recipes { Fingerprint }
 import ./record { BuiltFile, Record }
 import ./sources { is_executable }
 
-pub type Condition =
-  | unused(Fingerprint)       // It's just as it was built.
-  | has_results(Fingerprint)  // Only what the simulator writes is different.
-  | finished(Fingerprint)     // The same, and the program ran a command there, which succeeded.
-  | running(Fingerprint)      // The same, but the command hasn't ended.
-  | unfinished(Fingerprint)   // The same, but the command failed or was stopped.
-  | altered(name: Text)       // This input has changed, so what produced any results isn't known.
+// What a variant has to have in common with a folder to get it. `command` is the one that was
+// started there. It's none, and so any will do, if none was or the plan has no `run` line.
+pub data Origin { fingerprint: Fingerprint, command: Text? = none }
 
-pub fn Condition.fingerprint(self) -> Str? {
+pub type Condition =
+  | unused(Origin)       // It's just as it was built.
+  | has_results(Origin)  // Only what the simulator writes is different.
+  | finished(Origin)     // The same, and the program ran a command there, which succeeded.
+  | running(Origin)      // The same, but the command hasn't ended.
+  | unfinished(Origin)   // The same, but the command failed or was stopped.
+  | altered(name: Text)  // This input has changed, so what produced any results isn't known.
+
+pub fn Condition.origin(self) -> read Origin? {
   match self {
     :unused(own) | :has_results(own) | :finished(own) | :running(own) | :unfinished(own) => own
     :altered(_) => none
@@ -37,15 +41,15 @@ pub fn condition_of(
   // file was found as it was built.
   claim if succeeds and result is :unused(found) {
     last record.load returned some(saved)
-      and found == saved.inputs().fingerprint()
+      and found.fingerprint == saved.inputs().fingerprint()
       and was_found_as_built(saved)
   }
 
   // The same goes for results that a variant may get, apart from its own copies of what the
   // simulator writes.
-  claim if succeeds and result.fingerprint() is some(found) and wanted.has(found) {
+  claim if succeeds and result.origin() is some(found) and wanted.has(found.fingerprint) {
     last record.load returned some(saved)
-      and found == saved.inputs().fingerprint()
+      and found.fingerprint == saved.inputs().fingerprint()
       and were_found_unaltered(saved.files, plan)
   }
 
@@ -72,13 +76,15 @@ pub fn condition_of(
   }
 
   fingerprint = built.inputs().fingerprint()
+  command = if plan.command is none { none } else { copy built.run?.command }
+  origin = Origin { fingerprint, command }
   match compare(folder, built, plan, wanted.has(fingerprint), edit digests) {
-    :nothing => :unused(fingerprint)
+    :nothing => :unused(origin)
     :input(name) => :altered(name)
-    :results if built.run is none => :has_results(fingerprint)
-    :results if is_running => :running(fingerprint)
-    :results if built.is_unfinished() => :unfinished(fingerprint)
-    :results => :finished(fingerprint)
+    :results if built.run is none => :has_results(origin)
+    :results if is_running => :running(origin)
+    :results if built.is_unfinished() => :unfinished(origin)
+    :results => :finished(origin)
   }
 }
 

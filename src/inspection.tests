@@ -29,11 +29,11 @@ fn after(more: Str = "", change: fn(io.Folder) fails io.Error) -> Text {
     Set.of([copy fingerprint]),
     edit digests,
   ) {
-    :unused(found) if found == fingerprint => "unused"
-    :has_results(found) if found == fingerprint => "results"
-    :finished(found) if found == fingerprint => "finished"
-    :running(found) if found == fingerprint => "running"
-    :unfinished(found) if found == fingerprint => "unfinished"
+    :unused(found) if found.fingerprint == fingerprint => "unused"
+    :has_results(found) if found.fingerprint == fingerprint => "results"
+    :finished(found) if found.fingerprint == fingerprint => "finished"
+    :running(found) if found.fingerprint == fingerprint => "running"
+    :unfinished(found) if found.fingerprint == fingerprint => "unfinished"
     :altered(name) => "altered {name}"
     else => "wrong fingerprint"
   }

@@ -1,9 +1,9 @@
 // Decides which of the folders in the tree each variant gets.
 part proofs/matching
 
-import ./inspection { Condition }
+import ./inspection { Condition, Origin }
 import ./name_index { NameIndex }
-import ./recipes { Fingerprint, Variant }
+import ./recipes { Variant }
 
 // A variant's folder that's in the tree now, live or retired.
 pub data Found { path: Text, condition: Condition }
@@ -42,7 +42,8 @@ pub type Matching {
 pub spec fn has_inputs_of(folder: Found, variant: Variant) -> Bool {
   match folder.condition {
     :unused(own) | :has_results(own) | :finished(own) | :running(own) | :unfinished(own) =>
-      own == variant.fingerprint
+      own.fingerprint == variant.fingerprint
+        and (own.command is none or own.command == variant.command)
     :altered(_) => false
   }
 }
@@ -101,10 +102,20 @@ fn Found.rank(self) -> Rank? {
   }
 }
 
-fn Found.fingerprint(self) -> Str? { @condition.fingerprint() }
+fn Found.origin(self) -> read Origin? { @condition.origin() }
+
+// A variant can have a folder that depends on no command, or one that its own was started in.
+fn origins_for(variant: Variant) -> List<Origin> {
+  var origins: List<Origin> = [Origin { fingerprint: variant.fingerprint }]
+  if variant.command is some(command) {
+    origins.push(Origin { fingerprint: variant.fingerprint, command })
+  }
+
+  origins
+}
 
 fn fits(folder: Found, variant: Variant) -> Bool {
-  folder.fingerprint() is some(fingerprint) and fingerprint == variant.fingerprint
+  folder.origin() is some(origin) and origins_for(variant).has(origin)
 }
 
 fn Matching.offer(edit self, at: Int, index: Int, rank: Rank) {
@@ -134,23 +145,26 @@ fn Matching.hand_out_by_name(edit self, order: [Int], rank: Rank) {
   var names = NameIndex()
   for index, folder in @folders {
     if @is_taken[index] or folder.rank() != rank { continue }
-    if folder.fingerprint() is some(fingerprint) { names.add(index, fingerprint, folder.path) }
+    if folder.origin() is some(origin) { names.add(index, origin, folder.path) }
   }
 
-  parts = @variants.map(variant => names.parts_of(variant.fingerprint, variant.folder))
-  most = parts.map(own => own.size).max() else return
+  searches = @variants.map(
+    variant => origins_for(variant).map(origin => names.parts_of(origin, variant.folder))
+  )
+  most = searches.flat_map(own => own.map(parts => parts.size)).max() else return
   for in_common in reverse 1..=most {
     names.drop_taken(@is_taken)
     for at in order {
       if @chosen[at] is not none { continue }
-      index = names.first_with(parts[at], in_common, @is_taken) else continue
+      firsts = searches[at].filter_map(parts => names.first_with(parts, in_common, @is_taken))
+      index = firsts.min() else continue
       @offer(at, index, rank)
     }
   }
 }
 
-// The positions of the free folders that have each fingerprint, with the earliest last.
-type Spares = Map<Fingerprint, List<Int>>
+// The positions of the free folders that have each origin, with the earliest last.
+type Spares = Map<Origin, List<Int>>
 
 fn Matching.spares(self, rank: Rank) -> Spares {
   claim @has_spares(result, 0, rank)
@@ -160,9 +174,7 @@ fn Matching.spares(self, rank: Rank) -> Spares {
     invariant @has_spares(spares, index, rank)
 
     if @is_taken[index] or folder.rank() != rank { continue }
-    if folder.fingerprint() is some(fingerprint) {
-      spares.get_or_insert(fingerprint, []).push(index)
-    }
+    if folder.origin() is some(origin) { spares.get_or_insert(origin, []).push(index) }
   }
 
   spares
@@ -179,7 +191,18 @@ fn Matching.hand_out_spares(edit self, order: [Int], rank: Rank) {
     invariant every earlier in order[..done] { @is_settled(earlier, rank) }
 
     if @chosen[at] is not none { continue }
-    edit same_inputs = spares.get(@variants[at].fingerprint) else continue
+    origin = with_earliest_spare(origins_for(@variants[at]), spares) else continue
+    edit same_inputs = spares.get(origin) else panic("it has a spare")
     if same_inputs.pop() is some(index) { @offer(at, index, rank) }
   }
+}
+
+fn with_earliest_spare(origins: [Origin], spares: Spares) -> Origin? {
+  var best: Origin? = none, earliest = 0
+  for origin in origins {
+    index = spares.get(origin)?.last() else continue
+    if best is none or index < earliest { (best, earliest) = (some(copy origin), index) }
+  }
+
+  best
 }

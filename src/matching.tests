@@ -1,9 +1,14 @@
-fn variant(folder: Str, fingerprint: Str) -> Variant {
-  Variant { folder, combination: [], fingerprint }
+fn variant(folder: Str, fingerprint: Str, command: Text? = none) -> Variant {
+  Variant { folder, combination: [], fingerprint, command }
 }
 
-fn results(path: Str, inputs: Str) -> Found { Found { path, condition: :has_results(inputs) } }
-fn unused(path: Str, inputs: Str) -> Found { Found { path, condition: :unused(inputs) } }
+fn results(path: Str, inputs: Str) -> Found {
+  Found { path, condition: :has_results(Origin { fingerprint: inputs }) }
+}
+
+fn unused(path: Str, inputs: Str) -> Found {
+  Found { path, condition: :unused(Origin { fingerprint: inputs }) }
+}
 
 // Returns the path of the folder that each variant gets.
 fn paths(variants: [Variant], folders: [Found]) -> Text {
@@ -32,13 +37,14 @@ type State = unused | has_results | finished | running | unfinished | altered
 
 fn State.is_results(self) -> Bool { self is :has_results | :finished | :running }
 
-fn found(path: Str, inputs: Inputs, state: State) -> Found {
+fn found(path: Str, inputs: Inputs, state: State, command: Text? = none) -> Found {
+  started = Origin { fingerprint: inputs.name, command }
   match state {
     :unused => unused(path, inputs.name)
     :has_results => results(path, inputs.name)
-    :finished => Found { path, condition: :finished(inputs.name) }
-    :running => Found { path, condition: :running(inputs.name) }
-    :unfinished => Found { path, condition: :unfinished(inputs.name) }
+    :finished => Found { path, condition: :finished(started) }
+    :running => Found { path, condition: :running(started) }
+    :unfinished => Found { path, condition: :unfinished(started) }
     :altered => Found { path, condition: :altered("car") }
   }
 }
@@ -77,14 +83,27 @@ test "the closest names are paired first, but only where the inputs are the same
   expect paths([variant("a=1/b=1", "1")], [unused("a=1", "1"), results("a=2", "1")]) == "a=2"
 }
 
+test "a started folder only goes to a variant with its command, and others go to any" {
+  seeds = [variant("n=1", "x", "sim 1"), variant("n=2", "x", "sim 2")]
+  state = each(State.finished, :running, :unfinished)
+  expect paths(seeds, [found("n=1", :x, state, "sim 2")]) == "new n=1"
+  expect paths(seeds, [found("n=1", :x, state, "sim 3")]) == "new new"
+  expect paths(seeds, [found("n=1", :y, state, "sim 1")]) == "new new"
+  expect paths(seeds, [unused("n=3", "x"), results("n=4", "x")]) == "n=4 n=3"
+}
+
 type Part = a | b | c | d | e
 type Parts = List<Part> where 1 <= it.size <= 4
-data Place { parts: Parts, has_other_inputs: Bool }
+data Place { parts: Parts, has_other_inputs: Bool, has_other_command: Bool }
 
 fn Place.path(self) -> Text { @parts.map(part => "{part}=1").join("/") }
 
 fn Place.inputs(self) -> Inputs {
   if @has_other_inputs { :y } else { :x }
+}
+
+fn Place.command(self, has_run_line: Bool) -> Text? {
+  if not has_run_line { none } else if @has_other_command { "sim 2" } else { "sim 1" }
 }
 
 fn parts_in_common(one: Str, other: Str) -> Int {
@@ -95,13 +114,14 @@ fn parts_in_common(one: Str, other: Str) -> Int {
 fn plainly_chosen(variants: [Variant], folders: [Found]) -> List<Size?> {
   var ranked = List<(((Bool, Bool), Bool, Int, Bool), Size, Size)>()
   for at, wanted in variants {
-    same = wanted.fingerprint
+    same_files = Origin { fingerprint: wanted.fingerprint }
+    same = Origin { ..same_files, command: wanted.command }
     suitable = [
-      Condition.has_results(same),
+      Condition.has_results(same_files),
       :finished(same),
       :running(same),
       :unfinished(same),
-      :unused(same),
+      :unused(same_files),
     ]
     has_folder = folders.any(own => own.path == wanted.folder and suitable.has(own.condition))
     for index, folder in folders {
@@ -125,12 +145,16 @@ test "pairs go by results, then by place, then by names, and then by order" (
   wanted: List<Place>,
   present: List<(Place, State, Bool)>,
 ) {
-  variants =
-    Map.of(wanted, place => (place.path(), variant(place.path(), place.inputs().name))).values()
+  has_run_line = each(false, true)
+  variants = Map
+    .of(wanted, place => {
+      (place.path(), variant(place.path(), place.inputs().name, place.command(has_run_line)))
+    })
+    .values()
   folders = Map
     .of(present, ((place, state, is_retired)) => {
       path = if is_retired { "retired/1/{place.path()}" } else { place.path() }
-      (copy path, found(path, place.inputs(), state))
+      (copy path, found(path, place.inputs(), state, place.command(has_run_line)))
     })
     .values()
 

@@ -1,11 +1,11 @@
 // Finds a folder by the GROUP=NAME parts of its path, without comparing every pair of paths.
-import ./recipes { Fingerprint }
+import ./inspection { Origin }
 
-// A number for one GROUP=NAME among the paths that have one fingerprint.
+// A number for one GROUP=NAME among the folders that have one origin.
 pub type Part = Size
 
 pub type NameIndex {
-  parts: Map<Fingerprint, Map<Text, Part>> = Map(),
+  parts: Map<Origin, Map<Text, Part>> = Map(),
   holders: List<List<Holder>> = [],     // for each part, the folders that have it
   held: Map<Size, List<Part>> = Map(),  // for each folder's position, its parts
 }
@@ -15,8 +15,8 @@ data Holder { position: Size, summary: u64 }
 pub fn NameIndex.new() -> NameIndex { NameIndex {} }
 
 // Folders have to be added in order of position.
-pub fn NameIndex.add(edit self, position: Size, fingerprint: Str, path: Str) {
-  edit numbered = @parts.get_or_insert(fingerprint, Map())
+pub fn NameIndex.add(edit self, position: Size, origin: Origin, path: Str) {
+  edit numbered = @parts.get_or_insert(origin, Map())
   var parts = List<Part>()
   for label in labels_in(path) {
     part = numbered.get_or_insert(label, @holders.size)
@@ -34,9 +34,9 @@ pub fn NameIndex.drop_taken(edit self, is_taken: [Bool]) {
   for edit holders in @holders { holders.retain(holder => not is_taken[holder.position]) }
 }
 
-// Returns the parts of this path that any folder with this fingerprint has, rarest first.
-pub fn NameIndex.parts_of(self, fingerprint: Str, path: Str) -> List<Part> {
-  numbered = @parts.get(fingerprint) else return []
+// Returns the parts of this path that any folder with this origin has, rarest first.
+pub fn NameIndex.parts_of(self, origin: Origin, path: Str) -> List<Part> {
+  numbered = @parts.get(origin) else return []
   labels_in(path).filter_map(label => numbered.get(label)).sorted_by(part => @holders[part].size)
 }
 

@@ -24,7 +24,13 @@ pub type Fingerprint = Digest
 // How to make one input: from `source`, or from `edited` if settings have changed that file.
 pub data Recipe { input: Input, source: Source, edited: Edit? }
 
-pub data Variant { folder: Text, combination: Combination, fingerprint: Fingerprint }
+// `command` is none if the plan has no `run` line.
+pub data Variant {
+  folder: Text,
+  combination: Combination,
+  fingerprint: Fingerprint,
+  command: Text?,
+}
 
 // A plan that has been checked against its files, and so can be built.
 pub type Recipes {
@@ -99,6 +105,7 @@ pub fn Recipes.new(take parsed: Plan, take sources: Sources) -> Recipes {
     folder: combinations.folder_of(combination),
     combination,
     fingerprint: inputs_of(combination, plan, sources, digests).fingerprint(),
+    command: plan.command,
   })
 
   linked = linked_files(plan, sources.files.keys())

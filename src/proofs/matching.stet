@@ -30,20 +30,20 @@ spec fn Matching.is_settled(self, at: Int, rank: Rank) -> Bool {
 
 // Whether `spares` lists just the spare folders from position `from` on, each once.
 spec fn Matching.has_spares(self, spares: Spares, from: Int, rank: Rank) -> Bool {
-  (every fingerprint, listed in spares {
+  (every origin, listed in spares {
     (every index in listed {
       from <= index
         and @is_spare(index, rank)
-        and @folders[index].fingerprint() is some(own)
-        and own == fingerprint
+        and @folders[index].origin() is some(own)
+        and own == origin
     })
       and every j in 0..listed.size {
         every i in 0..j { listed[i] > listed[j] }
       }
   })
     and every index in from..@folders.size {
-      if @is_spare(index, rank) and @folders[index].fingerprint() is some(fingerprint) {
-        spares.get(fingerprint) is some(listed) and listed.has(index)
+      if @is_spare(index, rank) and @folders[index].origin() is some(origin) {
+        spares.get(origin) is some(listed) and listed.has(index)
       }
     }
 }
