@@ -28,13 +28,16 @@ pub fn Condition.origin(self) -> read Origin? {
   }
 }
 
+// The fingerprints and the commands of all the variants.
+pub data Wanted { fingerprints: Set<Fingerprint> = Set(), commands: Set<Text> = Set() }
+
 // Inspects the variant's folder at `path` in the tree. Results whose fingerprint isn't `wanted`
 // will be retired whatever their inputs hold, so those inputs aren't read.
 pub fn condition_of(
   tree: io.Folder,
   path: Str,
   plan: Plan,
-  wanted: Set<Fingerprint>,
+  wanted: Wanted,
   edit digests: digest.Cache,
 ) -> Condition {
   // A folder only counts as unused if nothing was started in it, it has no new names, and every
@@ -47,15 +50,23 @@ pub fn condition_of(
 
   // The same goes for results that a variant may get, apart from its own copies of what the
   // simulator writes.
-  claim if succeeds and result.origin() is some(found) and wanted.has(found.fingerprint) {
+  claim if succeeds
+      and result.origin() is some(found)
+      and wanted.fingerprints.has(found.fingerprint) {
     last record.load returned some(saved)
       and found.fingerprint == saved.inputs().fingerprint()
       and were_found_unaltered(saved.files, plan)
   }
 
-  // No variant gets a folder that another command was started in.
-  claim if succeeds and result is not :altered(_) and plan.command is some(command) {
-    last record.load returned some(saved) and (saved.run is none or saved.run?.command == command)
+  // Under a `run` line, a folder's origin has the command that was started in it, so no variant
+  // with another command gets it. With no such line, commands aren't compared.
+  claim if succeeds and result.origin() is some(found) {
+    last record.load returned some(saved)
+      and if plan.command is none {
+        found.command is none
+      } else {
+        found.command == saved.run?.command
+      }
   }
 
   // A folder only counts as finished if its record says so.
@@ -71,15 +82,19 @@ pub fn condition_of(
     built = record.load(folder) else return :altered(record.file_name)
   }
 
-  if built.run is some(run) and plan.command is some(command) and run.command != command {
+  // Even if its own variant's command has changed, another variant may now have the one that it
+  // ran.
+  command = if plan.command is none { none } else { copy built.run?.command }
+  is_outdated = command is some(started) and plan.has_changed_command(started, path)
+  if is_outdated and command is some(started) and not wanted.commands.has(started) {
     return :altered("command")
   }
 
   fingerprint = built.inputs().fingerprint()
-  command = if plan.command is none { none } else { copy built.run?.command }
   origin = Origin { fingerprint, command }
-  match compare(folder, built, plan, wanted.has(fingerprint), edit digests) {
+  match compare(folder, built, plan, wanted.fingerprints.has(fingerprint), edit digests) {
     :nothing => :unused(origin)
+    :input(_) if is_outdated => :altered("command")
     :input(name) => :altered(name)
     :results if built.run is none => :has_results(origin)
     :results if is_running => :running(origin)

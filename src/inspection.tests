@@ -26,7 +26,7 @@ fn after(more: Str = "", change: fn(io.Folder) fails io.Error) -> Text {
     top,
     "a=1",
     parse(plan_text + more),
-    Set.of([copy fingerprint]),
+    Wanted { fingerprints: Set.of([copy fingerprint]) },
     edit digests,
   ) {
     :unused(found) if found.fingerprint == fingerprint => "unused"

@@ -30,13 +30,14 @@ fn run(options: Options) -> Bool {
   // checked for conflicts.
   claim never uses files except [files.read, sync.preview, sync.run, jobs.run_all]
   claim before sync.run(_, _, _) { conflicts.check returned _ }
-  claim before jobs.run_all(command: _) { options.run and sync.run(will_run: true) returned _ }
+  claim before jobs.run_all(variants: _) { options.run and sync.run(will_run: true) returned _ }
   claim if options.dry_run { sync.run never called and jobs.run_all never called }
 
-  // Nothing is run but the plan's command.
+  // Nothing is run but the plan's command, with each variant's own names put in.
   claim never uses programs except [jobs.run_all]
-  claim before jobs.run_all(command: started) {
-    last plan.parse returned wanted and wanted.command == started
+  claim before jobs.run_all(variants: started) {
+    last plan.parse returned wanted
+      and every variant in started { variant.command == wanted.command_of(variant.combination) }
   }
 
   // A real run that succeeds has synced the tree with the plan that was read.
@@ -63,9 +64,9 @@ fn run(options: Options) -> Bool {
   }
 
   for line in update.lines { Console.print(printf.replace_control_chars(line)) }
-  if options.run and parsed.command is some(command) {
+  if options.run {
     if not options.dry_run {
-      return jobs.run_all(command, tree, update.unused, recipes.plan, options.jobs else 1)
+      return jobs.run_all(tree, update.unused, recipes.plan, options.jobs else 1)
     }
 
     for variant in update.unused { Console.print("start    {variant.folder}") }

@@ -127,6 +127,18 @@ fn Plan.lines_of(self, labels: [Text]) -> List<Change> {
   changes
 }
 
+// Returns the command of the variant with these labels, or none if there's no `run` line.
+pub fn Plan.command_of(self, labels: [Text]) -> Text? {
+  line = try @command
+  some(placeholders.fill(line, labels) else panic("a variant has an option from every group"))
+}
+
+// Whether the `run` line now gives another command for the names in a folder's path.
+pub fn Plan.has_changed_command(self, started: Str, path: Str) -> Bool {
+  line = @command else return false
+  placeholders.fill(line, path.split('/').map(label => copy label)) != started
+}
+
 // Whether the simulator writes this file or folder.
 pub fn Plan.is_written(self, path: Str) -> Bool {
   // A `writes` line covers the path that it spells and all below it, whatever characters it has.

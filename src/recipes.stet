@@ -24,7 +24,7 @@ pub type Fingerprint = Digest
 // How to make one input: from `source`, or from `edited` if settings have changed that file.
 pub data Recipe { input: Input, source: Source, edited: Edit? }
 
-// `command` is none if the plan has no `run` line.
+// `command` has the names put in. It's none if the plan has no `run` line.
 pub data Variant {
   folder: Text,
   combination: Combination,
@@ -105,7 +105,7 @@ pub fn Recipes.new(take parsed: Plan, take sources: Sources) -> Recipes {
     folder: combinations.folder_of(combination),
     combination,
     fingerprint: inputs_of(combination, plan, sources, digests).fingerprint(),
-    command: plan.command,
+    command: plan.command_of(combination),
   })
 
   linked = linked_files(plan, sources.files.keys())

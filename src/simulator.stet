@@ -1,5 +1,4 @@
-// Runs the plan's command in one variant's folder, and keeps what came of it in the folder's
-// record.
+// Runs one variant's command in its folder, and keeps what came of it in the folder's record.
 import exec
 import io
 import net
@@ -28,7 +27,6 @@ pub type Simulator { command: Text, child: exec.Child, reserved: Reservation }
 
 // `path` is the tree's. Returns none if the variant's folder has to be skipped.
 pub fn Simulator.start(
-  command: Str,
   path: Path,
   variant: Variant,
   plan: Plan,
@@ -54,6 +52,7 @@ pub fn Simulator.start(
 
   claim before Record.replace_in(saved, _, _, _) {
     last record.load returned some(found)
+      and variant.command is some(command)
       and saved == Record { ..found, run: Run { command, is_finished: false } }
   }
 
@@ -77,6 +76,7 @@ pub fn Simulator.start(
     exec.start,
   ]
 
+  command = variant.command else panic("--run is refused if the plan has no `run` line")
   reserved = try reserve(command, path, variant, plan, edit digests)
   Simulator { command, child: start_shell(command, reserved), reserved }
 }

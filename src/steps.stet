@@ -1,5 +1,6 @@
 // Turns a matching into what will happen to each folder, and says so in the user's words.
 import ./matching { Found, Matching, has_inputs_of }
+import ./plan { Plan }
 import ./recipes { Variant }
 import ./tree { is_retired }
 
@@ -97,16 +98,23 @@ pub fn parked(found: Found, batch: Str) -> Text {
   if is_retired(found.path) { found.path } else { "{batch}/{found.path}" }
 }
 
-pub fn Step.describe(self, batch: Str) -> Text {
+pub fn Step.describe(self, batch: Str, plan: Plan) -> Text {
   match self {
     :keep(found, _) => "keep     {found.path}{note_on(found)}"
     :add(variant) => "add      {variant.folder}"
     :move(found, to) if is_retired(found.path) =>
       "restore  {found.path} -> {to.folder}{note_on(found)}"
     :move(found, to) => "rename   {found.path} -> {to.folder}{note_on(found)}"
+    :retire(found) if is_outdated(found, plan) =>
+      "retire   {found.path} -> {parked(found, batch)} (command was changed)"
     :retire(found) => "retire   {found.path} -> {parked(found, batch)}{note_on(found)}"
     :remove(found) => "remove   {found.path}"
   }
+}
+
+fn is_outdated(found: Found, plan: Plan) -> Bool {
+  found.condition.origin()?.command is some(started)
+    and plan.has_changed_command(started, found.path)
 }
 
 fn note_on(found: Found) -> Text {

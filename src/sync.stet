@@ -9,8 +9,9 @@ import ./cleanup
 import ./digest
 import ./hard_links
 import ./in_use
-import ./inspection { condition_of }
+import ./inspection { Wanted, condition_of }
 import ./matching { Found, Matching }
+import ./plan { Plan }
 import ./recipes { Recipes, Variant }
 import ./refusal { Refusal }
 import ./steps { Step, parked, steps_for }
@@ -61,7 +62,7 @@ pub fn run(recipes: Recipes, path: Path, will_run: Bool) -> Report {
   carry_out(top, recipes, work, edit digests)
   spared = clean_up(top, recipes, work, edit digests)
   notes = spared.map(folder => "spare    {folder} (it changed during this run)")
-  Report { lines: work.describe() + notes, unused: work.unused() }
+  Report { lines: work.describe(recipes.plan) + notes, unused: work.unused() }
 }
 
 // Returns what `run` would.
@@ -69,7 +70,7 @@ pub fn preview(recipes: Recipes, path: Path, will_run: Bool) -> Report {
   claim never uses files except [files.read, io.Folder.lock]
 
   if not io.exists(path) {
-    lines = recipes.variants.map(variant => Step.add(variant).describe(""))
+    lines = recipes.variants.map(variant => Step.add(variant).describe("", recipes.plan))
     return Report { lines, unused: recipes.variants }
   }
 
@@ -77,7 +78,7 @@ pub fn preview(recipes: Recipes, path: Path, will_run: Bool) -> Report {
   _lock = top.lock(shared: true)
   var digests = digest.Cache()
   work = decide(top, recipes, will_run, edit digests)
-  Report { lines: work.describe(), unused: work.unused() }
+  Report { lines: work.describe(recipes.plan), unused: work.unused() }
 }
 
 // `batch` is the new folder in retired/ for whatever leaves its place in this run.
@@ -88,7 +89,7 @@ type Work { steps: List<Step>, batch: Text, branches: List<Text> }
     if step is :add(variant) | :move(_, variant) { not is_own(variant.folder) }
   }
 
-fn Work.describe(self) -> List<Text> { @steps.map(step => step.describe(@batch)) }
+fn Work.describe(self, plan: Plan) -> List<Text> { @steps.map(step => step.describe(@batch, plan)) }
 
 fn Work.leaving(self) -> List<Text> { @steps.filter_map(step => copy step.leaving()?.path) }
 
@@ -124,8 +125,10 @@ fn decide(top: io.Folder, recipes: Recipes, will_run: Bool, edit digests: digest
 
   // The inputs are read for any results that a variant could get.
   claim before condition_of(plan: under, wanted: needed) {
-    identical(under, recipes.plan)
-      and every variant in recipes.variants { needed.has(variant.fingerprint) }
+    identical(under, recipes.plan) and every variant in recipes.variants {
+      needed.fingerprints.has(variant.fingerprint)
+        and if variant.command is some(command) { needed.commands.has(command) }
+    }
   }
 
   tree.check_is_ours(top)
@@ -165,7 +168,12 @@ fn inspect(
 ) -> List<Found> {
   claim if succeeds { were_inspected(paths, result) }
 
-  wanted = Set.of(recipes.variants.map(variant => copy variant.fingerprint))
+  var wanted = Wanted {}
+  for variant in recipes.variants {
+    wanted.fingerprints.add(variant.fingerprint)
+    if variant.command is some(command) { wanted.commands.add(command) }
+  }
+
   var folders = List<Found>()
   for at, path in paths {
     invariant were_inspected(paths[..at], folders)

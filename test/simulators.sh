@@ -35,6 +35,13 @@ expect 0 'keep f=a (finished)|keep f=b (finished)' --run
 fresh 'touch began; case $PWD in *a) until [ -e ../f=c/began ]; do sleep 0.05; done;; *b) exit 7;; esac' a b c
 expect 4 'add f=a|add f=b|add f=c|done f=a|failed f=b (exit 7)|done f=c' --run --jobs 2
 
+# Names are put in before the shell reads the command.
+fresh 'x={{n}}; exit "${x}"'"'{{n}}' # {{"
+printf 'option %s\n' 'sky=sun&rain' n=1 n=2 >> plan
+expect 4 'add sky=sun&rain/n=1|add sky=sun&rain/n=2|failed sky=sun&rain/n=1 (exit 11)|failed sky=sun&rain/n=2 (exit 22)' --run
+fresh 'test x{{f}} = x-1.50e+2_B' -1.50e+2_B
+expect 0 'add f=-1.50e+2_B|done f=-1.50e+2_B' --run
+
 fresh 'kill -9 $$' a
 expect 4 'add f=a|failed f=a (signal 9)' --run
 expect 0 'keep f=a (unfinished)'
@@ -87,10 +94,11 @@ for signal in 'INT -' 'TERM ' 'HUP -' 'KILL ' 'KILL -'; do
 done
 
 # Three runs at once share out the variants, and run each of them once.
-fresh 'echo lap >> laps; cp car result' $(seq 400)
+fresh 'echo lap >> laps; cp car result; echo fuel = {{f}}' $(seq 400)
 for run in 1 2 3; do ("$PROGRAM" --run --jobs 50 plan tree || echo "exit $?") > "race$run" & done
 wait
 test "$(cat race? | grep -c '^done ') $(cat race? | grep -cvE '^(add|keep|skip|done) ')" = '400 0'
 test "$(cat tree/f=*/laps | wc -l)" = 400
 test "$(cat tree/f=*/result)" = "$(cat tree/f=*/car)"
+test "$(cat tree/f=*/variant.log)" = "$(cat tree/f=*/car)"
 test "$("$PROGRAM" plan tree | grep -c '^keep .*(finished)$')" = 400

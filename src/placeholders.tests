@@ -1,0 +1,81 @@
+import server/scenarios { run_command, write_file }
+import ./machine { sync_to, with_inputs, write_plan }
+
+const labels: List<Text> = ["laps2=9", "laps=50", "seed=7", "é=-1.5"]
+
+test "each placeholder gets its own group's name, wherever it is" {
+  expect fill(`./simulate --laps {{laps}} --seed {{seed}}`, labels)
+    == "./simulate --laps 50 --seed 7"
+  expect fill(`{{seed}}{{seed}} 'é{{é}}é' "{{laps2}}}"`, labels) == `77 'é-1.5é' "9}"`
+  expect fill(`}} ${HOME} {laps} {{laps}} {{seed} {{`, labels) == `}} ${HOME} {laps} 50 {{seed} {{`
+  expect fill(each(`{{lap}}`, `{{laps}} {{}}`, `{{{laps}}}`), labels) is none
+}
+
+fn seeds(command: Str, names: Str) -> Text {
+  "run {command}\n" + names.words().map(name => "option n={name}\n").join("")
+}
+
+fn run_to(options: Str) -> List<Text> {
+  write_plan(options)
+  result = run_command("--run plan tree")
+  expect result.stderr == "" and result.exit_code == 0
+  result.stdout.lines().map(line => copy line)
+}
+
+test "one seed's results never pass for another's, though their files are the same" with scenarios {
+  with_inputs(() => {
+    _ = run_to(seeds(`sim {{n}}`, "1 2"))
+    expect run_to(seeds(`sim {{n}}`, "1 3")) == [
+      "keep     n=1 (finished)",
+      "add      n=3",
+      "retire   n=2 -> retired/1/n=2 (finished)",
+      "done     n=3",
+    ]
+    expect run_to(seeds(`sim {{n}}`, "3 2 1")) == [
+      "keep     n=3 (finished)",
+      "restore  retired/1/n=2 -> n=2 (finished)",
+      "keep     n=1 (finished)",
+    ]
+    expect Exec.calls.filter(call => call[0] == "/bin/sh").map(call => copy call[3])
+      == ["sim 1", "sim 2", "sim 3"]
+  })
+}
+
+test "results follow their command when its group is renamed" with scenarios {
+  with_inputs(() => {
+    _ = run_to(seeds(`sim {{n}}`, "1 2"))
+    expect run_to(`run sim {{seed}}` + "\noption seed=2\noption seed=1")
+      == ["rename   n=2 -> seed=2 (finished)", "rename   n=1 -> seed=1 (finished)"]
+  })
+}
+
+test "a new run line only retires the folders whose command it changes" with scenarios {
+  with_inputs(() => {
+    (first, second) = each((`sim 2`, `sim {{n}}`), (`sim {{n}}`, `sim 2`))
+    _ = run_to(seeds(first, "1 2"))
+    if each(false, true) { write_file("tree/n=1/car", "by hand") }
+    expect sync_to(seeds(second, "1 2")) == [
+      "add      n=1",
+      "keep     n=2 (finished)",
+      "retire   n=1 -> retired/1/n=1 (command was changed)",
+    ]
+  })
+}
+
+test "a folder goes by the command that it ran, whatever it's been named since" with scenarios {
+  with_inputs(() => {
+    _ = run_to(seeds(`sim {{n}}`, "1"))
+    expect sync_to("option n=2") == ["rename   n=1 -> n=2 (finished)"]
+    expect sync_to(seeds(`sim {{n}}`, "2 1")) == ["add      n=2", "rename   n=2 -> n=1 (finished)"]
+  })
+}
+
+test "unused folders and the user's own results don't depend on the command" with scenarios {
+  with_inputs(() => {
+    _ = sync_to(seeds(`sim {{n}}`, "1 2"))
+    write_file("tree/n=1/time", "by hand")
+    expect run_to(seeds(`sim {{n}}`, "3 4"))
+      == ["rename   n=1 -> n=3 (has results)", "rename   n=2 -> n=4", "done     n=4"]
+    expect Exec.calls.last() == ["/bin/sh", "-c", "--", "sim 4"]
+  })
+}

@@ -1,0 +1,62 @@
+#!/bin/sh
+# The built program, $PROGRAM, gives a real simulator each variant's names as the plan changes.
+set -eu
+
+mkdir base
+echo 'tires = none' > base/race.ini
+cat > base/sim <<'END'
+grep -qx "tires = $1" race.ini || exit 9
+case "$1 $2" in
+"soft --laps=50") exit 7;;
+*" --laps="[125]0) echo ok > result.txt;;
+*) exit 8;;
+esac
+END
+
+header() { printf 'base base\nrun sh sim {{tires}} --laps={{laps}}\n'; }
+tires() { printf 'option tires=%s\nset race.ini: tires = %s\n' soft soft hard hard; }
+laps() { printf 'option laps=%s\n' "$@"; }
+
+# Compares the program's lines and exit code with standard input.
+expect() {
+  code=0
+  "$PROGRAM" "$@" plan tree > out < /dev/null || code=$?
+  echo "exit $code" >> out
+  diff - out
+}
+
+{ header; tires; laps 10 50; } > plan
+expect --run <<'END'
+add      tires=soft/laps=10
+add      tires=soft/laps=50
+add      tires=hard/laps=10
+add      tires=hard/laps=50
+done     tires=soft/laps=10
+failed   tires=soft/laps=50 (exit 7)
+done     tires=hard/laps=10
+done     tires=hard/laps=50
+exit 4
+END
+
+{ header; tires; laps 10 50 20; echo 'forbid tires=soft laps=50'; } > plan
+expect --run --jobs 2 <<'END'
+keep     tires=soft/laps=10 (finished)
+add      tires=soft/laps=20
+keep     tires=hard/laps=10 (finished)
+keep     tires=hard/laps=50 (finished)
+add      tires=hard/laps=20
+retire   tires=soft/laps=50 -> retired/1/tires=soft/laps=50 (unfinished)
+done     tires=soft/laps=20
+done     tires=hard/laps=20
+exit 0
+END
+
+{ header; laps 10 50 20; tires; echo 'forbid tires=soft laps=50'; } > plan
+expect --run <<'END'
+rename   tires=soft/laps=10 -> laps=10/tires=soft (finished)
+rename   tires=hard/laps=10 -> laps=10/tires=hard (finished)
+rename   tires=hard/laps=50 -> laps=50/tires=hard (finished)
+rename   tires=soft/laps=20 -> laps=20/tires=soft (finished)
+rename   tires=hard/laps=20 -> laps=20/tires=hard (finished)
+exit 0
+END
