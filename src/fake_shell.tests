@@ -1,5 +1,5 @@
 // Stands in for /bin/sh and the simulator on the simulated machine. The car's weight says what it
-// does.
+// does, and it logs its command.
 import io
 import tasks
 import ./in_use
@@ -27,7 +27,8 @@ fn working_folder() -> io.Folder {
   for log in top.walk(enter: below => below.split('/').all(name => name.has('='))) {
     name = log.name.strip_suffix("/variant.log") else continue
     if log.stat.size == 0 and in_use.is_locked(top.subfolder(name)) {
-      top.open_to_write(log.name, durable: false).add("noise\n")
+      command = Env.args().last() else panic("the shell is given a command")
+      top.open_to_write(log.name, durable: false).add("{command}\n")
       return top.subfolder(name)
     }
   }

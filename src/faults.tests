@@ -111,7 +111,7 @@ fn expect_no_folder_was_run_twice() {
 
 fn has_whole_results(folder: Str) -> Bool {
   text_of("tree/{folder}/laps") == "lap\n"
-    and text_of("tree/{folder}/variant.log") == "noise\n"
+    and text_of("tree/{folder}/variant.log") == "sh sim\n"
     and text_of("tree/{folder}/out/result") == text_of("tree/{folder}/car")
 }
 

@@ -7,6 +7,9 @@ type Name = a | b | c
 type Small = Int where 1 <= it <= 3
 type Weight = Int where 0 <= it <= 3  // The simulator crashes with 0.
 
+// `sim a`, or `sim {{load}}`, which is the same command for load=a.
+type RunLine = fixed(Name) | by_load
+
 type Action =
   | define(Name, kg: Weight)
   | drop(Name)
@@ -16,8 +19,8 @@ type Action =
   | resurface(Small)
   | simulate_in(Size)
   | edit_and_simulate_in(Size)
-  | set_command(Name?)
-  | run_with(Name)
+  | set_command(RunLine?)
+  | run_with(RunLine)
 
 type Actions = List<Action> where it.size <= 10
 
@@ -35,13 +38,14 @@ data Model {
   surface: Int = 1,
   sound_runs: List<Text> = [],  // the inputs of each run that wasn't edited by hand
   run_count: Int = 0,
-  command: Name? = none,
+  command: RunLine? = none,
   starts: List<Start> = [],
 }
 
 fn Model.options(self) -> Text {
   var text = ""
-  if @command is some(command) { text.add("run sim {command}\n") }
+  if @command is some(:fixed(name)) { text.add("run sim {name}\n") }
+  if @command is some(:by_load) { text.add(`run sim {{load}}` + "\n") }
   if @writes_mesh { text.add("writes track/mesh\n") }
   for name, kg in @loads { text.add("option load={name}\nset car: kg = {kg}\n") }
   if @has_weather {
@@ -52,14 +56,15 @@ fn Model.options(self) -> Text {
   text
 }
 
-// Returns each folder that should exist, with the inputs that it should have.
-fn Model.variants(self) -> List<(Text, Text)> {
-  var variants = List<(Text, Text)>()
+// Returns each folder that should exist, with the inputs and the command that it should have.
+fn Model.variants(self) -> List<(Text, Text, Name?)> {
+  var variants = List<(Text, Text, Name?)>()
   for name, kg in @loads {
+    command = @command.map(line => if line is :fixed(given) { given } else { name })
     dry = "wing = 1\nkg = {kg}\nsurface {@surface}"
-    variants.push((if @has_weather { "load={name}/sky=dry" } else { "load={name}" }, dry))
+    variants.push((if @has_weather { "load={name}/sky=dry" } else { "load={name}" }, dry, command))
     if @has_weather and not (@bans_a_in_rain and name == :a) {
-      variants.push(("load={name}/sky=rain", dry.replace("wing = 1", "wing = 2")))
+      variants.push(("load={name}/sky=rain", dry.replace("wing = 1", "wing = 2"), command))
     }
   }
 
@@ -92,29 +97,39 @@ fn was_started(folder: Str) -> Bool { text_of("tree/{folder}/variant.log") is no
 
 fn crashes(inputs: Str) -> Bool { inputs.contains("kg = 0") }
 
-// Counts the started folders that a variant with these inputs could have.
-fn Model.usable_starts(self, inputs: Str) -> Int {
-  @starts.count(start => start.inputs == inputs and (@command is none or @command == start.command))
+// Counts the started folders that a variant with these inputs and this command could have.
+fn Model.usable_starts(self, inputs: Str, command: Name?) -> Int {
+  @starts.count(start => start.inputs == inputs and (command is none or command == start.command))
+}
+
+fn has_own_results(folder: Str) -> Bool { text_of("tree/{folder}/result") is not none }
+
+// The same for the user's own results, which variants with other commands may have taken.
+fn Model.usable_by_hand(self, inputs: Str, command: Name?) -> Int {
+  @sound_runs.count(run => run == inputs) - @variants()
+    .count(other => other.1 == inputs and other.2 != command and has_own_results(other.0))
 }
 
 // The command has to run once for each variant that no results are left for.
-fn Model.run_with(edit self, command: Name) {
-  @command = command
-  var earlier = List<Text>(), needed = List<Text>()
-  for (_, inputs) in @variants() {
-    finished = if crashes(inputs) { 0 } else { @usable_starts(inputs) }
-    by_hand = @sound_runs.count(run => run == inputs)
-    if earlier.count(twin => twin == inputs) >= finished + by_hand { needed.push(inputs) }
-    earlier.push(inputs)
-  }
-
+fn Model.run_with(edit self, line: RunLine) {
+  @command = line
   machine.write_plan(@options())
   outcome = run_command("--run plan tree")
-  failed = needed.count(inputs => crashes(inputs))
+
+  var earlier = List<Start>(), needed = List<Start>()
+  for (_, inputs, command) in @variants() {
+    start = Start { inputs, command: command else panic("there's a run line") }
+    finished = if crashes(inputs) { 0 } else { @usable_starts(inputs, command) }
+    by_hand = @usable_by_hand(inputs, command)
+    if earlier.count(twin => twin == start) >= finished + by_hand { needed.push(start) }
+    earlier.push(start)
+  }
+
+  failed = needed.count(start => crashes(start.inputs))
   expect outcome.stderr == "" and outcome.exit_code == if failed > 0 { 4 } else { 0 }
   expect outcome.stdout.count("failed ") == failed
   expect outcome.stdout.count("done ") == needed.size - failed
-  @starts += needed.map(inputs => Start { inputs, command })
+  @starts += needed
   @run_count += needed.size - failed
 }
 
@@ -152,7 +167,7 @@ fn Model.sync_and_check(self) {
   expect names.count(name => name.ends_with("/variant.log")) == @starts.size
 
   here: Path = "tree"
-  for (folder, inputs) in variants {
+  for (folder, inputs, command) in variants {
     expect inputs_in(folder) == inputs
     for name in ["laps", "track/cache", "track/mesh"] {
       file = metadata(here.inside("{folder}/{name}") else panic("it's a plain path"))
@@ -164,16 +179,20 @@ fn Model.sync_and_check(self) {
       some(result) => expect result == inputs and text_of("tree/{folder}/laps") == "58"
       none if was_started(folder) => {
         expect text_of("tree/{folder}/laps") == "lap\n"
+        if command is some(name) {
+          expect text_of("tree/{folder}/variant.log") == "sim {name}\n"
+        }
+
         state = if crashes(inputs) { "unfinished" } else { "finished" }
         expect outcome.stdout.contains(" {folder} ({state})\n")
       }
       none => expect text_of("tree/{folder}/laps") == ""
     }
 
-    twins = variants.filter(other => other.1 == inputs)
-    by_hand = @sound_runs.count(run => run == inputs)
-    kept_by_hand = twins.count(twin => text_of("tree/{twin.0}/result") is not none)
-    started = @usable_starts(inputs)
+    twins = variants.filter(other => other.1 == inputs and other.2 == command)
+    by_hand = @usable_by_hand(inputs, command)
+    kept_by_hand = twins.count(twin => has_own_results(twin.0))
+    started = @usable_starts(inputs, command)
     expect kept_by_hand + twins.count(twin => was_started(twin.0))
       == min(twins.size, by_hand + started)
 

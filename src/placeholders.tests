@@ -11,6 +11,37 @@ test "each placeholder gets its own group's name, wherever it is" {
   expect fill(each(`{{lap}}`, `{{laps}} {{}}`, `{{{laps}}}`), labels) is none
 }
 
+table Token | text: Str {
+  open      | `{`
+  close     | `}`
+  name      | "a"
+  accent    | "é"
+  whole     | `{{a}}`
+}
+
+// The ticket's rule, a byte at a time, for the one option a=7.
+fn plainly_filled(text: [u8]) -> Text? {
+  var filled = List<u8>(), at = 0
+  while at < text.size {
+    if text[at..].starts_with(`{{`) and text[at + 2..].contains(`}}`) {
+      if not text[at..].starts_with(`{{a}}`) { return none }
+      filled.push('7')
+      at += 5
+    } else {
+      filled.push(text[at])
+      at += 1
+    }
+  }
+
+  filled.into_text()
+}
+
+test "any mix of braces is filled in by the rule, or is refused" (tokens: List<Token>) {
+  text = tokens.map(token => token.text).join("")
+  expect fill(text, ["a=7"]) == plainly_filled(text)
+  expect groups_in(text).all(group => group == "a") == (plainly_filled(text) is not none)
+}
+
 fn seeds(command: Str, names: Str) -> Text {
   "run {command}\n" + names.words().map(name => "option n={name}\n").join("")
 }

@@ -60,3 +60,19 @@ rename   tires=soft/laps=20 -> laps=20/tires=soft (finished)
 rename   tires=hard/laps=20 -> laps=20/tires=hard (finished)
 exit 0
 END
+
+# 2,000 variants differ only in their commands, and keep their own results when no name stays.
+ulimit -t 30 # seconds of processor time for each run
+plan() {
+  printf 'base base\nrun echo {{%s}} {{%s}}\n' "$1" "$2"
+  seq -f "option $1=%g" 50
+  seq -f "option $2=%g" 40
+}
+
+rm -r tree
+plan a b > plan
+test "$("$PROGRAM" --run --jobs 8 plan tree | grep -c '^done ')" = 2000
+plan laps seed > plan
+"$PROGRAM" --run plan tree > out
+test "$(grep -cE '^rename +a=(.+)/b=(.+) -> laps=\1/seed=\2 \(finished\)$' out)" = 2000
+test "$(grep . tree/*/*/variant.log | grep -cE 'laps=(.+)/seed=(.+)/variant.log:\1 \2$')" = 2000
