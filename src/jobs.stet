@@ -49,6 +49,7 @@ fn Progress.report(edit self, at: Int, take line: Text) -> List<Text> {
 pub fn run_all(path: Path, variants: [Variant], plan: Plan, at_once: Count) -> Bool {
   claim never uses files except [Simulator.start, Simulator.wait]
   claim never uses exec.start except [Simulator.start]
+  claim before Simulator.start(variant: started) { variants.has(started) }
 
   outcomes = with Turns = Progress {} {
     tasks.map_index(variants.size, max_tasks: at_once, at => {

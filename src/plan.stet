@@ -129,6 +129,12 @@ fn Plan.lines_of(self, labels: [Text]) -> List<Change> {
 
 // Returns the command of the variant with these labels, or none if there's no `run` line.
 pub fn Plan.command_of(self, labels: [Text]) -> Text? {
+  claim if @command is some(line) {
+    result is not none and result == placeholders.fill(line, labels)
+  } else {
+    result is none
+  }
+
   line = try @command
   some(placeholders.fill(line, labels) else panic("a variant has an option from every group"))
 }

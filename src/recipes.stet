@@ -63,6 +63,9 @@ pub type Recipes {
     every i in 0..j { @variants[i].folder != @variants[j].folder }
   }
 
+  // A variant's command has its own options' names.
+  claim every variant in @variants { variant.command == @plan.command_of(variant.combination) }
+
   // No two options of a variant set the same value differently.
   claim every variant in @variants {
     conflicts.all_agree(@plan.changes_by(variant.combination), @sources)

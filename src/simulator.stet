@@ -56,6 +56,12 @@ pub fn Simulator.start(
       and saved == Record { ..found, run: Run { command, is_finished: false } }
   }
 
+  // The shell is given the variant's own command.
+  claim before exec.start(started, _) {
+    variant.command is some(command)
+      and started == exec.any_program("/bin/sh", ["-c", "--", command])
+  }
+
   claim exec.start.calls.size <= 1
   claim if succeeds and result is none { exec.start never called and io.Folder.rename never called }
 

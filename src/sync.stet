@@ -26,6 +26,9 @@ pub fn run(recipes: Recipes, path: Path, will_run: Bool) -> Report {
   // What's carried out is what was decided.
   claim before carry_out(work: done) { last decide returned decided and done == decided }
   claim if succeeds { carry_out returned _ }
+  claim if succeeds {
+    every variant in result.unused { recipes.variants.has(variant) }
+  }
 
   // The only folder that's deleted with its contents is the scratch folder. Another only goes in
   // there if it has just been found unused.
@@ -121,6 +124,14 @@ fn decide(top: io.Folder, recipes: Recipes, will_run: Bool, edit digests: digest
       and last Matching.new(recipes.variants, found, will_run) returned matched
       and last steps_for(matched) returned decided
       and decided == result.steps
+  }
+
+  claim if succeeds {
+    every step in result.steps {
+      if step is :add(variant) | :keep(_, variant) | :move(_, variant) {
+        recipes.variants.has(variant)
+      }
+    }
   }
 
   // The inputs are read for any results that a variant could get.
