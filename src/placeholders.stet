@@ -48,6 +48,7 @@ pub fn fill(text: Str, labels: [Text]) -> Text? {
 
   var filled = "", rest = text
   while split(rest) is some(next) {
+    // What has been filled in, with what the rest will give, is the whole command.
     invariant filled.bytes + with_names(rest, labels) == with_names(text, labels)
 
     filled.add(next.before)
