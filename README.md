@@ -30,7 +30,7 @@ renamed folders pass through it.
 | `base FOLDER` | The folder to multiply. This and each SOURCE start from the plan's own folder. |
 | `link PATTERN` | Share these inputs, read-only. A pattern is a path in the base, or a glob such as `**/*.mesh`. A folder covers all that's in it. |
 | `writes PATTERN` | The simulator changes these inputs. They're copied even if `link` covers them. Don't list the files that it creates: a line that matches nothing in the base is refused. |
-| `run COMMAND` | What `--run` runs, with /bin/sh. A plan has at most one, and its base then can't have variant.log at its top. |
+| `run COMMAND` | What `--run` runs, with /bin/sh. `{{GROUP}}` stands for the name of the variant's option in that group. A plan has at most one, and its base then can't have variant.log at its top. |
 | `option GROUP=NAME` | One choice. A variant has one from each group, and its path names them in order. |
 | `replace FILE = SOURCE` | The option above puts SOURCE in place of one of the base's files. |
 | `set FILE: [SECTION] KEY = VALUE` | The option above changes a `key = value` line, after any `replace`. The section is optional. |
@@ -79,8 +79,9 @@ output and errors go to variant.log in its folder. Each of those folders gets a 
 
 Later lines call a started folder `(finished)`, `(running)` or `(unfinished)`. With `--run`, an unfinished
 one is retired, and its variant gets another. Results that you made yourself say `(has results)`, and are
-never run over. Under a different `run` line, started folders are retired with `(command was changed)`,
-and they're restored if it changes back. With no `run` line, commands aren't compared.
+never run over. If a new `run` line changes a started folder's command, and no other variant takes it, it's
+retired with `(command was changed)`, and restored if the line changes back. With no `run` line, commands
+aren't compared.
 
 - **To have any variant run again,** delete its folder or move it out of the tree, and use `--run`. Try
   `--dry-run --run` first. If that would `restore` older results for it, take those out of retired/ too.
@@ -89,6 +90,24 @@ and they're restored if it changes back. With no `run` line, commands aren't com
 - **Don't `flock` the folder in the command.** It's already locked, so that would wait forever.
 - **If the program is interrupted or killed,** its simulators stop, with all that they started, and their
   folders are unfinished. Whatever a command leaves running is stopped before its folder is judged.
+
+### Option names in the command
+    run ./simulate --laps {{laps}} --seed {{seed}}
+    option laps=10
+    option laps=50
+    option seed=7
+
+Here laps=50/seed=7 runs `./simulate --laps 50 --seed 7`. A name is put in as it's spelled, before the
+shell reads the command, even inside quotes or a longer word. A group may be used any number of times, or
+not at all. Single braces, as in `${HOME}`, are left alone, and so is a `{{` with no `}}` after it.
+
+There are two limits. A plan that breaks either is refused, with or without `--run` or `--dry-run`.
+- The text between `{{` and the next `}}` has to be exactly the name of one of the plan's groups.
+- In a group that the command uses, options' names may have only ASCII letters, digits, `.`, `_`, `+` and `-`.
+
+The command with its names put in is an input of the folder that it's started in. So if you change seed=7
+to seed=8, those results are retired and not renamed, and they come back with seed=7. Results that you
+made yourself have no recorded command, so they go by their files alone, and can be renamed to another seed.
 
 ### Private folders
 In a new variant, each folder gets the permissions of its folder in the base, with the owner's read,
@@ -120,7 +139,8 @@ they say is done holds for a run that succeeds. The numbers are those of the rul
      fingerprints, unless SHA-256 collides. A new folder's record lists exactly those inputs.
    - A variant is only matched with a folder whose record has its fingerprint, and each of whose
      files passed the checks for changes, apart from its own copies of what `writes` covers. No
-     folder is matched twice. If the plan has a command, the record names that one or none.
+     folder is matched twice. If the plan has a `run` line, the record names that variant's own command
+     or none.
    - Each matched folder is moved to its variant's path, if it isn't there already.
    - The checks themselves (kind, time, executable bit and contents), hashing and writing files, the
      cache of their hashes, reading a record back and the order of the moves are only tested.
@@ -148,11 +168,14 @@ they say is done holds for a run that succeeds. The numbers are those of the rul
 9. **Finished means finished.** Judging a folder only records it as finished if the command exited with
    0, and after that its inputs passed the checks of rule 3 and the whole folder was synced. It's only
    `done` once that record is durable, and a later update only finds it finished if its record says so.
-10. **A command starts once, in a fresh folder.** It's the plan's command, and only starts with `--run`.
+10. **A command starts once, in a fresh folder.** It's the variant's command, and only starts with `--run`.
     Before it does, the folder's record showed the variant's fingerprint and no earlier start, the
     folder was found unused as in rule 4, and the record was durably replaced by one that says it has
     started. That the command runs in that same folder, and that the locks keep two runs apart, are
     only tested.
+11. **A command gets its own variant's names.** What the shell is given is the `run` line, with each `{{`
+    up to the next `}}` replaced by that variant's name in that group, and no other change. A line with no
+    `{{` is given as it is. Refusing an unknown group or an unsuitable name is only tested.
 
 A dry run only reads and locks. Nothing is proved about what the command itself does.
 
@@ -182,7 +205,7 @@ A dry run only reads and locks. Nothing is proved about what the command itself 
 - The command has your full rights. Nothing confines it to its folder, so only `--run` a plan that you
   trust. What it starts as another user, or hands to a service or another machine, can't be stopped.
 - Each running command takes six open files, out of `ulimit -Hn`. Beyond that, a folder's line is `failed`.
-- A variant's `.variant` file stays readable. It lists the command, and the name and SHA-256 of every
+- A variant's `.variant` file stays readable. It lists the command that was started, and the name and SHA-256 of every
   input, even one in a private folder.
 - A private folder outside the base doesn't count, so a file that a link or a `replace` takes from one
   keeps its own mode.
