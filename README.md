@@ -119,65 +119,71 @@ read that copy. If the base has a private folder and the plan links any file, .v
 to everyone else, and from then on only the store's owner can update that tree.
 
 ## What's proved
-The proofs are about the plan as it was parsed, the base folder as it was listed, and the file
-operations that one run asks for, by the paths that it gives them. They don't rule out a panic. What
-they say is done holds for a run that succeeds. The numbers are those of the rules in NOTES.md.
+The numbers are those of the rules in NOTES.md. A folder's *record* is its `.variant` file, which lists its
+inputs and any command that was started there. A file *passes the checks* if its kind, time, executable bit
+and contents are as the record says.
 
-1. **Written files aren't shared.** Every `writes` line of an accepted plan covers something in the
-   base. It always covers the path that it spells, and all below it. A new variant never links a
-   file that's covered. In a folder that's kept, renamed or restored, each such file that its record
-   lists as linked is replaced. Matching globs, that the replacement is a true copy, and noticing hard
-   links that you make yourself are only tested.
+The proofs start from the plan and the files as the program has read them, and end at the file operations
+that it asks for. Where a rule says that something gets done, that's for a run that succeeds. They don't
+rule out a panic, and say nothing of what your command does. Several rules rest on these jobs, which are
+only tested:
+- Reading the plan and the base folder, and finding the tree's folders.
+- Hashing and copying files, the cache of their hashes, and saving and reading a record.
+- The checks themselves, and noticing new files or a running simulator.
+- That each file operation, and each command, starts from the right folder.
+
+1. **Written files aren't shared.** A new variant never links a file that `writes` covers. In a folder
+   that's kept, renamed or restored, each such file that its record lists as linked is replaced. Every
+   `writes` line of an accepted plan covers something in the base, and a plain path covers itself and all
+   below it. What a glob or a choice in braces covers, and noticing hard links that you make yourself, are
+   only tested.
 2. **Conflicts come first.** Nothing is written if two changes of any permitted combination clash:
-   two `set`s, two `replace`s, or a `set` and a `replace` that changes that value from the base's. A
-   clash is only reported if there is one. In an accepted plan, no `set`'s value is dropped for
+   two `set`s, two `replace`s, or a `set` and another option's `replace` that changes that value from the
+   base's. A clash is only reported if there is one. In an accepted plan, no `set`'s value is dropped for
    another's. Finding and changing a value in a settings file, and the wording of the report, are only
    tested.
 3. **Results stay only with the same inputs.**
-   - A variant's fingerprint covers every folder of the base, and the path, SHA-256 and executable
-     bit of every file, after its options. Two that differ in any of those have different
-     fingerprints, unless SHA-256 collides. A new folder's record lists exactly those inputs.
-   - A variant is only matched with a folder whose record has its fingerprint, and each of whose
-     files passed the checks for changes, apart from its own copies of what `writes` covers. No
-     folder is matched twice. If the plan has a `run` line, the record names that variant's own command
-     or none.
-   - Each matched folder is moved to its variant's path, if it isn't there already.
-   - The checks themselves (kind, time, executable bit and contents), hashing and writing files, the
-     cache of their hashes, reading a record back and the order of the moves are only tested.
+   - A variant's inputs are every folder of the base, and the path, contents and executable bit of every
+     file, after its options. A new folder's record lists exactly those.
+   - A variant only gets a folder whose record lists the same inputs, unless SHA-256 collides. Each of
+     those files has to pass the checks, apart from its own copies of what `writes` covers.
+   - If the plan has a `run` line, a folder that `--run` started only goes to a variant with the same
+     command. Results that you made yourself can go to a variant with any command.
+   - No folder goes to two variants, and each is moved to its variant's path. The order of the moves is
+     only tested.
 4. **Results follow their inputs, and aren't deleted.**
-   - Unaltered results are only left over if every variant with their inputs has other results. An
-     unfinished folder doesn't count as results here, and with `--run` no variant is matched with one.
-   - A run deletes only empty folders, files in .variants/store, and .variants/scratch. A folder is
-     only moved into .variants if the latest inspection was of that folder and found it unused: it
-     had no new names, and every file passed the checks above.
-   - In an existing folder, an update replaces only the record and the files that it lists as linked, and
-     only after it has checked that the folder is idle and taken its lock. Starting a command and judging
-     its folder replace only the record.
-   - Noticing new names or a running simulator, and that no result arrives between a check and the
-     change, are only tested.
+   - Results that the program finds unaltered are only left over if every variant that could have them
+     has other results, which may be your own. That it finds them unaltered whenever they are is only
+     tested. An unfinished folder doesn't count as results here, and with `--run` no variant gets one.
+   - The program deletes only empty folders, files in .variants/store, and .variants/scratch. A folder
+     only goes into .variants if it has just been found unused: nothing was started in it, nothing is new
+     in it, and every file passes the checks.
+   - In an existing folder, an update replaces only the record and the files that it lists as linked,
+     and first checks that the folder is idle and locks it. Before and after a command, the program
+     replaces only the record.
+   - That no result arrives between a check and the change is only tested.
 5. **One folder for each permitted combination.** The variants are exactly the permitted
    combinations, each with a path of its own that spells out its options. Each is given a folder, and
-   every other live folder that was found is moved to retired/. Finding the folders is only tested.
+   every other variant's folder that was found is moved to retired/, if it isn't there already.
 6. **Your own files are left alone.** That isn't proved. See below.
-7. **Changes follow links.** A variant's changes are its options' lines, each for the name that it
-   gives and for every link whose own name that is, and for no other name. Rules 2 and 3 are proved of
-   all those changes. A `writes` that covers a link's own name covers the link. Finding where each link
-   leads is only tested.
-8. **Names only choose among folders with identical inputs.** That's the proof about matching in rule 3.
-   Which of those folders a variant gets is only tested, against a plain ranking of all pairs.
-9. **Finished means finished.** Judging a folder only records it as finished if the command exited with
-   0, and after that its inputs passed the checks of rule 3 and the whole folder was synced. It's only
-   `done` once that record is durable, and a later update only finds it finished if its record says so.
-10. **A command starts once, in a fresh folder.** It's the variant's command, and only starts with `--run`.
-    Before it does, the folder's record showed the variant's fingerprint and no earlier start, the
-    folder was found unused as in rule 4, and the record was durably replaced by one that says it has
-    started. That the command runs in that same folder, and that the locks keep two runs apart, are
-    only tested.
-11. **A command gets its own variant's names.** What the shell is given is the `run` line, with each `{{`
-    up to the next `}}` replaced by that variant's name in that group, and no other change. A line with no
-    `{{` is given as it is. Refusing an unknown group or an unsuitable name is only tested.
+7. **Changes follow links.** A `set` or `replace` applies to the name that it gives, and to no other unless
+   that's a file's own name. Then it also applies to every link that leads to the file, and rules 2 and 3
+   hold for those too. A `writes` that covers a file's own name covers those links as well. Finding where
+   each link leads is only tested.
+8. **Names only choose among folders with identical inputs.** That follows from rule 3. Which of those
+   folders a variant gets is only tested, against a plain ranking of all pairs.
+9. **A folder is only finished if its command succeeded.** The program only records it as finished if the
+   shell exited with 0, and after that the inputs passed the checks as in rule 3 and the whole folder was
+   synced to disk. It's only `done` once that record is on disk, and a later update only finds it finished
+   if its record says so. Its results may still be incomplete, if the shell left part of the work running.
+10. **A command starts once, in a fresh folder.** It only starts with `--run`. Before it does, the folder's
+    record lists the variant's inputs, the folder is found unused as in rule 4, and the start is recorded
+    on disk. That the locks keep two runs apart is only tested.
+11. **A command gets its own variant's names.** The shell is given the `run` line, with each `{{GROUP}}`
+    replaced by that variant's name in that group, and no other change. A line with no `{{` is given as
+    it is. Refusing an unknown group or an unsuitable name is only tested.
 
-A dry run only reads and locks. Nothing is proved about what the command itself does.
+It's also proved that a dry run only reads and locks.
 
 ## What's checked as it runs
 - The limits in package.stet deny any write outside TREE (rule 6), except by the command.
@@ -185,8 +191,7 @@ A dry run only reads and locks. Nothing is proved about what the command itself 
 
 ## What's only tested
 - That a sound plan is accepted, and that linked files really are shared and read-only.
-- Parsing the plan, reading the base folder's names and modes, and that each operation starts from
-  the right folder. Whole runs are compared with a plain model of the spec.
+- Whole runs are compared with a plain model of the spec.
 - No result is lost at a kill, a power failure or a disk error, and two runs at once take turns.
   These are simulated, and the scripts in test/ also kill the real program.
 - A simulator under `flock` keeps its result at whatever moment its folder is being removed or a
