@@ -80,3 +80,93 @@ files. The plan has `writes state`, `run cp -al state checkpoint` and 50 options
 You've settled these already, and they still hold. A stray .DS_Store makes an unused folder
 `(has results)`, so `--run` passes it over. A backup a=1.bak becomes the results of a new a=2 with the same
 inputs. An input that's added by hand isn't noticed. A base inside a private folder gives public variants.
+
+## 2027-01-08, at bf311b9
+The code is the same as in the last review, so I looked elsewhere and didn't try its bugs again. I read the
+code and ran the built program on ext4, as root, so who can read a file comes from its modes. I found four
+more bugs. None loses results.
+
+These behaved as documented:
+- A tree that reaches the base by `..` or a dangling link, one unpacked by `tar` on another disk, one with
+  8 KB paths, and one whose store was deleted. A plan and a `.variant` that are cut short.
+- 140,000 links to the same contents, which is over the disk's limit for one file. 4,000 random `link` and
+  `writes` patterns gave no panic.
+- Commands that signal their own group or parent, use `timeout` or `setsid`, or remove variant.log, and a
+  run with SIGCHLD ignored.
+- One slow job that writes heavily among 300 quick ones, and the order of 3,000 lines with `--jobs 16` and
+  a stalled reader.
+- 400 renames of a folder while another program kept opening one of its results.
+
+### Bugs, worst first
+**1. An update reopens a folder that you closed above the variants.** Use `--run` with this plan, a base of
+mode 755, and umask 022:
+
+    base base
+    run echo secret > out
+    option car=proto
+    option fuel=heavy
+    option fuel=light
+
+Then `chmod 700 TREE/car=proto`, add `option seed=1` to the plan, and update.
+- Right: car=proto still has mode 700. It's at the same path with the same results in it, and README.md
+  suggests `chmod` to close variants. It does stay 700 if any variant in it is kept.
+- Seen: two `rename` lines, exit code 0 and no warning. car=proto has mode 755, so everyone can read
+  both results.
+
+**2. A plan of 45 variants takes gigabytes if the group that rules out the rest comes last.** It varies one
+parameter at a time. Groups g1 to g9 each have options 0 to 4, and then come vary=g1 to vary=g9. Each of the
+nine has a line like this one:
+
+    forbid g9=1,2,3,4 vary=g1,g2,g3,g4,g5,g6,g7,g8
+
+- Right: a dry run prints 45 `add` lines at once. With the vary options first, that takes 0.01 s and 13 MB.
+  README.md only says that the order of groups decides the paths.
+- Seen: with data capped at 12 GB to protect the machine, it stopped after 12 s with `stopped: Memory` and
+  exit code 102, having used 5.7 GB. With eight parameters it prints the 40 lines, in 4.4 s and 1.8 GB.
+
+**3. A row of an array is taken for a section, so a sound `set` is refused.** The plan has `option a=1` and
+`set car.toml: [car] fuel = 20`, and base/car.toml is:
+
+    [car]
+    torque = [
+      [1000, 200],
+    ]
+    fuel = 10
+
+- Right: fuel becomes 20, as it does if the array is on one line. It's on just one `key = value` line,
+  under `[car]`, and `[1000, 200],` is no section's heading.
+- Seen: `base/car.toml has no setting [car] fuel`, and exit code 1. It accepts
+  `set car.toml: [1000, 200] fuel = 20`.
+
+**4. Options with hundreds of `set` lines make an update take minutes.** base/r.ini has `k1 = 0` to
+`k2000 = 0`. car=1 and car=2 each set k1 to k500, as a generated car setup might. 100 seeds and 50 lap
+counts, which change no file, make 10,000 variants.
+- Right: a dry run on a new tree takes seconds at most. With the same two files given by `replace`, it
+  takes 0.05 s.
+- Seen: 280 s. It goes with the square of the lines: 20 s with 125 in each option, and 67 s with 250.
+
+### For the owner to decide
+1. **Should a file that an option changes be newer than the others?** Each copy gets the time of the build,
+   so `make` gives wrong results with exit code 0. The base has race.ini with `fuel = 1`, a Makefile that
+   copies it to model.bin, and that model.bin. The plan has `writes model.bin`,
+   `run make && cp model.bin out`, and options that set fuel to 10 and to 20. Both are `done`, and both
+   results say `fuel = 1`. In a `cp -a` of the base that's edited by hand, `make` does rebuild it.
+2. **Should `--run` skip a folder in which a file is open for writing?** README.md asks for `flock`, but
+   says that such a simulator is noticed without it. With `writes state`, hold a=1/state open for writing,
+   and don't write yet. A rename is refused with `a=1 is in use`, but `--run` starts a second simulator
+   there. state gets both their lines, and the folder says `(finished)`.
+3. **Should a symbolic link count as sharing, as a hard link does?** Some tools merge duplicates that way.
+   With `writes state`, do `ln -sf ../a=1/state a=2/state` in a new tree, and use `--run`. a=2 says
+   `(has results)` and isn't run, and its state shows what a=1 wrote. The exit code is 0.
+4. **Should README.md warn about results that hold their own path?** The command ends with
+   `ln -s "$PWD/out.1" latest`. Rename a=x to a=z, and a=y to a=x. Now a=z/latest gives the other
+   variant's result.
+5. **Should a link to a file that the simulator writes stay a link?** The base has `current -> state`, and
+   the plan has `writes state`. They become separate copies, as documented, so a simulator that writes state
+   and then reads current gets the old contents, and is `done`.
+6. **Should `touch` on one linked file retire every variant that shares it?** After `touch a=1/mesh`, which
+   changes no contents, the finished a=2 is retired too, as `(mesh was changed)`.
+7. **Should a job wait if there are too few open files?** With `ulimit -n 1024`, `--jobs 200` and 400
+   variants of `sleep 2`, the first 168 ran. All the other 232 were `failed`, and stayed unused.
+8. **Is it worth reading a linked file again whenever a command links to it?** With a 1 GB linked mesh, 40
+   variants and `--jobs 4`, `run mkdir w && ln mesh w/mesh` took 84 s, and `run true` took 6 s.
