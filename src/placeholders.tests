@@ -101,12 +101,51 @@ test "a folder goes by the command that it ran, whatever it's been named since" 
   })
 }
 
-test "unused folders and the user's own results don't depend on the command" with scenarios {
+test "my own results don't go to another seed, though an unused folder does" with scenarios {
   with_inputs(() => {
     _ = sync_to(seeds(`sim {{n}}`, "1 2"))
     write_file("tree/n=1/time", "by hand")
-    expect run_to(seeds(`sim {{n}}`, "3 4"))
-      == ["rename   n=1 -> n=3 (has results)", "rename   n=2 -> n=4", "done     n=4"]
-    expect Exec.calls.last() == ["/bin/sh", "-c", "--", "sim 4"]
+    expect run_to(seeds(`sim {{n}}`, "3 4")) == [
+      "rename   n=2 -> n=3",
+      "add      n=4",
+      "retire   n=1 -> retired/1/n=1 (has results)",
+      "done     n=3",
+      "done     n=4",
+    ]
+    expect Exec.calls.filter(call => call[0] == "/bin/sh").map(call => copy call[3])
+      == ["sim 3", "sim 4"]
+    expect sync_to(seeds(`other --seed {{n}}`, "1"))[0]
+      == "restore  retired/1/n=1 -> n=1 (has results)"
+  })
+}
+
+fn options(command: Str, all_labels: Str) -> Text {
+  "run {command}\n" + all_labels.words().map(label => "option {label}\n").join("")
+}
+
+test "my own results follow the names that the command uses, but not to a renamed group"
+    with scenarios {
+  with_inputs(() => {
+    command = `sim {{laps}} {{seed}}`
+    _ = sync_to(options(command, "laps=10 seed=7"))
+    write_file("tree/laps=10/seed=7/out", "10 7\n")
+    expect run_to(options(command, "laps=10 seed=8")) == [
+      "add      laps=10/seed=8",
+      "retire   laps=10/seed=7 -> retired/1/laps=10/seed=7 (has results)",
+      "done     laps=10/seed=8",
+    ]
+    expect run_to(options(command, "seed=6 seed=7 seed=8 laps=10 sky=dry")) == [
+      "add      seed=6/laps=10/sky=dry",
+      "restore  retired/1/laps=10/seed=7 -> seed=7/laps=10/sky=dry (has results)",
+      "rename   laps=10/seed=8 -> seed=8/laps=10/sky=dry (finished)",
+      "done     seed=6/laps=10/sky=dry",
+    ]
+    expect run_to(options(`sim {{laps}} {{s}}`, "s=6 s=7 s=8 laps=10")) == [
+      "rename   seed=6/laps=10/sky=dry -> s=6/laps=10 (finished)",
+      "add      s=7/laps=10",
+      "rename   seed=8/laps=10/sky=dry -> s=8/laps=10 (finished)",
+      "retire   seed=7/laps=10/sky=dry -> retired/1/seed=7/laps=10/sky=dry (has results)",
+      "done     s=7/laps=10",
+    ]
   })
 }
