@@ -1,6 +1,6 @@
 import sim
 import server/scenarios { run_command, write_file }
-import ./machine { exists, metadata, on_machine, sync_to, text_of, tires, with_inputs }
+import ./machine { exists, metadata, on_machine, simulate_in, sync_to, text_of, tires, with_inputs }
 import ./plan { parse }
 
 fn stored_count() -> Int { on_machine(() => io.list_names("tree/.variants/store").size) }
@@ -30,17 +30,6 @@ test "a folder that gets results at the last moment is spared" with scenarios {
 
     expect spared == ["tires=soft"] and text_of("tree/tires=soft/time") == "1:21"
     expect not exists("tree/tires=hard")
-  })
-}
-
-// Runs a simulator under flock, as README.md asks, and returns whether it got to write a result.
-fn simulate_in(path: Path) -> Bool {
-  on_machine(() => {
-    if not io.exists(path) { return false }
-    folder = io.Folder.open_to_edit(path)
-    _lock = folder.lock(wait: 0s) catch io.Error { reason: :busy, .. } { return false }
-    folder.save("time", "1:21")
-    true
   })
 }
 

@@ -86,6 +86,17 @@ pub fn text_of(name: Str) -> Text? {
   on_machine(() => if io.exists(path) { some(io.read_text(path)) } else { none })
 }
 
+// Runs a simulator under flock, as README.md asks, and returns whether it got to write a result.
+pub fn simulate_in(path: Path) -> Bool {
+  on_machine(() => {
+    if not io.exists(path) { return false }
+    folder = io.Folder.open_to_edit(path)
+    _lock = folder.lock(wait: 0s) catch io.Error { reason: :busy, .. } { return false }
+    folder.save("time", "1:21")
+    true
+  })
+}
+
 // Describes all that a run has to leave alone: everything outside the tree, and these files in it.
 pub fn own_files(in_tree: [Text]) -> List<Text> {
   here: Path = "."

@@ -1,6 +1,6 @@
 // Plays a strategist who keeps changing the options, and checks the tree against the spec's words.
 import io
-import server/scenarios { run_command, write_file }
+import server/scenarios { CommandResult, run_command, write_file }
 import ./machine { metadata, on_machine, own_files, sync_to, text_of, with_inputs }
 
 type Name = a | b | c
@@ -13,6 +13,7 @@ type RunLine = fixed(Name) | by_load
 type Action =
   | define(Name, kg: Weight)
   | drop(Name)
+  | rename(Name, to: Name)
   | toggle_weather
   | toggle_ban
   | toggle_writes
@@ -104,17 +105,41 @@ fn Model.usable_starts(self, inputs: Str, command: Name?) -> Int {
 
 fn has_own_results(folder: Str) -> Bool { text_of("tree/{folder}/result") is not none }
 
-// The same for the user's own results, which variants with other commands may have taken.
+// Returns each of the user's own results, live or retired, after the load that its path names.
+fn own_results() -> List<(Text, Text)> {
+  names = on_machine(() => io.walk("tree", enter: _ => true).map(entry => copy entry.name))
+  by_hand = names.filter(name => name.ends_with("/result") and not name.ends_with("/out/result"))
+  results = by_hand.map(name => {
+    load = name.split('/').first_where(part => part.starts_with("load=")) else panic("it has one")
+    (copy load, text_of("tree/{name}") else panic("it's there"))
+  })
+
+  results.sorted()
+}
+
+// The same for the user's own results, which go by their path's load if the command uses that.
 fn Model.usable_by_hand(self, inputs: Str, command: Name?) -> Int {
-  @sound_runs.count(run => run == inputs) - @variants()
-    .count(other => other.1 == inputs and other.2 != command and has_own_results(other.0))
+  if @command is some(:by_load) and command is some(load) {
+    own_results().count(result => result.0 == "load={load}" and result.1 == inputs)
+  } else {
+    @sound_runs.count(run => run == inputs)
+  }
+}
+
+// Runs the program. If the command uses the load, none of the user's own results may get another.
+fn Model.update(self, arguments: Str) -> CommandResult {
+  if @command is not some(:by_load) { return run_command(arguments) }
+  before = own_results()
+  outcome = run_command(arguments)
+  expect own_results() == before
+  outcome
 }
 
 // The command has to run once for each variant that no results are left for.
 fn Model.run_with(edit self, line: RunLine) {
   @command = line
   machine.write_plan(@options())
-  outcome = run_command("--run plan tree")
+  outcome = @update("--run plan tree")
 
   var earlier = List<Start>(), needed = List<Start>()
   for (_, inputs, command) in @variants() {
@@ -137,6 +162,7 @@ fn Model.act(edit self, action: Action) {
   match action {
     :define(name, kg) => @loads[name] = kg
     :drop(name) => if @loads.size > 1 { _ = @loads.swap_remove(name) }
+    :rename(name, to) => if @loads.swap_remove(name) is some(kg) { @loads[to] = kg }
     :toggle_weather => @has_weather = not @has_weather
     :toggle_ban => @bans_a_in_rain = not @bans_a_in_rain
     :toggle_writes => @writes_mesh = not @writes_mesh
@@ -152,7 +178,7 @@ fn Model.sync_and_check(self) {
   write_file("base/track/mesh", "surface {@surface}")
   machine.write_plan(@options())
   mine = own_files(notes)
-  outcome = run_command("plan tree")
+  outcome = @update("plan tree")
   expect outcome.stderr == "" and outcome.exit_code == 0
   expect own_files(notes) == mine
 
@@ -201,10 +227,11 @@ fn Model.sync_and_check(self) {
   }
 }
 
-test "results are kept exactly where the inputs are the same" (actions: Actions) with scenarios {
+test "results are kept exactly where the inputs are the same" (command: RunLine?, actions: Actions)
+    with scenarios {
   set_time_limit(120s)
   with_inputs(() => {
-    var model = Model {}
+    var model = Model { command }
     _ = sync_to("option load=z\noption sky=dry")
     for name in notes { write_file("tree/{name}", "mine") }
     model.sync_and_check()

@@ -1,5 +1,6 @@
+import sim
 import server/scenarios { run_command, write_file }
-import ./machine { sync_to, with_inputs, write_plan }
+import ./machine { exists, simulate_in, sync_to, with_inputs, write_plan }
 
 const labels: List<Text> = ["laps2=9", "laps=50", "seed=7", "é=-1.5"]
 
@@ -147,5 +148,31 @@ test "my own results follow the names that the command uses, but not to a rename
       "retire   seed=7/laps=10/sky=dry -> retired/1/seed=7/laps=10/sky=dry (has results)",
       "done     s=7/laps=10",
     ]
+  })
+}
+
+test "nor do they go to another seed if I make them at any moment of an update" with scenarios {
+  set_time_limit(300s)
+  last_operation = 400
+  with_inputs(() => {
+    _ = sync_to(seeds(`sim {{n}}`, "7"))
+    write_plan(seeds(`sim {{n}}`, "8"))
+    operation = each(1..=last_operation)
+    (run, has_written) = sim.pause_at_file_operation(
+      operation,
+      1m,
+      () => run_command("plan tree"),
+      _ => simulate_in("tree/n=7") or simulate_in("tree/retired/1/n=7"),
+    )
+
+    if operation == last_operation { expect has_written is none }  // So no moment was left out.
+    expect not exists("tree/n=8/time")
+    if run.exit_code != 0 {
+      expect has_written == true and run.exit_code == 3
+      expect run.stderr.contains("n=7") and run.stderr.contains("changed")
+      expect sync_to(seeds(`sim {{n}}`, "8")) == ["add      n=8"]
+    }
+
+    expect exists("tree/n=8") and exists("tree/retired/1/n=7/time") == (has_written == true)
   })
 }

@@ -139,6 +139,11 @@ pub fn Plan.command_of(self, labels: [Text]) -> Text? {
   some(placeholders.fill(line, labels) else panic("a variant has an option from every group"))
 }
 
+// Whether the `run` line has a placeholder for this option's group.
+pub spec fn Plan.is_in_command(self, label: Str) -> Bool {
+  @command is some(line) and placeholders.groups_in(line).has(label.cut('=').0)
+}
+
 // Whether the `run` line now gives another command for the names in a folder's path.
 pub fn Plan.has_changed_command(self, started: Str, path: Str) -> Bool {
   line = @command else return false

@@ -134,6 +134,18 @@ fn decide(top: io.Folder, recipes: Recipes, will_run: Bool, edit digests: digest
     }
   }
 
+  // The user's own results only go to a variant if their path has each name that its command uses.
+  claim if succeeds {
+    every step in result.steps {
+      if step is :keep(found, variant) | :move(found, variant)
+          and found.condition is :has_results(_) {
+        every label in variant.combination {
+          if recipes.plan.is_in_command(label) { found.path.parts('/').has(label.bytes) }
+        }
+      }
+    }
+  }
+
   // The inputs are read for any results that a variant could get.
   claim before condition_of(plan: under, wanted: needed) {
     identical(under, recipes.plan) and every variant in recipes.variants {
