@@ -1,10 +1,7 @@
 # Notes
 
 ## Open questions
-- **Should results that I made myself depend on the names that the command uses?** The ticket doesn't
-  say, and no command is recorded for them, so they still go by their files alone. Under `{{seed}}`, mine
-  in seed=7 are renamed to seed=8 if that replaces it, and seed=8 then isn't run. They rank with finished
-  folders too, so they can take the only variant that a finished one fits, which is then retired.
+None.
 
 ## Rules that must always hold
 1. A file that the simulator writes is never shared, with another variant or with the base folder.
@@ -29,6 +26,8 @@
     twice in one folder.
 11. A command gets the names of the variant that it's started for, and no other part of its text is
     changed. So a `run` line with no `{{` is run and compared just as it's written, in older trees too.
+12. Results that I made myself never move to a variant with another name in a group that the command uses.
+    Their folder's path, live or retired, has to have that variant's GROUP=NAME for every such group.
 
 ## Other rules
 - An input is its path, its contents and whether it's executable. Empty folders count too.

@@ -11,7 +11,10 @@ import ./sources { is_executable }
 
 // What a variant has to have in common with a folder to get it. `command` is the one that was
 // started there. It's none, and so any will do, if none was or the plan has no `run` line.
-pub data Origin { fingerprint: Fingerprint, command: Text? = none }
+// `labels` is only for the user's own results, which have no recorded command. It has each
+// GROUP=NAME of their path whose group the `run` line uses.
+pub data Origin { fingerprint: Fingerprint, command: Text? = none, labels: List<Text>? = none }
+  where command is none or labels is none
 
 pub type Condition =
   | unused(Origin)       // It's just as it was built.
@@ -25,6 +28,13 @@ pub fn Condition.origin(self) -> read Origin? {
   match self {
     :unused(own) | :has_results(own) | :finished(own) | :running(own) | :unfinished(own) => own
     :altered(_) => none
+  }
+}
+
+// Whether, if these are the user's own results, they ask for labels, and only for this path's.
+pub spec fn Condition.is_tied_to(self, path: Str) -> Bool {
+  if self is :has_results(own) {
+    own.labels is some(labels) and every label in labels { path.parts('/').has(label.bytes) }
   }
 }
 
@@ -69,6 +79,8 @@ pub fn condition_of(
       }
   }
 
+  claim if succeeds { result.is_tied_to(path) }
+
   // A folder only counts as finished if its record says so.
   claim if succeeds and result is :finished(_) {
     last record.load returned some(saved) and saved.run is some(run) and run.is_finished
@@ -96,7 +108,8 @@ pub fn condition_of(
     :nothing => :unused(origin)
     :input(_) if is_outdated => :altered("command")
     :input(name) => :altered(name)
-    :results if built.run is none => :has_results(origin)
+    :results if built.run is none =>
+      :has_results(Origin { fingerprint, labels: plan.labels_in_command_at(path) })
     :results if is_running => :running(origin)
     :results if built.is_unfinished() => :unfinished(origin)
     :results => :finished(origin)

@@ -44,6 +44,7 @@ pub spec fn has_inputs_of(folder: Found, variant: Variant) -> Bool {
     :unused(own) | :has_results(own) | :finished(own) | :running(own) | :unfinished(own) =>
       own.fingerprint == variant.fingerprint
         and (own.command is none or own.command == variant.command)
+        and (own.labels is none or own.labels == variant.labels_in_command)
     :altered(_) => false
   }
 }
@@ -104,9 +105,13 @@ fn Found.rank(self) -> Rank? {
 
 fn Found.origin(self) -> read Origin? { @condition.origin() }
 
-// A variant can have a folder that depends on no command, or one that its own was started in.
+// A variant can have a folder that depends on no command, the user's own results under the names
+// that its command uses, or a folder that its command was started in.
 fn origins_for(variant: Variant) -> List<Origin> {
-  var origins: List<Origin> = [Origin { fingerprint: variant.fingerprint }]
+  var origins: List<Origin> = [
+    Origin { fingerprint: variant.fingerprint },
+    Origin { fingerprint: variant.fingerprint, labels: variant.labels_in_command },
+  ]
   if variant.command is some(command) {
     origins.push(Origin { fingerprint: variant.fingerprint, command })
   }

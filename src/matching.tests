@@ -1,9 +1,14 @@
+// In these tests, the command uses the group n.
+fn labels_of(path: Str) -> List<Text> {
+  path.split('/').filter(label => label.starts_with("n=")).map(label => copy label).sorted()
+}
+
 fn variant(folder: Str, fingerprint: Str, command: Text? = none) -> Variant {
-  Variant { folder, combination: [], fingerprint, command }
+  Variant { folder, combination: [], fingerprint, command, labels_in_command: labels_of(folder) }
 }
 
 fn results(path: Str, inputs: Str) -> Found {
-  Found { path, condition: :has_results(Origin { fingerprint: inputs }) }
+  Found { path, condition: :has_results(Origin { fingerprint: inputs, labels: labels_of(path) }) }
 }
 
 fn unused(path: Str, inputs: Str) -> Found {
@@ -83,16 +88,17 @@ test "the closest names are paired first, but only where the inputs are the same
   expect paths([variant("a=1/b=1", "1")], [unused("a=1", "1"), results("a=2", "1")]) == "a=2"
 }
 
-test "a started folder only goes to a variant with its command, and others go to any" {
+test "a started folder only goes to a variant with its command, and an unused one to any" {
   seeds = [variant("n=1", "x", "sim 1"), variant("n=2", "x", "sim 2")]
   state = each(State.finished, :running, :unfinished)
   expect paths(seeds, [found("n=1", :x, state, "sim 2")]) == "new n=1"
   expect paths(seeds, [found("n=1", :x, state, "sim 3")]) == "new new"
   expect paths(seeds, [found("n=1", :y, state, "sim 1")]) == "new new"
-  expect paths(seeds, [unused("n=3", "x"), results("n=4", "x")]) == "n=4 n=3"
+  expect paths(seeds, [unused("n=3", "x"), results("n=4", "x")]) == "n=3 new"
+  expect paths(seeds, [results("m=1", "x"), results("a=1/n=2", "x")]) == "new a=1/n=2"
 }
 
-type Part = a | b | c | d | e
+type Part = a | b | c | d | e | n
 type Parts = List<Part> where 1 <= it.size <= 4
 data Place { parts: Parts, has_other_inputs: Bool, has_other_command: Bool }
 
@@ -117,7 +123,7 @@ fn plainly_chosen(variants: [Variant], folders: [Found]) -> List<Size?> {
     same_files = Origin { fingerprint: wanted.fingerprint }
     same = Origin { ..same_files, command: wanted.command }
     suitable = [
-      Condition.has_results(same_files),
+      Condition.has_results(Origin { ..same_files, labels: labels_of(wanted.folder) }),
       :finished(same),
       :running(same),
       :unfinished(same),

@@ -144,6 +144,24 @@ pub spec fn Plan.is_in_command(self, label: Str) -> Bool {
   @command is some(line) and placeholders.groups_in(line).has(label.cut('=').0)
 }
 
+// Returns those of these GROUP=NAME labels whose groups the command uses, in a fixed order.
+pub fn Plan.labels_in_command(self, labels: [Text]) -> List<Text> {
+  claim every label: Text {
+    result.has(label) == (labels.has(label) and @is_in_command(label))
+  }
+
+  line = @command else return []
+  used = placeholders.groups_in(line)
+  labels.filter(label => used.has(label.cut('=').0)).sorted()
+}
+
+// The same for the labels in a folder's path.
+pub fn Plan.labels_in_command_at(self, path: Str) -> List<Text> {
+  claim every label in result { path.parts('/').has(label.bytes) }
+
+  @labels_in_command(path.split('/').map(label => copy label))
+}
+
 // Whether the `run` line now gives another command for the names in a folder's path.
 pub fn Plan.has_changed_command(self, started: Str, path: Str) -> Bool {
   line = @command else return false

@@ -30,6 +30,7 @@ pub data Variant {
   combination: Combination,
   fingerprint: Fingerprint,
   command: Text?,
+  labels_in_command: List<Text>,
 }
 
 // A plan that has been checked against its files, and so can be built.
@@ -65,6 +66,11 @@ pub type Recipes {
 
   // A variant's command has its own options' names.
   claim every variant in @variants { variant.command == @plan.command_of(variant.combination) }
+  claim every variant in @variants {
+    every label in variant.combination {
+      variant.labels_in_command.has(label) == @plan.is_in_command(label)
+    }
+  }
 
   // No two options of a variant set the same value differently.
   claim every variant in @variants {
@@ -109,6 +115,7 @@ pub fn Recipes.new(take parsed: Plan, take sources: Sources) -> Recipes {
     combination,
     fingerprint: inputs_of(combination, plan, sources, digests).fingerprint(),
     command: plan.command_of(combination),
+    labels_in_command: plan.labels_in_command(combination),
   })
 
   linked = linked_files(plan, sources.files.keys())

@@ -136,14 +136,7 @@ fn decide(top: io.Folder, recipes: Recipes, will_run: Bool, edit digests: digest
 
   // The user's own results only go to a variant if their path has each name that its command uses.
   claim if succeeds {
-    every step in result.steps {
-      if step is :keep(found, variant) | :move(found, variant)
-          and found.condition is :has_results(_) {
-        every label in variant.combination {
-          if recipes.plan.is_in_command(label) { found.path.parts('/').has(label.bytes) }
-        }
-      }
-    }
+    every step in result.steps { keeps_names(step, recipes.plan) }
   }
 
   // The inputs are read for any results that a variant could get.
@@ -166,12 +159,40 @@ fn decide(top: io.Folder, recipes: Recipes, will_run: Bool, edit digests: digest
     branches: survey.branches,
   }
 
+  prove every step in work.steps {
+    if step is :keep(_, variant) | :move(_, variant) {
+      recipes.variants.has(variant) and step.serves(variant, folders)
+    }
+  }
+
+  prove every step in work.steps { keeps_names(step, recipes.plan) } by {
+    matching_keeps_names(step, recipes)
+  }
+
   if not work.leaving().is_empty() { survey.check_room_to_move() }
   hard_links.check_unshared(top, work.reused(), recipes.plan)
   to_unshare = work.staying().filter(path => builder.needs_unsharing(top, path, recipes))
   in_use.check_idle(top, work.leaving() + to_unshare)
   work.check_running_folders_stay()
   work
+}
+
+spec fn keeps_names(step: Step, plan: Plan) -> Bool {
+  if step is :keep(found, variant) | :move(found, variant) and found.condition is :has_results(_) {
+    every label in variant.combination {
+      if plan.is_in_command(label) { found.path.parts('/').has(label.bytes) }
+    }
+  }
+}
+
+proof fn matching_keeps_names(step: Step, recipes: Recipes) {
+  require if step is :keep(found, variant) | :move(found, variant) {
+    recipes.variants.has(variant)
+      and matching.has_inputs_of(found, variant)
+      and found.condition.is_tied_to(found.path)
+  }
+
+  claim keeps_names(step, recipes.plan)
 }
 
 // A simulator that has ended since the inspection has left its folder in an unknown state.
@@ -190,6 +211,9 @@ fn inspect(
   edit digests: digest.Cache,
 ) -> List<Found> {
   claim if succeeds { were_inspected(paths, result) }
+  claim if succeeds {
+    every found in result { found.condition.is_tied_to(found.path) }
+  }
 
   var wanted = Wanted {}
   for variant in recipes.variants {
