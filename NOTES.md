@@ -75,7 +75,8 @@ None.
 - A run is refused while a variant's copy of a `writes` file has a hard link outside that variant,
   as after `cp -al` or merging duplicates. Folders that stay in retired/ may be merged.
 - A folder that gets results while a run is about to remove it stays in retired/, and the run prints
-  a `spare` line for it.
+  a `spare` line for it. One that's about to get other names in the command stays there too, but then
+  the run stops with exit code 3, and the next one finishes the job.
 - The command is the rest of its line, without the blanks around it, and is compared as text. If both it
   and a file have changed, the line says `(command was changed)`.
 - A started folder that's retired says `(command was changed)` unless the `run` line, with the names in that

@@ -116,6 +116,20 @@ fn Work.unused(self) -> List<Variant> {
   })
 }
 
+// Returns where the unused folders are parked that get other names in the command.
+fn Work.relabeled_unused(self, plan: Plan) -> Set<Text> {
+  var paths = Set<Text>()
+  for step in @steps {
+    if step is :move(found, variant)
+        and found.condition is :unused(_)
+        and plan.labels_in_command_at(found.path) != variant.labels_in_command {
+      paths.add(parked(found, @batch))
+    }
+  }
+
+  paths
+}
+
 fn decide(top: io.Folder, recipes: Recipes, will_run: Bool, edit digests: digest.Cache) -> Work {
   // The steps come from matching all the variants with all the folders that were surveyed.
   claim if succeeds {
@@ -302,9 +316,17 @@ fn carry_out(top: io.Folder, recipes: Recipes, work: Work, edit digests: digest.
 
   // A renamed folder goes by way of retired/, since its new place may be another folder's old one,
   // or even inside its own.
-  move_all(top, work.departures())
+  move_all(top, work.departures(), _ => {})
   cleanup.remove_empty_branches(top)
-  move_all(top, work.arrivals())
+
+  // The user may have run a simulator in an unused folder since it was inspected.
+  relabeled = work.relabeled_unused(recipes.plan)
+  move_all(top, work.arrivals(), path => {
+    if relabeled.has(path)
+        and condition_of(top, path, recipes.plan, Wanted {}, edit digests) is not :unused(_) {
+      fail top.error(path, :changed)
+    }
+  })
 }
 
 fn make_ready(top: io.Folder, recipes: Recipes, steps: [Step], edit digests: digest.Cache) {

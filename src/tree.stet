@@ -80,8 +80,9 @@ pub spec fn was_moved(source: Str, target: Str) -> Bool {
 }
 
 // Each folder moves whole, and replaces nothing. The syncs are shared among all the moves, and are
-// ordered so that a power failure can't leave a folder with neither of its names.
-pub fn move_all(tree: io.Folder, moves: [Move]) {
+// ordered so that a power failure can't leave a folder with neither of its names. `check` is given
+// each folder's path once it's locked, and can fail to keep it from being moved.
+pub fn move_all(tree: io.Folder, moves: [Move], check: fn(Str) fails io.Error) {
   // It makes all of these moves, and no others.
   claim if succeeds {
     every move in moves { was_moved(move.from, move.to) }
@@ -99,6 +100,7 @@ pub fn move_all(tree: io.Folder, moves: [Move]) {
   tree.sync_all(destinations)
   for move in moves {
     _lock = lock_for_change(tree, move.from)
+    check(move.from)
     tree.rename_new(move.from, move.to, durable: false)
   }
 
