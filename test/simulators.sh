@@ -67,7 +67,7 @@ linger="(setsid flock -s '$PWD/alive' sh -c 'trap \"\" TERM HUP INT; touch began
 linger="$linger; until [ -e began ]; do sleep 0.02; done"
 
 fresh "flock -n '$PWD/alive' true || exit 5; $linger" a b
-expect 0 'add f=a|add f=b|done f=a|done f=b' --run 2> err
+expect 4 'add f=a|add f=b|failed f=a (work was left running)|failed f=b (work was left running)' --run 2> err
 flock -n alive true
 test ! -s err
 
