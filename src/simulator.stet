@@ -96,6 +96,11 @@ pub fn Simulator.wait(self, plan: Plan, edit digests: digest.Cache) -> Outcome {
       and io.Folder.sync_tree(_, "") returned _
   }
 
+  // All of its work has to be known to have ended without being killed.
+  claim before Record.save(_, _, _, _) {
+    last exec.wait_and_kill_leftovers returned some(false) and Exec.signal never called
+  }
+
   claim before compare(plan: under) {
     identical(under, plan) and exec.wait_for_end returned :exited(0)
   }
