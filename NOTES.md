@@ -22,6 +22,7 @@ None.
 8. Names only choose among folders with identical inputs.
 9. A folder is finished only if its command exited with 0, it changed no input other than what `writes`
    covers, and all its results are safely on disk, even if the program is killed or the power fails.
+   It's never finished if any of its work had to be killed.
 10. A command only starts in a folder that's just as it was built, with that variant's inputs, and never
     twice in one folder.
 11. A command gets the names of the variant that it's started for, and no other part of its text is
@@ -91,5 +92,6 @@ None.
 - A running folder whose input or command has changed would have to move, so that update is refused.
 - A folder is also skipped if, when its turn comes, a file that `writes` covers is shared (rule 1).
 - A command that changes or removes `.variant` fails with `(.variant was changed)`.
-- Ctrl-C, SIGTERM and SIGHUP are passed on to the simulators, which are killed 2 s later. What a command
-  leaves running is killed at once. So is a command that reads the terminal, which fails with `(signal 9)`.
+- Ctrl-C, SIGTERM and SIGHUP are passed on to the simulators, which are killed 2 s later. A command that
+  reads the terminal is killed at once, and fails with `(signal 9)`.
+- What a failed command leaves running gets its 3 s too, and the line still gives the exit code or signal.

@@ -87,6 +87,7 @@ fn describe(outcome: Outcome, folder: Str) -> Text {
     :skipped => "skip     {folder}"
     :exited(code) => "failed   {folder} (exit {code})"
     :killed(signal) => "failed   {folder} (signal {signal})"
+    :left_running => "failed   {folder} (work was left running)"
     :changed(name) => "failed   {folder} ({name} was changed)"
     :error(e) => "failed   {folder} ({e.unquoted()})"
   }

@@ -11,11 +11,15 @@ import ./recipes { Variant }
 import ./record { Record, Run }
 import ./tree { draft, scratch }
 
+// How long whatever a command leaves running gets to end, before it's killed.
+const time_for_leftovers = 3s
+
 pub type Outcome =
   | done
   | skipped
   | exited(code: Int)
   | killed(signal: Int)
+  | left_running
   | changed(name: Text)
   | error(io.Error)
 
@@ -116,7 +120,9 @@ pub fn Simulator.wait(self, plan: Plan, edit digests: digest.Cache) -> Outcome {
 
   claim never uses files except [files.read, io.Folder.sync_tree, Record.save]
 
-  match wait_for_shell(@child) {
+  was_cut_off = wait_for_work(@child)
+  match exec.wait_for_end(@child) {
+    :exited(0) if was_cut_off => :left_running
     :exited(0) => finish(@command, @reserved, plan, edit digests)
     :exited(code) => :exited(code)
     :killed(signal) => :killed(signal)
@@ -166,14 +172,14 @@ fn start_shell(command: Str, reserved: Reservation) -> exec.Child {
   log = for_child(reserved.folder.create_new(record.log_name, replacing: none).handle)
   lock = for_child(reserved.lock.file)
 
-  // As a tree, it only ends once all that it started has been killed, which also happens if this
-  // program dies. Its copy of the lock lasts until then.
+  // As a tree, it only ends once all that it started has ended or been killed, which also happens
+  // if this program dies. Its copy of the lock lasts until then.
   options = exec.Start {
     input: :discard,
     output: :conn(log.id()),
     error: :same_as_output,
     extra_fds: [lock.id()],
-    group: :tree(0s),
+    group: :tree(time_for_leftovers),
   }.in_folder(reserved.folder.handle) catch reason {
     fail shell_error(reason)
   }
@@ -185,16 +191,18 @@ fn start_shell(command: Str, reserved: Reservation) -> exec.Child {
   }
 }
 
-fn wait_for_shell(child: exec.Child) -> exec.StopResult {
+// Waits for the shell and all that it started, and returns whether any of that may have had to be
+// killed. The shell's status is left to be collected.
+fn wait_for_work(child: exec.Child) -> Bool {
   // With this on, the only stop that's reported is for using the terminal, which would last
   // forever.
   Exec.defer_reaping(child, true)
-  if Exec.wait(child) is :stopped(_) { _ = Exec.signal(child, :kill, group: true) }
+  is_stuck = Exec.wait(child) is :stopped(_)
+  if is_stuck { _ = Exec.signal(child, :kill, group: true) }
 
-  // Leftovers are no failure. Unless it's asked about them, the runtime prints a warning.
-  _ = exec.wait_and_kill_leftovers(child)
+  had_leftovers = exec.wait_and_kill_leftovers(child) != false
   Exec.defer_reaping(child, false)
-  exec.wait_for_end(child)
+  is_stuck or had_leftovers
 }
 
 fn for_child(file: system.OpenFile) -> net.Conn {

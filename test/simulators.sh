@@ -72,7 +72,7 @@ flock -n alive true
 test ! -s err
 
 # A command may be paused, but one that asks a question on the terminal would never get its answer.
-fresh '(sleep 0.3; while kill -CONT $$; do sleep 0.1; done) & kill -STOP $$' a
+fresh '(sleep 0.3; until [ -e woke ]; do kill -CONT $$; sleep 0.1; done) & kill -STOP $$; touch woke' a
 expect 0 'add f=a|done f=a' --run
 fresh 'read answer < /dev/tty' a
 timeout 60 script -qc '"$PROGRAM" --run plan tree > out' /dev/null < /dev/null
