@@ -22,6 +22,18 @@ test "a linked file that the simulator starts to write is unshared, and results 
   })
 }
 
+test "so is one that a choice in braces spells" with scenarios {
+  with_inputs(() => {
+    for name in ["lap[1].csv", "pit.csv"] { write_file("base/{name}", "0\n") }
+    options = "link *.csv\noption a=1\noption a=2\n"
+    _ = sync_to(options)
+    write_file("tree/a=1/time", "1:21")
+    expect sync_to(options + `writes {lap[1].csv,pit.csv}`)
+      == ["keep     a=1 (has results)", "keep     a=2"]
+    expect metadata("tree/a=1/lap[1].csv").links == 1 and metadata("tree/a=2/lap[1].csv").links == 1
+  })
+}
+
 test "a later variant shares the inputs of an earlier one" with scenarios {
   with_inputs(() => {
     _ = sync_to(tires)

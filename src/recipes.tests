@@ -103,6 +103,13 @@ test "it does so even if the glob finds another file" {
     == ["track/cache", "track/mesh"]
 }
 
+test "so does a choice in braces" {
+  for name in ["lap[1].csv", "pit.csv"] { Fs.files["base/{name}"] = "0\n" }
+  choices = `{lap[1].csv,pit.csv}`
+  expect linked_with("link *.csv\nwrites {choices}") == []
+  expect linked_with("link {choices}") == ["lap[1].csv", "pit.csv"]
+}
+
 table Piece | text: Str {
   letter    | "a"
   star      | "*"
