@@ -1,3 +1,5 @@
+import arrays
+
 const example = """
   # Sunday's race
   base my base
@@ -42,6 +44,38 @@ test "a pattern covers what's in the folders that it matches" {
   plan = parse(example)
   expect plan.links[0].covers("track/monza/mesh.bin") and not plan.links[0].covers("tracks")
   expect plan.writes[0].covers("laps.db") and plan.writes[0].covers("track/.cache/a.db")
+}
+
+table Piece | text: Str {
+  letter    | "a"
+  set       | "[a]"
+  star      | "*"
+  slash     | "/"
+  escape    | `\.`
+  braces    | `{a,b}`
+}
+
+type Pieces = List<Piece> where it.size <= 3
+
+fn pattern_of(text: Str) -> FilePattern? {
+  some(parse_pattern(1, text)) catch _ { none }
+}
+
+test "braces cover just what their choices would on lines of their own" (parts: [Pieces; 5]) {
+  [before, one, other, after, name] =
+    arrays.map(parts, part => part.map(piece => piece.text).join(""))
+  first = pattern_of("{before}{one}{after}") else return
+  second = pattern_of("{before}{other}{after}") else return
+  both = parse_pattern(1, "{before}\{{one},{other}}{after}")
+  for spelled in [first.text, second.text, first.text.replace("[a]", "a"), name] {
+    for path in [spelled, "top/{spelled}", "{spelled}/inner", "top/{spelled}/inner"] {
+      if path.split('/').has("") { continue }
+      is_covered = first.covers(path) or second.covers(path)
+
+      // A name with braces in it may also be what the whole line spells.
+      if is_covered or not path.has('{') { expect both.covers(path) == is_covered }
+    }
+  }
 }
 
 fn problem_with(text: Str) -> Text {
