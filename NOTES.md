@@ -58,7 +58,8 @@ None.
 - A `writes` that matches no file or folder of the base is refused, and so is one choice in its
   braces that matches none. A `#` begins a comment only at the start of a line.
 - A pattern is read both as a glob and as it's spelled, so `lap[1].csv` covers lap[1].csv and
-  lap1.csv. One with no slash matches that name at any depth.
+  lap1.csv. One with no slash matches that name at any depth. The same goes for each choice in
+  braces, in `link` as in `writes`. A choice may end in a slash, and a blank in one is part of its name.
 - Of several variants with identical inputs, only one gets each folder of results. They aren't copied.
 - Where names tie, variants with no folder at their path choose first, and then in the plan's order.
   Each takes a live folder before a retired one, the latest retired first, and then by path.

@@ -98,7 +98,8 @@ test "says what's wrong, and where" {
   expect problem_with(each("forbid", "forbid a")).contains("expected `forbid")
   expect problem_with("option a=b\nset {each("f k = v", "f: k", "f: = v", "f: [s k = v")}")
     .contains("expected `set")
-  expect problem_with("link !a").contains("bad pattern")
+  expect problem_with(each("link !a", `link {a/,b{1..3}}`, `link {a/,b}{/,c}`))
+    .contains("bad pattern")
 }
 
 test "a plan may have one command, which is the rest of its line" {

@@ -108,6 +108,7 @@ test "so does a choice in braces" {
   choices = `{lap[1].csv,pit.csv}`
   expect linked_with("link *.csv\nwrites {choices}") == []
   expect linked_with("link {choices}") == ["lap[1].csv", "pit.csv"]
+  expect linked_with("link *\nwrites \{lap[1].csv,track/}") == ["car", "pit.csv"]
 }
 
 table Piece | text: Str {
