@@ -165,3 +165,18 @@ test "unsharing loses no result, at whatever moment it's written" with scenarios
     expect mesh == if has_written == true { "rubbered in" } else { "mesh" }
   })
 }
+
+fn is_a_second_newer(changed: Path, written: Path) -> Bool {
+  metadata(changed).modified.moment() >= metadata(written).modified.moment() + 1s
+}
+
+test "what an option changes is newer than what the simulator builds from it" with scenarios {
+  with_inputs(() => {
+    options = "link tires\noption tires=soft\nreplace tires = soft\noption kg=10\nset car: kg = 10"
+    _ = sync_to(options)
+    scenarios.wait(1h)
+    _ = sync_to("{options}\noption kg=20\nset car: kg = 20")
+    folder: Path = "tree/tires=soft/kg={each(10, 20)}"
+    expect is_a_second_newer("{folder}/{each("car", "tires")}", "{folder}/laps")
+  })
+}

@@ -69,6 +69,21 @@ test "$(cat tree/a=1/current.ini)" = 'fuel = 40'
 test "$(stat -c %h tree/a=1/latest)" = 1
 test "$(cd tree/a=1; stat -c %a . secret "$odd" current.ini ../.variants/store | xargs)" = '755 700 1777 400 700'
 
+# A changed file is newer than a written one, as make needs, even if an earlier run stored it.
+rm -r base tree
+mkdir base
+echo 'fuel = 1' | tee base/race.ini > base/model.bin
+echo dry > base/sky.wx
+echo rain > rain.wx
+printf '%s\n' 'base base' 'link sky.wx' 'writes model.bin' 'option sky=rain' 'replace sky.wx = rain.wx' \
+  'run test race.ini -nt model.bin && test sky.wx -nt model.bin && sleep 2' > plan
+for fuel in 10 20; do
+  printf 'option fuel=%s\nset race.ini: fuel = %s\n' $fuel $fuel >> plan
+  "$PROGRAM" --run plan tree > out
+  grep -qx "done     sky=rain/fuel=$fuel" out
+done
+grep -qx 'keep     sky=rain/fuel=10 (finished)' out
+
 # A pipe can't be an input, and doesn't hang the program.
 mkfifo example/base/pipe
 code=0
