@@ -180,3 +180,56 @@ test "what an option changes is newer than what the simulator builds from it" wi
     expect is_a_second_newer("{folder}/{each("car", "tires")}", "{folder}/laps")
   })
 }
+
+type Sharing = copied | linked | written
+
+table Edit   | line: Str                                | has_effect: Bool {
+  nothing    | ""                                       | false
+  same_value | "set FILE: kg = 1"                       | false
+  same_file  | "replace FILE = light"                   | false
+  put_back   | "replace FILE = heavy\nset FILE: kg = 1" | false
+  new_value  | "set FILE: kg = 3"                       | true
+  new_file   | "replace FILE = heavy"                   | true
+}
+
+type Uses = List<(Sharing, Edit)> where 4 <= it.size <= 12
+
+test "whatever the options do, that holds in each new variant, and older ones keep their times" (
+  files: Uses,
+  seconds_between: u8,
+) with scenarios {
+  with_inputs(() => {
+    write_file("light", "kg = 1\n")
+    write_file("heavy", "kg = 2\n")
+    var rules = "", changes = "", changed = List<Text>(), unchanged: List<Text> = ["laps"]
+    for at, (sharing, change) in files {
+      write_file("base/file{at}", "kg = 1\n")
+      machine.symlink("file{at}", "base/link{at}")
+      names: List<Text> = ["file{at}", "link{at}"]
+      if sharing is :linked { rules.add("link file{at}\n") }
+      if sharing is :written { rules.add("writes file{at}\n") }
+      changes.add("{change.line.replace("FILE", "file{at}")}\n")
+      if change.has_effect { changed += names } else if sharing is :written { unchanged += names }
+    }
+
+    options = "{rules}option a=1\n{changes}option n=1\n"
+    _ = sync_to(options)
+    times = times_in("tree/a=1/n=1")
+    scenarios.wait(Duration.from_seconds(seconds_between))
+    _ = sync_to("{options}option n=2")
+    expect times_in("tree/a=1/n=1") == times
+    expect sync_to("{options}option n=2") == ["keep     a=1/n=1", "keep     a=1/n=2"]
+    for n in 1..=2 {
+      folder: Path = "tree/a=1/n={n}"
+      for newer in changed {
+        for older in unchanged {
+          expect is_a_second_newer("{folder}/{newer}", "{folder}/{older}")
+        }
+      }
+    }
+  })
+}
+
+fn times_in(folder: Path) -> List<FileTime> {
+  on_machine(() => io.list(folder).map(entry => entry.stat.modified))
+}
