@@ -63,6 +63,8 @@ None.
 - Of several variants with identical inputs, only one gets each folder of results. They aren't copied.
 - Where names tie, variants with no folder at their path choose first, and then in the plan's order.
   Each takes a live folder before a retired one, the latest retired first, and then by path.
+- For the order of a new variant's times, a file counts as changed only if its contents differ from the
+  base's. The unchanged files that `writes` covers are dated back, so they may be far older than the variant.
 - A file that's newly listed under `link` stays a copy in the folders that already exist.
 - A late `writes` line brings back results that were retired because the simulator changed that
   file, unless the file was linked then.

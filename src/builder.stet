@@ -72,6 +72,7 @@ pub fn build(
     files.push(BuiltFile { input: recipe.input, is_linked, modified })
   }
 
+  backdate_written(folder, edit files, recipes)
   Record { folders: recipes.sources.folders, files }.save(folder, record.file_name)
 
   permissions.copy_to_folder(recipes.sources.open_folder(""), folder)
@@ -85,6 +86,24 @@ spec fn was_made(wanted: Recipe, recipes: Recipes) -> Bool {
     link(recipe: wanted) returned _
   } else {
     write(name: wanted.input.name, recipe: wanted) returned _
+  }
+}
+
+// Makes each unchanged file that the simulator writes older than all that the options changed, so
+// that `make` builds it again. Those can't be made newer instead, since a linked one shares its
+// time with earlier variants.
+fn backdate_written(folder: io.Folder, edit files: List<BuiltFile>, recipes: Recipes) {
+  claim files.size == old files.size and every at, file in files {
+    file == BuiltFile { ..(old files)[at], modified: file.modified }
+  }
+
+  changed = files.filter(file => recipes.is_changed(file.input))
+  earliest = changed.map(file => file.modified).min() else return
+  earlier = FileTime.from_seconds(earliest.seconds - 2)  // Some disks keep only even seconds.
+  for edit file in files {
+    if recipes.is_changed(file.input) or not recipes.plan.is_written(file.input.name) { continue }
+    file_details.set_metadata(folder, file.input.name, modified: earlier)
+    file.modified = folder.open(file.input.name).stat().modified
   }
 }
 

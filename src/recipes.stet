@@ -128,6 +128,11 @@ pub fn Recipes.is_linked(self, name: Str) -> Bool {
   @linked.has(name)
 }
 
+// Whether a variant's options have left this input with other contents than the base's.
+pub fn Recipes.is_changed(self, input: Input) -> Bool {
+  input.digest != @sources.base_file(input.name).digest
+}
+
 pub fn Recipes.may_link_private_files(self) -> Bool {
   not @linked.is_empty() and not @sources.private_folders.is_empty()
 }
