@@ -147,3 +147,76 @@ test "a new folder is mine, and if it can't have its group, mine gains no rights
     expect mode_of("tree/a=1/track") == expected and metadata("tree/a=1/track").user == user
   })
 }
+
+fn chgrp(name: Str, group: Int) {
+  on_machine(() => file_details.chown(system.any_path(name), none, group))
+}
+
+fn can_read(group: Int, name: Str) -> Bool { not readable_by(group, name).is_empty() }
+
+// The simulated disk has no ACLs, so test/permissions.py tries those.
+test "each copy of a file can be read by just those who can read the file" (
+  accesses: [Access; 2],
+  is_linked: Bool,
+  is_written_later: Bool,
+  can_give_group: Bool,
+) with scenarios {
+  set_time_limit(120s)
+  with_inputs(() => {
+    // They have the same contents, so that one's stored copy could be taken for the other's.
+    originals = ["base/plan", "next"]
+    for at, access in accesses {
+      write_file(originals[at], "stops = 1")
+      chmod(originals[at], 0o600 + access.group.bits * 8 + access.others.bits)
+      if access.is_teams { chgrp(originals[at], team) }
+    }
+
+    write_file("base/notes", "")
+    for name in ["base/shortcut", "base/edited"] { symlink("plan", name) }
+    changes = "option a=1\nreplace notes = next\nset edited: stops = 2"
+    options = "{if is_linked { "link *" } else { "" }}\n{changes}"
+    if not can_give_group { scenarios.main_host().edit_disk(disk => disk.user = 3) }
+    _ = sync_to(options)
+    if is_written_later { _ = sync_to("writes *\n{options}") }
+
+    for group in [metadata("tree").group, team, outsiders] {
+      if not originals.any(name => can_read(group, name)) {
+        expect not readable_by(group, "tree").any(text => text.starts_with("stops"))
+      }
+
+      for (name, from) in [("plan", 0), ("shortcut", 0), ("edited", 0), ("notes", 1)] {
+        has_group = can_give_group or not accesses[from].is_teams
+        expect can_read(group, "tree/a=1/{name}")
+          == if has_group {
+            can_read(group, originals[from])
+          } else {
+            can_read(team, originals[from]) and can_read(outsiders, originals[from])
+          }
+      }
+    }
+  })
+}
+
+test "a new variant isn't linked to a stored copy that lets in others than its file does"
+    with scenarios {
+  with_inputs(() => {
+    chmod("base/track/mesh", 0o640)
+    chgrp("base/track/mesh", team)
+    _ = sync_to("option a=1")
+    write_file("tree/a=1/time", "1:21")
+    match each(0..3) {
+      0 => chmod("tree/a=1/track/mesh", 0o666)
+      1 => chgrp("tree/a=1/track/mesh", outsiders)
+      else => chgrp("base/track/mesh", outsiders)
+    }
+
+    before = metadata("tree/a=1/track/mesh")
+    expect sync_to("option a=1\noption a=2") == ["keep     a=1 (has results)", "add      a=2"]
+    for group in [team, outsiders] {
+      expect can_read(group, "tree/a=2/track/mesh") == can_read(group, "base/track/mesh")
+    }
+
+    after = metadata("tree/a=1/track/mesh")
+    expect after.group == before.group and after.mode == (before.mode & 0o555)
+  })
+}

@@ -1,6 +1,7 @@
 #!/usr/bin/env python3
 # The built program, $PROGRAM, gives files their groups and ACLs on a real disk. This is in Python
 # because setfacl may not be installed.
+import itertools
 import os
 import struct
 import subprocess
@@ -9,9 +10,9 @@ import sys
 ACCESS, DEFAULT = "system.posix_acl_access", "system.posix_acl_default"
 
 
-# Lets in only the owner and one other user.
-def acl(owner, user, rights, mask):
-    entries = [(1, owner, -1), (2, rights, user), (4, 0, -1), (16, mask, -1), (32, 0, -1)]
+# Returns an ACL that names one user.
+def acl(owner, user, rights, mask, group=0, others=0):
+    entries = [(1, owner, -1), (2, rights, user), (4, group, -1), (16, mask, -1), (32, others, -1)]
     return struct.pack("<I", 2) + b"".join(struct.pack("<HHi", *entry) for entry in entries)
 
 
@@ -24,10 +25,24 @@ def make(path, mode, group, access=None):
         os.setxattr(path, ACCESS, access)
 
 
+def acl_of(path):
+    return os.getxattr(path, ACCESS) if ACCESS in os.listxattr(path) else None
+
+
+# Linux's rule, for a user who doesn't own the file. It ignores an ACL whose mask is empty.
+def can_read(path, user, group):
+    found, access = os.stat(path), acl_of(path)
+    mask = found.st_mode >> 3 & 7
+    if access and mask:
+        for tag, rights, named in struct.iter_unpack("<HHi", access[4:]):
+            if (tag, named) == (2, user) or (tag, found.st_gid) == (4, group):
+                return bool(rights & mask & 4)
+    return bool((mask if found.st_gid == group else found.st_mode) & 4)
+
+
 def expect(path, mode, group, access=None):
     found = os.stat(path)
-    own = os.getxattr(path, ACCESS) if ACCESS in os.listxattr(path) else None
-    got = (oct(found.st_mode & 0o7777), found.st_gid, own)
+    got = (oct(found.st_mode & 0o7777), found.st_gid, acl_of(path))
     assert got == (oct(mode), group, access), (path, got)
 
 
@@ -73,3 +88,18 @@ for tree in ["tree", "inherits"]:
         expect(f"{folder}/team", 0o640, 1234)
         expect(f"{folder}/guest", 0o660, mine, acl(6, 4321, 6, 6))
         expect(f"{folder}/shortcut", 0o600, mine, acl(6, 4321, 6, 0))
+
+# Whatever an ACL lets each of them read or write, the same people can read the copy.
+names = []
+for group, *rights in itertools.product([mine, 1234], *[[0, 2, 4, 6]] * 4):
+    names.append(f"{group}-{rights}")
+    make(f"base/{names[-1]}", 0o600, group, acl(6, 4321, *rights))
+
+for tree, line in [("copied", ""), ("linked", "link *\n")]:
+    update(tree, line + "option a=1\n")
+    for name, *who in itertools.product(names, [4321, 5555], [mine, 1234, 99]):
+        copy = f"{tree}/a=1/{name}"
+
+        # A mask that only allows writing would be empty once it's read-only, so that file is closed.
+        is_closed = tree == "linked" and os.stat(f"base/{name}").st_mode & 0o070 == 0o020
+        assert can_read(copy, *who) == (can_read(f"base/{name}", *who) and not is_closed), (copy, who)
