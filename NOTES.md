@@ -29,6 +29,7 @@ None.
     changed. So a `run` line with no `{{` is run and compared just as it's written, in older trees too.
 12. Results that I made myself never move to a variant with another name in a group that the command uses.
     Their folder's path, live or retired, has to have that variant's GROUP=NAME for every such group.
+13. Nobody whom a file's mode, group or ACL shuts out can read a new copy of it anywhere in the tree.
 
 ## Other rules
 - An input is its path, its contents and whether it's executable. Empty folders count too.
@@ -43,6 +44,10 @@ None.
   folder's own name covers the links to that folder too. A `link` line only covers the names it matches.
 - A folder's permissions are its whole mode, whatever the umask, with its group and its POSIX access
   ACL. If I can't give it that group, the group and others get only what both had, or with an ACL, nothing.
+- A file's mode is cut by the umask, unless it has an ACL. It inherits no ACL from the tree. Only its
+  owner can use it if the tree's disk can't keep its ACL, or if it's linked and its ACL's mask is `-w-`.
+- A copy that replaces a link in an existing folder gets the permissions that its original has now.
+- A linked file that I've opened with `chmod`, or given another group, isn't shared with new variants.
 - A folder counts as private if it has an ACL, or its group or others can't both read and enter it.
 - The plan can't be inside the base folder, and the tree can't overlap any input. A new tree has to
   be missing or empty.

@@ -4,11 +4,11 @@ import io
 import system { FileTime }
 import ./digest
 import ./in_use
-import ./permissions
+import ./permissions { Permissions, can_give_group }
 import ./recipes { Input, Recipe, Recipes, Variant, inputs_of }
 import ./record { BuiltFile, Record }
 import ./sources { Sources, is_executable }
-import ./tree { draft, lock_for_change, store }
+import ./tree { draft, lock_for_change, make_read_only, store }
 
 // Builds the variant at `at`, a new name in the tree. The caller has to sync it.
 pub fn build(
@@ -37,6 +37,7 @@ pub fn build(
     file_details.make_hard_link_in,
     file_details.copy_permissions,
     file_details.set_metadata,
+    io.Folder.create_new,
     write,
     Record.save,
   ]
@@ -66,7 +67,7 @@ pub fn build(
     modified = if is_linked {
       link(tree, recipe, recipes.sources, "{at}/{name}", edit digests)
     } else {
-      write(folder, name, recipe, recipes.sources, copy_mode(recipe, recipes.sources))
+      write(folder, name, recipe, recipes.sources, for_copy(recipe, recipes.sources))
     }
 
     files.push(BuiltFile { input: recipe.input, is_linked, modified })
@@ -159,7 +160,7 @@ pub fn unshare(tree: io.Folder, at: Str, recipes: Recipes, variant: Variant) {
 
     // The copy keeps the link's time, so the record is true both before and after the swap.
     recipe = by_name.get(name) else fail folder.error(record.file_name, :changed)
-    _ = write(tree, draft, recipe, recipes.sources, copy_mode(recipe, recipes.sources))
+    _ = write(tree, draft, recipe, recipes.sources, for_copy(recipe, recipes.sources))
     file_details.set_metadata(tree, draft, modified: file.modified)
     if folder.open(name).stat().modified != file.modified { fail folder.error(name, :changed) }
     tree.rename(draft, name, into: folder)
@@ -180,8 +181,8 @@ fn has_unwanted_links(built: Record, recipes: Recipes) -> Bool {
 }
 
 // A copy can always be written by its owner, even if the base folder is kept read-only.
-fn copy_mode(recipe: Recipe, sources: Sources) -> Int {
-  sources.mode_for(recipe.input.name, recipe.source) | 0o600
+fn for_copy(recipe: Recipe, sources: Sources) -> Permissions {
+  sources.permissions_for(recipe.input.name, recipe.source).writable()
 }
 
 // Links to a copy in the store, and not to the user's file, so that editing the base folder can't
@@ -193,15 +194,20 @@ fn link(
   to: Str,
   edit digests: digest.Cache,
 ) -> FileTime {
-  mode = (sources.mode_for(recipe.input.name, recipe.source) & 0o555) | 0o400
-  stored = "{store}/{recipe.input.digest}-{mode.to_radix(8, 3)}"
-  if not is_sound(tree, stored, recipe.input, edit digests) {
-    put_in_store(tree, stored, recipe, sources, mode)
+  wanted = sources.permissions_for(recipe.input.name, recipe.source).read_only()
+  older_name = "{store}/{recipe.input.digest}-{wanted.mode.to_radix(8, 3)}"  // in older trees
+  var stored = "{older_name}-{wanted.audience()}"
+  if not is_sound(tree, stored, recipe.input, wanted, edit digests) {
+    if is_sound(tree, older_name, recipe.input, wanted, edit digests) {
+      stored = older_name
+    } else {
+      put_in_store(tree, stored, recipe, sources, wanted)
+    }
   }
 
   file_details.make_hard_link_in(tree, stored, to) catch io.Error { reason: :invalid, .. } {
     // The copy has as many links as the disk allows, so later variants share another.
-    put_in_store(tree, stored, recipe, sources, mode)
+    put_in_store(tree, stored, recipe, sources, wanted)
     file_details.make_hard_link_in(tree, stored, to)
   }
 
@@ -209,19 +215,46 @@ fn link(
 }
 
 // Someone may have changed the stored copy through one of its links.
-fn is_sound(tree: io.Folder, stored: Str, input: Input, edit digests: digest.Cache) -> Bool {
-  metadata = file_details.metadata_in(tree, stored) else return false
-  is_executable(metadata.mode) == input.is_executable
-    and digests.of_file(tree.open(stored)) == input.digest
+fn is_sound(
+  tree: io.Folder,
+  stored: Str,
+  input: Input,
+  wanted: Permissions,
+  edit digests: digest.Cache,
+) -> Bool {
+  file = tree.open(stored) catch io.Error { reason: :missing, .. } { return false }
+  found = Permissions.of(file)
+  is_executable(found.mode) == input.is_executable
+    and found.are_within(wanted)
+    and (found.group == wanted.group or not can_give_group(tree, wanted.group))
+    and digests.of_file(file) == input.digest
 }
 
-fn put_in_store(tree: io.Folder, stored: Str, recipe: Recipe, sources: Sources, mode: Int) {
-  _ = write(tree, draft, recipe, sources, mode)
+fn put_in_store(
+  tree: io.Folder,
+  stored: Str,
+  recipe: Recipe,
+  sources: Sources,
+  wanted: Permissions,
+) {
+  _ = write(tree, draft, recipe, sources, wanted)
+
+  // Variants may still share the copy that this replaces, and later runs won't see it.
+  if file_details.metadata_in(tree, stored) is some(replaced) {
+    make_read_only(tree, stored, replaced.mode)
+  }
+
   tree.rename(draft, stored)
 }
 
 // Returns the new file's modification time.
-fn write(folder: io.Folder, name: Str, recipe: Recipe, sources: Sources, mode: Int) -> FileTime {
+fn write(
+  folder: io.Folder,
+  name: Str,
+  recipe: Recipe,
+  sources: Sources,
+  wanted: Permissions,
+) -> FileTime {
   // It fails if the source no longer has the contents that the fingerprint covers.
   claim if succeeds and recipe.edited is none {
     any digest.while_reading returned found { found == recipe.input.digest }
@@ -232,10 +265,12 @@ fn write(folder: io.Folder, name: Str, recipe: Recipe, sources: Sources, mode: I
     io.Folder.create_new,
     io.File.add,
     io.File.close,
+    Permissions.give_to,
     file_details.set_metadata,
   ]
 
-  file = folder.create_new(name, replacing: none, mode: mode)
+  file = folder.create_new(name, replacing: none, mode: wanted.mode)
+  wanted.give_to(file)
   if recipe.edited is some(edited) {
     file.add(edited.contents(sources))
   } else {

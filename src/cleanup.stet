@@ -5,7 +5,7 @@ import ./digest
 import ./inspection { Wanted, condition_of }
 import ./plan { Plan }
 import ./survey { Survey }
-import ./tree { Move, lock_for_change, scratch, store, sync_moves }
+import ./tree { Move, lock_for_change, make_read_only, scratch, store, sync_moves }
 
 // Deletes these retired folders, and returns those that it spared because they're no longer unused.
 pub fn remove_unused(
@@ -50,8 +50,8 @@ pub fn tidy_store(top: io.Folder) {
     metadata = file_details.metadata_in(folder, name) else continue
     if metadata.links == 1 {
       top.remove("{store}/{name}", durable: false)
-    } else if (metadata.mode & 0o222) != 0 {
-      file_details.set_metadata(folder, name, mode: metadata.mode & 0o555)
+    } else {
+      make_read_only(top, "{store}/{name}", metadata.mode)
     }
   }
 

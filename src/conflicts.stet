@@ -30,7 +30,7 @@ spec fn are_same_file(one: Str, other: Str, sources: Sources) -> Bool {
   sources.replacements.get(one) is some(a)
     and sources.replacements.get(other) is some(b)
     and a.digest == b.digest
-    and is_executable(a.mode) == is_executable(b.mode)
+    and is_executable(a.permissions.mode) == is_executable(b.permissions.mode)
 }
 
 // The values that a `replace` gives to a key.
@@ -140,8 +140,11 @@ fn assignments_by(change: Change, changes: [Change], sources: Sources) -> List<A
     :set(key, value) => [assignment(change, key, :setting(value.bytes))]
     :replace(written) => {
       replacement = sources.replacement(written)
-      whole =
-        assignment(change, none, :whole_file(replacement.digest, is_executable(replacement.mode)))
+      whole = assignment(
+        change,
+        none,
+        :whole_file(replacement.digest, is_executable(replacement.permissions.mode)),
+      )
       [whole] + implied_by(change, replacement, changes, sources)
     }
   }

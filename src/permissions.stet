@@ -1,10 +1,13 @@
-// Keeps whoever is shut out of a folder of the base from reading its files in the tree.
+// Keeps whoever is shut out of an input, or of its folder in the base, from reading it in the tree.
 import file_details
 import io
-import unix { FileInfo }
-import ./tree { ancestors_of }
+import system
+import unix { FileControl, FileInfo }
+import ./digest
+import ./tree { ancestors_of, scratch }
 
 const read_and_enter = 0o055  // for the group and for others
+const acl_name = "system.posix_acl_access"
 
 // What decides who gets into a private folder. Equal barriers shut out the same people.
 data Barrier { rights: Int, group: Int, acl: List<u8>? }
@@ -39,19 +42,124 @@ pub fn PrivateFolders.would_expose(self, real_path: Str, name: Str) -> Bool {
 pub fn copy_to_folder(from: io.Folder, to: io.Folder) {
   owner = file_details.metadata_of(to).user  // As root, `copy_permissions` gives the folder away.
   var mode = file_details.metadata_of(from).mode | 0o700
-  if not file_details.copy_permissions(from, to) {
-    // It's left with another group, so nobody else gets more than everyone had.
-    everyones = if acl_of(from) is none { mode & (mode >> 3) & 0o7 } else { 0 }
-    mode = (mode & 0o7700) | (everyones << 3) | everyones
-  }
-
+  if not file_details.copy_permissions(from, to) { mode = mode_in_other_group(mode, acl_of(from)) }
   file_details.set_metadata(to, mode: mode, user: owner)
 }
 
+// If a copy can't have its original's group, nobody else gets more than everyone had.
+fn mode_in_other_group(mode: Int, acl: List<u8>?) -> Int {
+  everyones = if acl is none { mode & (mode >> 3) & 0o7 } else { 0 }
+  (mode & 0o7700) | (everyones << 3) | everyones
+}
+
 fn acl_of(folder: io.Folder) -> List<u8>? {
-  match FileInfo.get_attribute(folder.handle, "system.posix_acl_access") {
+  read_acl(folder.handle) catch reason { fail folder.error("", reason) }
+}
+
+fn read_acl(handle: system.OpenFile) -> List<u8>? {
+  match FileInfo.get_attribute(handle, acl_name) {
     :ok(acl) => acl
     :failed(:missing | :unsupported) => none
-    :failed(reason) => fail folder.error("", reason)
+    :failed(reason) => fail reason
+  }
+}
+
+pub type Mode = Int where 0 <= it <= 0o777
+
+// What decides who can use a file. `acl` leaves blank the rights that `mode` gives.
+pub data Permissions { mode: Mode, group: Int, acl: List<u8>? }
+
+pub fn Permissions.of(file: io.File) -> Permissions {
+  found = file_details.metadata_of(file)
+  acl = read_acl(file.handle) catch reason { fail file.error(reason) }
+  Permissions {
+    mode: found.mode & 0o777,
+    group: found.group,
+    acl: acl.map(own => without_mode(own)),
+  }
+}
+
+// After 4 bytes, an ACL has 8 for each entry: a tag, its rights and an id. Linux keeps the rights
+// of three of them equal to the file's mode.
+fn without_mode(take acl: List<u8>) -> List<u8> {
+  (owner, mask, others) = (0x01, 0x10, 0x20)
+  for at in 4..acl.size by 8 {
+    if [owner, mask, others].has(acl[at]) { acl[at + 2] = 0 }
+  }
+
+  acl
+}
+
+pub fn Permissions.for_owner_only(self) -> Permissions {
+  Permissions { ..self, mode: @mode & 0o700 }
+}
+
+pub fn Permissions.writable(self) -> Permissions { Permissions { ..self, mode: @mode | 0o600 } }
+
+pub fn Permissions.read_only(self) -> Permissions {
+  // Linux ignores an ACL whose mask is empty, so those whom it shuts out would count as others.
+  empties_mask = @acl is not none and (@mode & 0o070) == 0o020
+  Permissions { ..self, mode: (@mode & if empties_mask { 0o500 } else { 0o555 }) | 0o400 }
+}
+
+fn Permissions.in_group(self, group: Int) -> Permissions {
+  if group == @group { return self }
+  Permissions { mode: mode_in_other_group(@mode, @acl), group, acl: none }
+}
+
+// Tells groups and ACLs apart, in a file's name.
+pub fn Permissions.audience(self) -> Text {
+  if @acl is some(acl) { "{@group}-{digest.of_bytes(acl)}" } else { "{@group}" }
+}
+
+// Whether a copy that has these can stand for a file that has `wanted`. It may be more closed, by a
+// umask or the user's chmod.
+pub fn Permissions.are_within(self, wanted: Permissions) -> Bool {
+  allowed = wanted.in_group(@group)
+  (rights, most) = (@mode & read_and_enter, allowed.mode & read_and_enter)
+  rights == 0
+    or (@acl == allowed.acl
+      and if @acl is none { (rights & most) == rights } else { rights == most })
+}
+
+// Gives a new file this group and ACL. It has to have been created with this mode, where nobody
+// else can open it yet. The umask still counts, unless there's an ACL.
+pub fn Permissions.give_to(self, file: io.File) {
+  created = Permissions.of(file)
+  given = @in_group(
+    if created.group == @group or try_group(file, @group) { @group } else { created.group }
+  )
+  var mode = if given.acl is none { given.mode & created.mode } else { given.mode }
+
+  // The file may have inherited an ACL from the tree.
+  needs_acl = given.acl != created.acl
+  if needs_acl and not try_acl(file, given.acl) { mode &= 0o700 }
+  if needs_acl or mode != created.mode { file_details.set_metadata(file, mode: mode) }
+}
+
+// Only the disk can say, so it's tried on an empty file, which lasts for the rest of the run.
+pub fn can_give_group(tree: io.Folder, group: Int) -> Bool {
+  trial = "{scratch}/group-{group}"
+  if file_details.metadata_in(tree, trial) is some(tried) { return tried.group == group }
+  try_group(tree.create_new(trial, replacing: none), group)
+}
+
+// Returns whether the file then has the group.
+fn try_group(file: io.File, group: Int) -> Bool {
+  file_details.set_metadata(file, group: group) catch io.Error {
+    reason: :denied | :invalid | :unsupported,
+    ..,
+  } {}
+
+  file_details.metadata_of(file).group == group
+}
+
+// Returns false if the disk can't keep this ACL.
+fn try_acl(file: io.File, acl: List<u8>?) -> Bool {
+  no_entries: List<u8> = [2, 0, 0, 0]
+  match FileControl.set_attribute(file.handle, acl_name, acl else no_entries) {
+    :done => true
+    :failed(:invalid | :unsupported) => false
+    :failed(reason) => fail file.error(reason)
   }
 }

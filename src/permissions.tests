@@ -220,3 +220,41 @@ test "a new variant isn't linked to a stored copy that lets in others than its f
     expect after.group == before.group and after.mode == (before.mode & 0o555)
   })
 }
+
+test "a later variant shares a stored copy that couldn't have its group, or has an older tree's name"
+    with scenarios {
+  with_inputs(() => {
+    chmod("base/track/mesh", each(0o640, 0o644))
+    chgrp("base/track/mesh", team)
+    user = each(0, 3)
+    scenarios.main_host().edit_disk(disk => disk.user = user)
+    _ = sync_to("option a=1\noption a=2")
+    if each(false, true) {
+      on_machine(() => {
+        store = io.Folder.open_to_edit("tree/.variants/store")
+        for name in store.list_names() { store.rename(name, name.trim_suffix("-{team}")) }
+      })
+    }
+
+    _ = sync_to("option a=1\noption a=2\noption a=3\noption a=4")
+    expect metadata("tree/a=4/track/mesh").links == 5
+
+    // Once the group can be given, it is.
+    scenarios.main_host().edit_disk(disk => disk.user = 0)
+    _ = sync_to("option a=1\noption a=5\nset car: kg = 5")
+    expect metadata("tree/a=5/track/mesh").group == team
+  })
+}
+
+test "the umask still closes a copy" with scenarios {
+  with_inputs(() => {
+    scenarios.main_host().edit_disk(disk => disk.default_umask = 0o027)
+    _ = sync_to("option a=1")
+    expect mode_of("tree/a=1/car") == 0o640 and mode_of("tree/a=1/track/mesh") == 0o440
+  })
+}
+
+test "a file with an ACL is closed if it can't have its group" {
+  expect Permissions { mode: 0o644, group: team, acl: some([]) }.in_group(outsiders)
+    == Permissions { mode: 0o600, group: outsiders, acl: none }
+}

@@ -240,7 +240,7 @@ fn apply(changes: [Change], sources: Sources, digests: edits.Digests) -> List<Re
 fn recipe_for(name: Str, changes: [Change], sources: Sources, digests: edits.Digests) -> Recipe {
   // The input describes the file that the recipe makes.
   claim result.input.name == name
-    and result.input.is_executable == is_executable(result.source.mode)
+    and result.input.is_executable == is_executable(result.source.permissions.mode)
   claim if edits.are_right(digests, sources) {
     result.input.digest == match result.edited {
       none => result.source.digest
@@ -263,7 +263,7 @@ fn recipe_for(name: Str, changes: [Change], sources: Sources, digests: edits.Dig
     some(made) => copy (digests.get(made) else panic("every permitted edit has been hashed"))
   }
 
-  input = Input { name, digest: contents, is_executable: is_executable(source.mode) }
+  input = Input { name, digest: contents, is_executable: is_executable(source.permissions.mode) }
   Recipe { input, source, edited }
 }
 

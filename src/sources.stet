@@ -4,14 +4,12 @@ import io
 import system
 import unix { Metadata }
 import ./digest { Digest }
-import ./permissions { PrivateFolders }
+import ./permissions { Permissions, PrivateFolders }
 import ./plan { Change, OwnNames, Plan, through_links }
 import ./refusal { Refusal }
 import ./settings_file { SettingsFile }
 
-pub type Mode = Int where 0 <= it <= 0o777
-
-pub data Source { location: Text, real_path: Text, digest: Digest, mode: Mode }
+pub data Source { location: Text, real_path: Text, digest: Digest, permissions: Permissions }
 
 pub data Sources {
   base: Text,  // the base folder's location
@@ -104,12 +102,12 @@ pub fn Sources.open_folder(self, name: Str) -> io.Folder {
   io.Folder.open_to_read(path_to("{@base}/{name}"))
 }
 
-// Returns the mode for a variant's file that's made from `source`. If a link or a `replace` brings
-// it out of a private folder, only its owner may use it.
-pub fn Sources.mode_for(self, name: Str, source: Source) -> Mode {
+// Returns the permissions for a variant's file that's made from `source`. If a link or a `replace`
+// brings it out of a private folder, only its owner may use it.
+pub fn Sources.permissions_for(self, name: Str, source: Source) -> Permissions {
   is_exposed = @private_folders.would_expose(source.real_path, name)
     or @private_folders.would_expose(@base_file(name).real_path, name)
-  if is_exposed { source.mode & 0o700 } else { source.mode }
+  if is_exposed { source.permissions.for_owner_only() } else { source.permissions }
 }
 
 pub fn is_executable(mode: Int) -> Bool { (mode & 0o100) != 0 }
@@ -133,8 +131,13 @@ fn check_apart(location: Str, tree: Path) {
 
 fn read_source(location: Str, real_path: Str) -> Source {
   file = file_details.open_regular_file(path_to(location))
-  mode = file_details.metadata_of(file).mode & 0o777
-  Source { location, real_path, digest: file.fail_if_changed(() => digest.of_file(file)), mode }
+  permissions = Permissions.of(file)
+  Source {
+    location,
+    real_path,
+    digest: file.fail_if_changed(() => digest.of_file(file)),
+    permissions,
+  }
 }
 
 // Symbolic links are followed, since a copied link would share whatever it leads to. `entered` has

@@ -49,6 +49,11 @@ pub fn make_store_private(tree: io.Folder) {
   tree.sync(store)
 }
 
+// For a stored copy that has this mode, in case someone has made it writable.
+pub fn make_read_only(tree: io.Folder, stored: Str, mode: Int) {
+  if (mode & 0o222) != 0 { file_details.set_metadata(tree, stored, mode: mode & 0o555) }
+}
+
 // Returns "" for a name at the top of the tree.
 fn parent_of(path: Str) -> Str {
   if path.cut_last('/') is (parent, some(_)) { parent } else { "" }

@@ -14,7 +14,7 @@ spec fn gives(
     (:replace(written), none, :whole_file(digest, can_run)) => sources.replacements.get(written)
         is some(file)
       and digest == file.digest
-      and can_run == is_executable(file.mode)
+      and can_run == is_executable(file.permissions.mode)
     (:replace(_), some(key), :setting(bytes)) => implied_values(change, key, changes, sources)
         .has(bytes)
       and any other in changes { other.sets(change.file, key) }
@@ -62,7 +62,7 @@ spec fn is_gathered(
           and made.target.key is none
           and made.value is :whole_file(digest, can_run)
           and digest == file.digest
-          and can_run == is_executable(file.mode)
+          and can_run == is_executable(file.permissions.mode)
       })
       and has_implied(assignments, change, changes, changes, sources)
   }
