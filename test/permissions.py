@@ -54,7 +54,7 @@ def update(tree, lines):
 
 os.umask(0o022)
 mine = os.getegid()
-os.makedirs("base/private", mode=0o700)
+os.makedirs("base/private", mode=0o750)
 try:
     make("base/plain", 0o640, mine)
     make("base/team", 0o640, 1234)
@@ -72,6 +72,7 @@ os.setxattr("inherits", DEFAULT, acl(7, 5555, 7, 7))
 
 for tree in ["tree", "inherits"]:
     update(tree, "link *\noption a=1\noption a=2\n")
+    expect(f"{tree}/a=1/private", 0o750, mine)
     expect(f"{tree}/a=1/plain", 0o440, mine)
     expect(f"{tree}/a=1/team", 0o440, 1234)
     expect(f"{tree}/a=1/guest", 0o440, mine, acl(4, 4321, 6, 4))
