@@ -154,7 +154,15 @@ pub fn unshare(tree: io.Folder, at: Str, recipes: Recipes, variant: Variant) {
   _lock = lock_for_change(tree, at)
 
   by_name = Map.of(recipes.of(variant), recipe => (copy recipe.input.name, copy recipe))
-  for edit file in built.files {
+  spec loaded = built.files
+  for done, edit file in built.files {
+    invariant built.files[done..] == loaded[done..]
+    invariant every earlier in loaded[..done] {
+      if earlier.is_linked and not recipes.is_linked(earlier.input.name) {
+        io.Folder.rename(from: draft, to: earlier.input.name) returned _
+      }
+    }
+
     name = copy file.input.name
     if not file.is_linked or recipes.is_linked(name) { continue }
 
