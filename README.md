@@ -28,7 +28,7 @@ renamed folders pass through it.
 | Line | Meaning |
 |-|-|
 | `base FOLDER` | The folder to multiply. This and each SOURCE start from the plan's own folder. |
-| `link PATTERN` | Share these inputs, read-only. A pattern is a path in the base, or a glob such as `**/*.mesh`. A folder covers all that's in it. |
+| `link PATTERN` | Share these inputs, read-only. A pattern is a path in the base, or a glob such as `**/*.mesh`. A folder covers all that's in it, and each choice in `{a,b}` what it would on a line of its own. |
 | `writes PATTERN` | The simulator changes these inputs. They're copied even if `link` covers them. Don't list the files that it creates: a line that matches nothing in the base is refused. |
 | `run COMMAND` | What `--run` runs, with /bin/sh. `{{GROUP}}` stands for the name of the variant's option in that group. A plan has at most one, and its base then can't have variant.log at its top. |
 | `option GROUP=NAME` | One choice. A variant has one from each group, and its path names them in order. |
@@ -72,8 +72,8 @@ output and errors go to variant.log in its folder. Each of those folders gets a 
 
 | It prints | When |
 |-|-|
-| `done` | The command exited with 0, and changed no input but what `writes` covers. Its results are on disk. |
-| `failed` | It didn't, and the line says why: `(exit 7)`, `(signal 9)` or `(race.ini was changed)`. The others still run. |
+| `done` | The command exited with 0, none of its work had to be killed, and it changed no input but what `writes` covers. Its results are on disk. |
+| `failed` | Otherwise, and the line says why: `(exit 7)`, `(signal 9)`, `(work was left running)` or `(race.ini was changed)`. The others still run. |
 | `skip` | When its turn came, the folder was locked, gone, used or had other inputs. That's no failure. |
 | `start` | With `--dry-run`, in place of all three. Nothing starts. |
 
@@ -89,7 +89,12 @@ aren't compared.
   have to move it is refused.
 - **Don't `flock` the folder in the command.** It's already locked, so that would wait forever.
 - **If the program is interrupted or killed,** its simulators stop, with all that they started, and their
-  folders are unfinished. Whatever a command leaves running is stopped before its folder is judged.
+  folders are unfinished.
+- **What a command leaves running gets 3 seconds to end,** and only then is its folder judged. Anything
+  still running is killed, and the folder is unfinished. So `wait` for background work, and stop any server.
+- **`make` sees what the options changed.** In a new variant, each file whose contents an option changes,
+  linked or not, is at least a second newer than every unchanged file that `writes` covers. No other order
+  of times is promised. The base's times aren't inputs, and existing folders keep theirs, even unused ones.
 
 ### Option names in the command
     run ./simulate --laps {{laps}} --seed {{seed}}
@@ -106,13 +111,21 @@ There are two limits. A plan that breaks either is refused, with or without `--r
 - In a group that the command uses, options' names may have only ASCII letters, digits, `.`, `_`, `+` and `-`.
 
 The command with its names put in is an input of the folder that it's started in. So if you change seed=7
-to seed=8, those results are retired and not renamed, and they come back with seed=7. Results that you
-made yourself have no recorded command, so they go by their files alone, and can be renamed to another seed.
+to seed=8, those results are retired and not renamed, and they come back with seed=7.
 
-### Private folders
+Results that you made yourself have no recorded command. They only go to a variant if their folder's path,
+live or retired, has that variant's GROUP=NAME for every group that the command uses. Otherwise they're
+retired with `(has results)`, even if you only renamed such a group. The rest of the command doesn't matter
+to them.
+
+### Private files and folders
 In a new variant, each folder gets the permissions of its folder in the base, with the owner's read,
-write and enter added. The variant's own folder takes the base folder's. They aren't inputs, so existing
-variants keep theirs, and their results: to close one of those, use `chmod`.
+write and enter added. The variant's own folder takes the base folder's. Each file gets the group and the
+POSIX access ACL of the file that it came from, and a linked one stays read-only. If you can't give a file
+or a folder its group, the group and others get only what both had, or with an ACL, nothing.
+
+None of these are inputs, so existing variants keep theirs, and their results. To close one of those,
+`chmod` the variant's own folder.
 
 If a symbolic link or a `replace` brings a file out of a private folder of the base, only its owner can
 read that copy. If the base has a private folder and the plan links any file, .variants/store is closed
@@ -135,8 +148,8 @@ only tested:
 1. **Written files aren't shared.** A new variant never links a file that `writes` covers. In a folder
    that's kept, renamed or restored, each such file that its record lists as linked is replaced. Every
    `writes` line of an accepted plan covers something in the base, and a plain path covers itself and all
-   below it. What a glob or a choice in braces covers, and noticing hard links that you make yourself, are
-   only tested.
+   below it, even as a choice in braces. Expanding the braces, what a glob covers, and noticing hard links
+   that you make yourself, are only tested.
 2. **Conflicts come first.** Nothing is written if two changes of any permitted combination clash:
    two `set`s, two `replace`s, or a `set` and another option's `replace` that changes that value from the
    base's. A clash is only reported if there is one. In an accepted plan, no `set`'s value is dropped for
@@ -148,7 +161,7 @@ only tested:
    - A variant only gets a folder whose record lists the same inputs, unless SHA-256 collides. Each of
      those files has to pass the checks, apart from its own copies of what `writes` covers.
    - If the plan has a `run` line, a folder that `--run` started only goes to a variant with the same
-     command. Results that you made yourself can go to a variant with any command.
+     command. For results that you made yourself, see rule 12.
    - No folder goes to two variants, and each is moved to its variant's path. The order of the moves is
      only tested.
 4. **Results follow their inputs, and aren't deleted.**
@@ -174,14 +187,19 @@ only tested:
    folders a variant gets is only tested, against a plain ranking of all pairs.
 9. **A folder is only finished if its command succeeded.** The program only records it as finished if the
    shell exited with 0, and after that the inputs passed the checks as in rule 3 and the whole folder was
-   synced to disk. It's only `done` once that record is on disk, and a later update only finds it finished
-   if its record says so. Its results may still be incomplete, if the shell left part of the work running.
+   synced to disk. It doesn't if it killed the command, or unless Stet's runtime reports that nothing left
+   running had to be killed. It's only `done` once that record is on disk, and a later update only finds
+   it finished if its record says so. The 3 seconds, and that report, are only tested.
 10. **A command starts once, in a fresh folder.** It only starts with `--run`. Before it does, the folder's
     record lists the variant's inputs, the folder is found unused as in rule 4, and the start is recorded
     on disk. That the locks keep two runs apart is only tested.
 11. **A command gets its own variant's names.** The shell is given the `run` line, with each `{{GROUP}}`
     replaced by that variant's name in that group, and no other change. A line with no `{{` is given as
     it is. Refusing an unknown group or an unsuitable name is only tested.
+12. **Your own results keep their names.** A folder in which the program finds them only goes to a variant
+    if its path has that variant's GROUP=NAME for every group that the command uses. Listing those groups,
+    that the results do go to such a variant, and noticing ones that arrive during an update, are only tested.
+13. **A restricted file stays restricted.** That isn't proved. See below.
 
 It's also proved that a dry run only reads and locks.
 
@@ -202,21 +220,53 @@ It's also proved that a dry run only reads and locks.
   once. test/simulators.sh checks that real commands, and all that they started, are stopped.
 - Folders get their permissions, and someone whom the base's folders shut out can't read the file
   anywhere in a new tree, even during a run.
+- Files get their groups and ACLs, and nobody whom a file shuts out can read a new copy (rule 13). The tests
+  work that out from the permissions, and don't try it as another user.
+- A changed file is newer than the unchanged ones that `writes` covers.
 - A run and its dry run both refuse if a file or a link is where they need a folder, such as retired.
 - Your own files are left alone (rule 6), the tree can't overlap its inputs, and a folder that's in
   use isn't moved.
 
 ## Limits
-- The command has your full rights. Nothing confines it to its folder, so only `--run` a plan that you
-  trust. What it starts as another user, or hands to a service or another machine, can't be stopped.
-- Each running command takes six open files, out of `ulimit -Hn`. Beyond that, a folder's line is `failed`.
+### Who can read it
+- **Closing a folder above the variants doesn't last.** After `chmod 700 TREE/car=proto`, an update that
+  moves every variant in it makes it again, open and with no warning. Variants that move out of it, as to
+  retired/, leave its protection too. Close TREE itself, or each variant's own folder, and the base for new ones.
+- Variants share a linked file's permissions. So `chmod -R` on one reaches the others, and if it closes the
+  file, later ones too. Change only the variant's own folder.
 - A variant's `.variant` file stays readable. It lists the command that was started, and the name and SHA-256 of every
   input, even one in a private folder.
 - A private folder outside the base doesn't count, so a file that a link or a `replace` takes from one
-  keeps its own mode.
-- Any new file in a variant, or change to a `writes` file, is a result, whoever made it. An input that
-  you add by hand, or swap and put back with its old time, isn't noticed.
-- A setting is a `key = value` line. To change a file in another format, `replace` it.
+  keeps its own permissions, and a base inside one gives open variants. Close the file or the base itself.
+
+### The command
+- The command has your full rights. Nothing confines it to its folder, so only `--run` a plan that you
+  trust. What it starts as another user, or hands to a service or another machine, can't be stopped.
+- Each running command takes six open files, out of `ulimit -Hn`. Beyond that, a folder's line is `failed`.
+  Run again with fewer `--jobs`.
+- A command that removes `.variant` fails, and later updates are refused with `… is in the way`. Move that
+  folder out of the tree.
+- The shell's process id lasts until its leftovers have ended. So one that waits for it to go, such as
+  `tail --pid=$$`, is killed, and the folder fails. Have the command stop that helper itself.
+- `--run` starts the command in an unused folder even if a simulator of yours has a file open there. Start
+  yours under `flock FOLDER`.
+
+### Inputs and results
+- A folder's name isn't an input, so results can be renamed under a wrapper that takes its seed from `$PWD`.
+  Pass it `{{seed}}`. Keep the `run` line while you change options, since without it neither commands nor
+  names are compared.
+- Results that hold their own full path, as after `ln -s "$PWD/out" latest`, may lead into another variant
+  after a rename. Use relative paths.
+- A symbolic link in the base becomes a copy, so it doesn't show what the simulator writes to its file.
+  Have the command make that link.
+- Sharing by symbolic links between variants isn't noticed. Don't let a tool merge duplicates that way.
+- `touch` on a linked file retires every variant that shares it. Put the file under `writes` if the
+  simulator touches it.
+- Any new file in a variant, or change to a `writes` file, is a result, whoever made it. So delete a
+  stray such as .DS_Store, or `--run` passes its folder over. An input that you add by hand, or swap and put
+  back with its old time, isn't noticed.
+- A setting is a `key = value` line. To change a file in another format, `replace` it. An array's row such
+  as `[1000, 200],` is taken for a section, so a `set` of a later key is refused. Put the array on one line.
 - `writes` may not name a file that the simulator creates, and nothing can check that it lists all that
   the simulator changes. A linked file that you leave out is only protected by being read-only. A run
   notices hard links that you make to a `writes` file, but not those to a file that the simulator created.
@@ -225,3 +275,10 @@ It's also proved that a dry run only reads and locks.
   or removed.
 - A folder that's taken for a variant or a leftover is the program's. So a copy such as a=1.bak is
   retired, reused or removed, and an empty folder with `=` in its name is removed.
+
+### Time and memory
+- A group whose `forbid` lines rule out most combinations should come first. If it's last, even a plan of 45
+  variants can run out of memory.
+- Options with hundreds of `set` lines make a large update take minutes. Use `replace` for them.
+- So do thousands of hard links to `writes` files, as from `cp -al state checkpoint`. Use `cp -a`.
+- A linked file is read again whenever a command makes a hard link to it. Use `ln -s` for a large one.

@@ -1,4 +1,7 @@
 # Reviews
+All of these findings are settled. Bugs 1 and 2 and questions 1 and 3 of the first review are fixed, and so is
+question 1 of the second. A new variant no longer links to a copy that was opened, as in the first review's
+question 4. The rest stay as they are, and README.md's limits give the ways round.
 
 ## 2027-01-07, at 3d1942d
 I read the code and the claims, and ran the built program on ext4. I was root throughout, so what other
