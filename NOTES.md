@@ -30,6 +30,7 @@ None.
 12. Results that I made myself never move to a variant with another name in a group that the command uses.
     Their folder's path, live or retired, has to have that variant's GROUP=NAME for every such group.
 13. Nobody whom a file's mode, group or ACL shuts out can read a new copy of it anywhere in the tree.
+    Its own owner doesn't count as shut out, since they can change its mode.
 
 ## Other rules
 - An input is its path, its contents and whether it's executable. Empty folders count too.

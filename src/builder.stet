@@ -203,10 +203,12 @@ fn link(
   edit digests: digest.Cache,
 ) -> FileTime {
   wanted = sources.permissions_for(recipe.input.name, recipe.source).read_only()
-  older_name = "{store}/{recipe.input.digest}-{wanted.mode.to_radix(8, 3)}"  // in older trees
+
+  // An older tree's copies are named without their group, and have no ACL.
+  older_name = "{store}/{recipe.input.digest}-{wanted.mode.to_radix(8, 3)}"
   var stored = "{older_name}-{wanted.audience()}"
   if not is_sound(tree, stored, recipe.input, wanted, edit digests) {
-    if is_sound(tree, older_name, recipe.input, wanted, edit digests) {
+    if wanted.acl is none and is_sound(tree, older_name, recipe.input, wanted, edit digests) {
       stored = older_name
     } else {
       put_in_store(tree, stored, recipe, sources, wanted)

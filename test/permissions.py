@@ -1,6 +1,7 @@
 #!/usr/bin/env python3
 # The built program, $PROGRAM, gives files their groups and ACLs on a real disk. This is in Python
 # because setfacl may not be installed.
+import hashlib
 import itertools
 import os
 import struct
@@ -104,3 +105,9 @@ for tree, line in [("copied", ""), ("linked", "link *\n")]:
         # A mask that only allows writing would be empty once it's read-only, so that file is closed.
         is_closed = tree == "linked" and os.stat(f"base/{name}").st_mode & 0o070 == 0o020
         assert can_read(copy, *who) == (can_read(f"base/{name}", *who) and not is_closed), (copy, who)
+
+# An older tree's stored copy has no ACL, so it won't do even if a umask closed it.
+os.makedirs("older/.variants/store")
+make("older/.variants/store/%s-440" % hashlib.sha256(b"fuel = 1\n").hexdigest(), 0o400, mine)
+update("older", "link guest\noption a=1\n")
+expect("older/a=1/guest", 0o440, mine, acl(4, 4321, 6, 4))
