@@ -73,7 +73,10 @@ pub fn build(
     files.push(BuiltFile { input: recipe.input, is_linked, modified })
   }
 
+  prove files.map(file => file.input) == recipes.of(variant).map(recipe => recipe.input)
+  prove every file in files { file.is_linked == recipes.is_linked(file.input.name) }
   backdate_written(folder, edit files, recipes)
+  prove every file in files { file.is_linked == recipes.is_linked(file.input.name) }
   Record { folders: recipes.sources.folders, files }.save(folder, record.file_name)
 
   permissions.copy_to_folder(recipes.sources.open_folder(""), folder)
@@ -94,6 +97,7 @@ spec fn was_made(wanted: Recipe, recipes: Recipes) -> Bool {
 // that `make` builds it again. Those can't be made newer instead, since a linked one shares its
 // time with earlier variants.
 fn backdate_written(folder: io.Folder, edit files: List<BuiltFile>, recipes: Recipes) {
+  claim files.map(file => file.input) == (old files).map(file => file.input)
   claim files.size == old files.size and every at, file in files {
     file == BuiltFile { ..(old files)[at], modified: file.modified }
   }
