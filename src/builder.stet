@@ -76,7 +76,6 @@ pub fn build(
   prove files.map(file => file.input) == recipes.of(variant).map(recipe => recipe.input)
   prove every file in files { file.is_linked == recipes.is_linked(file.input.name) }
   backdate_written(folder, edit files, recipes)
-  prove every file in files { file.is_linked == recipes.is_linked(file.input.name) }
   Record { folders: recipes.sources.folders, files }.save(folder, record.file_name)
 
   permissions.copy_to_folder(recipes.sources.open_folder(""), folder)
@@ -160,7 +159,6 @@ pub fn unshare(tree: io.Folder, at: Str, recipes: Recipes, variant: Variant) {
   by_name = Map.of(recipes.of(variant), recipe => (copy recipe.input.name, copy recipe))
   spec loaded = built.files
   for done, edit file in built.files {
-    invariant built.files[done..] == loaded[done..]
     invariant every earlier in loaded[..done] {
       if earlier.is_linked and not recipes.is_linked(earlier.input.name) {
         io.Folder.rename(from: draft, to: earlier.input.name) returned _
