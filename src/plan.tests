@@ -1,5 +1,3 @@
-import arrays
-
 const example = """
   # Sunday's race
   base my base
@@ -63,7 +61,7 @@ fn pattern_of(text: Str) -> FilePattern? {
 
 test "braces cover just what their choices would on lines of their own" (parts: [Pieces; 5]) {
   [before, one, other, after, name] =
-    arrays.map(parts, part => part.map(piece => piece.text).join(""))
+    parts.map(part => part.map(piece => piece.text).join("")) else panic("there are five")
   first = pattern_of("{before}{one}{after}") else return
   second = pattern_of("{before}{other}{after}") else return
   both = parse_pattern(1, "{before}\{{one},{other}}{after}")
