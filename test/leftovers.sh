@@ -1,6 +1,7 @@
 #!/bin/sh
 # The built program, $PROGRAM, judges a folder only when what its command left running has ended.
 set -eu
+. "$(dirname "$0")/expect.sh"
 
 mkdir base
 echo 'fuel = 1' > base/race.ini
@@ -13,17 +14,9 @@ fresh() {
   printf '%s\n' "$@" >> plan
 }
 
-# Compares all that the program prints, but for its `add` lines, and its exit code with standard input.
-expect() {
-  code=0
-  timeout 60 "$PROGRAM" "$@" plan tree > out 2>&1 < /dev/null || code=$?
-  echo "exit $code" >> out
-  sed -i '/^add /d' out
-  diff - out
-}
-
 fresh 'bash -c "seq 300000 > >(sort -r | gzip > out.gz)"' 'option a=1'
 expect --run <<'END'
+add      a=1
 done     a=1
 exit 0
 END
@@ -34,6 +27,9 @@ for prefix in '' setsid; do
   fresh "$prefix sh -c 'sleep {{wait}}; echo r > {{to}}' &" 'option wait=1' 'option wait=60' \
     'option to=out' 'option to=race.ini' 'forbid wait=60 to=race.ini'
   expect --run --jobs 3 <<'END'
+add      wait=1/to=out
+add      wait=1/to=race.ini
+add      wait=60/to=out
 done     wait=1/to=out
 failed   wait=1/to=race.ini (race.ini was changed)
 failed   wait=60/to=out (work was left running)
@@ -47,6 +43,10 @@ done
 fresh 'rm {{file}}; (sleep 1; touch early; sleep 60) & exit {{code}}' \
   'option code=0' 'option code=7' 'option file=race.ini' 'option file=.variant'
 expect --run --jobs 4 <<'END'
+add      code=0/file=race.ini
+add      code=0/file=.variant
+add      code=7/file=race.ini
+add      code=7/file=.variant
 failed   code=0/file=race.ini (work was left running)
 failed   code=0/file=.variant (work was left running)
 failed   code=7/file=race.ini (exit 7)
@@ -57,4 +57,4 @@ test "$(ls tree/*/*/early | wc -l)" = 4
 
 # Commands that leave nothing running aren't delayed, or these would take 300 s.
 fresh true "$(seq -f 'option a=%g' 100)"
-{ seq -f 'done     a=%g' 100; echo 'exit 0'; } | expect --run
+{ seq -f 'add      a=%g' 100; seq -f 'done     a=%g' 100; echo 'exit 0'; } | expect --run

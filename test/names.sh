@@ -1,6 +1,7 @@
 #!/bin/sh
 # The built program, $PROGRAM, gives a real simulator each variant's names as the plan changes.
 set -eu
+. "$(dirname "$0")/expect.sh"
 
 mkdir base
 echo 'tires = none' > base/race.ini
@@ -16,14 +17,6 @@ END
 header() { printf 'base base\nrun sh sim {{tires}} --laps={{laps}}\n'; }
 tires() { printf 'option tires=%s\nset race.ini: tires = %s\n' soft soft hard hard; }
 laps() { printf 'option laps=%s\n' "$@"; }
-
-# Compares the program's lines and exit code with standard input.
-expect() {
-  code=0
-  "$PROGRAM" "$@" plan tree > out < /dev/null || code=$?
-  echo "exit $code" >> out
-  diff - out
-}
 
 { header; tires; laps 10 50; } > plan
 expect --run <<'END'

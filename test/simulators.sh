@@ -1,16 +1,7 @@
 #!/bin/sh
 # Runs real commands with the built program, $PROGRAM.
 set -eu
-
-# Checks the exit code and the lines, joined by |, of the program with the remaining arguments.
-expect() {
-  wanted="$1 $2"
-  shift 2
-  code=0
-  timeout 60 "$PROGRAM" "$@" plan tree > out || code=$?
-  got="$code $(tr -s ' ' < out | paste -sd '|')"
-  [ "$got" = "$wanted" ] || { printf 'expected %s\nbut got  %s\n' "$wanted" "$got"; exit 1; }
-}
+. "$(dirname "$0")/expect.sh"
 
 # Starts again with the command $1, and an option for each other argument.
 fresh() {
@@ -27,36 +18,93 @@ echo mesh > base/mesh
 
 # The command runs in its locked folder, with no input, and prints to the log.
 fresh 'cat; cat car; echo oops >&2; echo lap >> laps; mkfifo pipe; ln -s nowhere link; ! flock -sn . true' a b
-echo typed | expect 0 'add f=a|add f=b|done f=a|done f=b' --run
+expect --run <<'END'
+add      f=a
+add      f=b
+done     f=a
+done     f=b
+exit 0
+END
 test "$(xargs < tree/f=b/variant.log)" = 'fuel = b oops'
-expect 0 'keep f=a (finished)|keep f=b (finished)' --run
+expect --run <<'END'
+keep     f=a (finished)
+keep     f=b (finished)
+exit 0
+END
 
 # Lines keep the plan's order. The first of these can only end once the last has started.
 fresh 'touch began; case $PWD in *a) until [ -e ../f=c/began ]; do sleep 0.05; done;; *b) exit 7;; esac' a b c
-expect 4 'add f=a|add f=b|add f=c|done f=a|failed f=b (exit 7)|done f=c' --run --jobs 2
+expect --run --jobs 2 <<'END'
+add      f=a
+add      f=b
+add      f=c
+done     f=a
+failed   f=b (exit 7)
+done     f=c
+exit 4
+END
 
 # Names are put in before the shell reads the command.
 fresh 'x={{n}}; exit "${x}"'"'{{n}}' # {{"
 printf 'option %s\n' 'sky=sun&rain' n=1 n=2 >> plan
-expect 4 'add sky=sun&rain/n=1|add sky=sun&rain/n=2|failed sky=sun&rain/n=1 (exit 11)|failed sky=sun&rain/n=2 (exit 22)' --run
+expect --run <<'END'
+add      sky=sun&rain/n=1
+add      sky=sun&rain/n=2
+failed   sky=sun&rain/n=1 (exit 11)
+failed   sky=sun&rain/n=2 (exit 22)
+exit 4
+END
+
 fresh 'test x{{f}} = x-1.50e+2_B' -1.50e+2_B
-expect 0 'add f=-1.50e+2_B|done f=-1.50e+2_B' --run
+expect --run <<'END'
+add      f=-1.50e+2_B
+done     f=-1.50e+2_B
+exit 0
+END
 
 fresh 'kill -9 $$' a
-expect 4 'add f=a|failed f=a (signal 9)' --run
-expect 0 'keep f=a (unfinished)'
+expect --run <<'END'
+add      f=a
+failed   f=a (signal 9)
+exit 4
+END
+expect <<'END'
+keep     f=a (unfinished)
+exit 0
+END
 
 fresh 'rm .variant' a
-expect 4 'add f=a|failed f=a (.variant was changed)' --run
+expect --run <<'END'
+add      f=a
+failed   f=a (.variant was changed)
+exit 4
+END
 
 # A write to a linked file is noticed even if its size and time are kept, and nobody else runs on it.
 fresh 'touch -r mesh old; chmod u+w mesh; echo mush > mesh; touch -r old mesh' a b
-expect 4 'add f=a|add f=b|failed f=a (mesh was changed)|skip f=b' --run
+expect --run <<'END'
+add      f=a
+add      f=b
+failed   f=a (mesh was changed)
+skip     f=b
+exit 4
+END
 
 # The record stays readable, whatever the umask of the run.
 fresh true a
-(umask 022; expect 0 'add f=a')
-(umask 077; expect 0 'keep f=a|done f=a' --run)
+mask=$(umask)
+umask 022
+expect <<'END'
+add      f=a
+exit 0
+END
+umask 077
+expect --run <<'END'
+keep     f=a
+done     f=a
+exit 0
+END
+umask "$mask"
 test "$(stat -c %a tree/f=a/.variant)" = 644
 
 # Waits until the command $1 succeeds.
@@ -67,13 +115,23 @@ linger="(setsid flock -s '$PWD/alive' sh -c 'trap \"\" TERM HUP INT; touch began
 linger="$linger; until [ -e began ]; do sleep 0.02; done"
 
 fresh "flock -n '$PWD/alive' true || exit 5; $linger" a b
-expect 4 'add f=a|add f=b|failed f=a (work was left running)|failed f=b (work was left running)' --run 2> err
+expect --run <<'END'
+add      f=a
+add      f=b
+failed   f=a (work was left running)
+failed   f=b (work was left running)
+exit 4
+END
 flock -n alive true
-test ! -s err
 
 # A command may be paused, but one that asks a question on the terminal would never get its answer.
 fresh '(sleep 0.3; until [ -e woke ]; do kill -CONT $$; sleep 0.1; done) & kill -STOP $$; touch woke' a
-expect 0 'add f=a|done f=a' --run
+expect --run <<'END'
+add      f=a
+done     f=a
+exit 0
+END
+
 fresh 'read answer < /dev/tty' a
 timeout 60 script -qc '"$PROGRAM" --run plan tree > out' /dev/null < /dev/null
 grep -qx 'failed   f=a (signal 9)' out
@@ -85,12 +143,24 @@ for signal in 'INT -' 'TERM ' 'HUP -' 'KILL ' 'KILL -'; do
   case $signal in *-) target=-$!;; *) target=;; esac
   await '[ -e tree/f=b/began ] && [ -e tree/f=c/began ] && grep -q ^done first'
   flock -n tree/f=a true
-  expect 0 'keep f=a (finished)|keep f=b (running)|keep f=c (running)|keep f=d'
+  expect <<'END'
+keep     f=a (finished)
+keep     f=b (running)
+keep     f=c (running)
+keep     f=d
+exit 0
+END
 
   kill -s "${signal% *}" -- "${target:-$(cat pid)}"
   wait
   flock -w 20 tree/f=b flock -w 20 tree/f=c flock -n alive true
-  expect 0 'keep f=a (finished)|keep f=b (unfinished)|keep f=c (unfinished)|keep f=d'
+  expect <<'END'
+keep     f=a (finished)
+keep     f=b (unfinished)
+keep     f=c (unfinished)
+keep     f=d
+exit 0
+END
 done
 
 # Three runs at once share out the variants, and run each of them once.
