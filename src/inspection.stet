@@ -9,12 +9,18 @@ import ./recipes { Fingerprint }
 import ./record { BuiltFile, Record }
 import ./sources { is_executable }
 
-// What a variant has to have in common with a folder to get it. `command` is the one that was
-// started there. It's none, and so any will do, if none was or the plan has no `run` line.
-// `labels` is only for the user's own results, which have no recorded command. It has each
-// GROUP=NAME of their path whose group the `run` line uses.
-pub data Origin { fingerprint: Fingerprint, command: Text? = none, labels: List<Text>? = none }
-  where command is none or labels is none
+// What a variant has to have in common with a folder to get it.
+pub data Origin { fingerprint: Fingerprint, tie: Tie = :files_only }
+
+// What has to match besides the files.
+pub type Tie =
+  // Nothing does. The folder is unused, or it was started and the plan now has no `run` line.
+  | files_only
+  // The command that was started there.
+  | command(Text)
+  // The user's own results have no recorded command, so they go by each GROUP=NAME of their path
+  // whose group the `run` line uses.
+  | labels(List<Text>)
 
 pub type Condition =
   | unused(Origin)       // It's just as it was built.
@@ -34,7 +40,7 @@ pub fn Condition.origin(self) -> read Origin? {
 // Whether, if these are the user's own results, they ask for labels, and only for this path's.
 pub spec fn Condition.is_tied_to(self, path: Str) -> Bool {
   if self is :has_results(own) {
-    own.labels is some(labels) and every label in labels { path.parts('/').has(label.bytes) }
+    own.tie is :labels(labels) and every label in labels { path.parts('/').has(label.bytes) }
   }
 }
 
@@ -72,10 +78,10 @@ pub fn condition_of(
   // with another command gets it. With no such line, commands aren't compared.
   claim if succeeds and result.origin() is some(found) {
     last record.load returned some(saved)
-      and if plan.command is none {
-        found.command is none
+      and if plan.command is not none and saved.run is some(run) {
+        found.tie == :command(run.command)
       } else {
-        found.command == saved.run?.command
+        found.tie is not :command(_)
       }
   }
 
@@ -96,24 +102,29 @@ pub fn condition_of(
 
   // Even if its own variant's command has changed, another variant may now have the one that it
   // ran.
-  command = if plan.command is none { none } else { copy built.run?.command }
-  is_outdated = command is some(started) and plan.has_changed_command(started, path)
-  if is_outdated and command is some(started) and not wanted.commands.has(started) {
+  tie = tie_of_run(built, plan)
+  is_outdated = tie is :command(started) and plan.has_changed_command(started, path)
+  if is_outdated and tie is :command(started) and not wanted.commands.has(started) {
     return :altered("command")
   }
 
   fingerprint = built.inputs().fingerprint()
-  origin = Origin { fingerprint, command }
+  origin = Origin { fingerprint, tie }
   match compare(folder, built, plan, wanted.fingerprints.has(fingerprint), edit digests) {
     :nothing => :unused(origin)
     :input(_) if is_outdated => :altered("command")
     :input(name) => :altered(name)
     :results if built.run is none =>
-      :has_results(Origin { fingerprint, labels: plan.labels_in_command_at(path) })
+      :has_results(Origin { fingerprint, tie: :labels(plan.labels_in_command_at(path)) })
     :results if is_running => :running(origin)
     :results if built.is_unfinished() => :unfinished(origin)
     :results => :finished(origin)
   }
+}
+
+fn tie_of_run(built: Record, plan: Plan) -> Tie {
+  run = built.run else return :files_only
+  if plan.command is none { :files_only } else { :command(run.command) }
 }
 
 // What has changed in a folder since it was built.

@@ -41,10 +41,15 @@ pub type Matching {
 
 pub spec fn has_inputs_of(folder: Found, variant: Variant) -> Bool {
   match folder.condition {
-    :unused(own) | :has_results(own) | :finished(own) | :running(own) | :unfinished(own) =>
-      own.fingerprint == variant.fingerprint
-        and (own.command is none or own.command == variant.command)
-        and (own.labels is none or own.labels == variant.labels_in_command)
+    :unused(own)
+      | :has_results(own)
+      | :finished(own)
+      | :running(own)
+      | :unfinished(own) => own.fingerprint == variant.fingerprint and match own.tie {
+        :files_only => true
+        :command(started) => variant.command == started
+        :labels(labels) => variant.labels_in_command == labels
+      }
     :altered(_) => false
   }
 }
@@ -110,10 +115,10 @@ fn Found.origin(self) -> read Origin? { @condition.origin() }
 fn origins_for(variant: Variant) -> List<Origin> {
   var origins: List<Origin> = [
     Origin { fingerprint: variant.fingerprint },
-    Origin { fingerprint: variant.fingerprint, labels: variant.labels_in_command },
+    Origin { fingerprint: variant.fingerprint, tie: :labels(variant.labels_in_command) },
   ]
   if variant.command is some(command) {
-    origins.push(Origin { fingerprint: variant.fingerprint, command })
+    origins.push(Origin { fingerprint: variant.fingerprint, tie: :command(command) })
   }
 
   origins

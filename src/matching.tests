@@ -8,7 +8,15 @@ fn variant(folder: Str, fingerprint: Str, command: Text? = none) -> Variant {
 }
 
 fn results(path: Str, inputs: Str) -> Found {
-  Found { path, condition: :has_results(Origin { fingerprint: inputs, labels: labels_of(path) }) }
+  origin = Origin { fingerprint: inputs, tie: :labels(labels_of(path)) }
+  Found { path, condition: :has_results(origin) }
+}
+
+fn started_with(command: Text?, inputs: Str) -> Origin {
+  Origin {
+    fingerprint: inputs,
+    tie: if command is some(text) { :command(text) } else { :files_only },
+  }
 }
 
 fn unused(path: Str, inputs: Str) -> Found {
@@ -43,7 +51,7 @@ type State = unused | has_results | finished | running | unfinished | altered
 fn State.is_results(self) -> Bool { self is :has_results | :finished | :running }
 
 fn found(path: Str, inputs: Inputs, state: State, command: Text? = none) -> Found {
-  started = Origin { fingerprint: inputs.name, command }
+  started = started_with(command, inputs.name)
   match state {
     :unused => unused(path, inputs.name)
     :has_results => results(path, inputs.name)
@@ -121,9 +129,9 @@ fn plainly_chosen(variants: [Variant], folders: [Found]) -> List<Size?> {
   var ranked = List<(((Bool, Bool), Bool, Int, Bool), Size, Size)>()
   for at, wanted in variants {
     same_files = Origin { fingerprint: wanted.fingerprint }
-    same = Origin { ..same_files, command: wanted.command }
+    same = started_with(wanted.command, wanted.fingerprint)
     suitable = [
-      Condition.has_results(Origin { ..same_files, labels: labels_of(wanted.folder) }),
+      Condition.has_results(Origin { ..same_files, tie: :labels(labels_of(wanted.folder)) }),
       :finished(same),
       :running(same),
       :unfinished(same),

@@ -113,7 +113,7 @@ pub fn Step.describe(self, batch: Str, plan: Plan) -> Text {
 }
 
 fn is_outdated(found: Found, plan: Plan) -> Bool {
-  found.condition.origin()?.command is some(started)
+  found.condition.origin()?.tie is some(:command(started))
     and plan.has_changed_command(started, found.path)
 }
 
