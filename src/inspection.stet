@@ -9,6 +9,11 @@ import ./recipes { Fingerprint }
 import ./record { BuiltFile, Record }
 import ./sources { is_executable }
 
+// A variant's folder that's in the tree now, live or retired. `is_outdated` says that the `run`
+// line, with the names in its path, no longer gives the command that was started there. Another
+// variant may have that command now, so its condition can still have an origin.
+pub data Found { path: Text, condition: Condition, is_outdated: Bool = false }
+
 // What a variant has to have in common with a folder to get it.
 pub data Origin { fingerprint: Fingerprint, tie: Tie = :files_only }
 
@@ -29,18 +34,19 @@ pub type Condition =
   | running(Origin)      // The same, but the command hasn't ended.
   | unfinished(Origin)   // The same, but the command failed or was stopped.
   | altered(name: Text)  // This input has changed, so what produced any results isn't known.
+  | outdated             // Its command has changed, and no variant has the one that it ran.
 
-pub fn Condition.origin(self) -> read Origin? {
-  match self {
+pub fn Found.origin(self) -> read Origin? {
+  match @condition {
     :unused(own) | :has_results(own) | :finished(own) | :running(own) | :unfinished(own) => own
-    :altered(_) => none
+    :altered(_) | :outdated => none
   }
 }
 
-// Whether, if these are the user's own results, they ask for labels, and only for this path's.
-pub spec fn Condition.is_tied_to(self, path: Str) -> Bool {
-  if self is :has_results(own) {
-    own.tie is :labels(labels) and every label in labels { path.parts('/').has(label.bytes) }
+// Whether, if these are the user's own results, they ask for labels, and only for their path's.
+pub spec fn Found.is_tied_to_its_path(self) -> Bool {
+  if @condition is :has_results(own) {
+    own.tie is :labels(labels) and every label in labels { @path.parts('/').has(label.bytes) }
   }
 }
 
@@ -49,16 +55,16 @@ pub data Wanted { fingerprints: Set<Fingerprint> = Set(), commands: Set<Text> = 
 
 // Inspects the variant's folder at `path` in the tree. Results whose fingerprint isn't `wanted`
 // will be retired whatever their inputs hold, so those inputs aren't read.
-pub fn condition_of(
+pub fn inspect(
   tree: io.Folder,
   path: Str,
   plan: Plan,
   wanted: Wanted,
   edit digests: digest.Cache,
-) -> Condition {
+) -> Found {
   // A folder only counts as unused if nothing was started in it, it has no new names, and every
   // file was found as it was built.
-  claim if succeeds and result is :unused(found) {
+  claim if succeeds and result.condition is :unused(found) {
     last record.load returned some(saved)
       and found.fingerprint == saved.inputs().fingerprint()
       and was_found_as_built(saved)
@@ -85,34 +91,33 @@ pub fn condition_of(
       }
   }
 
-  claim if succeeds { result.is_tied_to(path) }
+  claim if succeeds { result.path == path and result.is_tied_to_its_path() }
 
   // A folder only counts as finished if its record says so.
-  claim if succeeds and result is :finished(_) {
+  claim if succeeds and result.condition is :finished(_) {
     last record.load returned some(saved) and saved.run is some(run) and run.is_finished
   }
 
+  damaged = Found { path, condition: :altered(record.file_name) }
   folder = tree.subfolder(path)
-  var built = record.load(folder) else return :altered(record.file_name)
+  var built = record.load(folder) else return damaged
   is_running = built.is_unfinished() and in_use.is_locked(folder)
   if built.is_unfinished() and not is_running {
     // It may have finished just before the lock was tried.
-    built = record.load(folder) else return :altered(record.file_name)
+    built = record.load(folder) else return damaged
   }
 
-  // Even if its own variant's command has changed, another variant may now have the one that it
-  // ran.
   tie = tie_of_run(built, plan)
   is_outdated = tie is :command(started) and plan.has_changed_command(started, path)
   if is_outdated and tie is :command(started) and not wanted.commands.has(started) {
-    return :altered("command")
+    return Found { path, condition: :outdated, is_outdated }
   }
 
   fingerprint = built.inputs().fingerprint()
   origin = Origin { fingerprint, tie }
-  match compare(folder, built, plan, wanted.fingerprints.has(fingerprint), edit digests) {
+  difference = compare(folder, built, plan, wanted.fingerprints.has(fingerprint), edit digests)
+  condition: Condition = match difference {
     :nothing => :unused(origin)
-    :input(_) if is_outdated => :altered("command")
     :input(name) => :altered(name)
     :results if built.run is none =>
       :has_results(Origin { fingerprint, tie: :labels(plan.labels_in_command_at(path)) })
@@ -120,6 +125,8 @@ pub fn condition_of(
     :results if built.is_unfinished() => :unfinished(origin)
     :results => :finished(origin)
   }
+
+  Found { path, condition, is_outdated }
 }
 
 fn tie_of_run(built: Record, plan: Plan) -> Tie {

@@ -22,19 +22,20 @@ fn after(more: Str = "", change: fn(io.Folder) fails io.Error) -> Text {
   change(top.subfolder("a=1"))
   fingerprint = recipes.variants[0].fingerprint
   digests = digest.Cache()
-  match condition_of(
+  match inspect(
     top,
     "a=1",
     parse(plan_text + more),
     Wanted { fingerprints: Set.of([copy fingerprint]) },
     edit digests,
-  ) {
+  ).condition {
     :unused(found) if found.fingerprint == fingerprint => "unused"
     :has_results(found) if found.fingerprint == fingerprint => "results"
     :finished(found) if found.fingerprint == fingerprint => "finished"
     :running(found) if found.fingerprint == fingerprint => "running"
     :unfinished(found) if found.fingerprint == fingerprint => "unfinished"
     :altered(name) => "altered {name}"
+    :outdated => "outdated"
     else => "wrong fingerprint"
   }
 }
@@ -124,7 +125,7 @@ test "a started folder depends on its command, if the plan has one" {
   (is_finished, state) = each((true, "finished"), (false, "unfinished"))
   line = each("", "run sim", "run sim wet")
   expect after(line, folder => record_run(folder, is_finished))
-    == if line == "run sim wet" { "altered command" } else { state }
+    == if line == "run sim wet" { "outdated" } else { state }
 }
 
 test "and on its files" {

@@ -1,12 +1,9 @@
 // Decides which of the folders in the tree each variant gets.
 part proofs/matching
 
-import ./inspection { Condition, Origin }
+import ./inspection { Found, Origin }
 import ./name_index { NameIndex }
 import ./recipes { Variant }
-
-// A variant's folder that's in the tree now, live or retired.
-pub data Found { path: Text, condition: Condition }
 
 // Among folders with identical inputs, these kinds are handed out in this order.
 type Rank = results | unfinished | unused
@@ -50,7 +47,7 @@ pub spec fn has_inputs_of(folder: Found, variant: Variant) -> Bool {
         :command(started) => variant.command == started
         :labels(labels) => variant.labels_in_command == labels
       }
-    :altered(_) => false
+    :altered(_) | :outdated => false
   }
 }
 
@@ -99,16 +96,14 @@ pub fn Matching.new(variants: [Variant], folders: [Found], will_run: Bool = fals
   matching
 }
 
-fn Found.rank(self) -> Rank? {
-  match @condition {
+fn rank_of(folder: Found) -> Rank? {
+  match folder.condition {
     :has_results(_) | :finished(_) | :running(_) => :results
     :unfinished(_) => :unfinished
     :unused(_) => :unused
-    :altered(_) => none
+    :altered(_) | :outdated => none
   }
 }
-
-fn Found.origin(self) -> read Origin? { @condition.origin() }
 
 // A variant can have a folder that depends on no command, the user's own results under the names
 // that its command uses, or a folder that its command was started in.
@@ -129,7 +124,7 @@ fn fits(folder: Found, variant: Variant) -> Bool {
 }
 
 fn Matching.offer(edit self, at: Int, index: Int, rank: Rank) {
-  if @folders[index].rank() != rank { return }
+  if rank_of(@folders[index]) != rank { return }
   if @chosen[at] is none and not @is_taken[index] and fits(@folders[index], @variants[at]) {
     @chosen[at] = index
     @is_taken[index] = true
@@ -154,7 +149,7 @@ fn Matching.hand_out_by_name(edit self, order: [Int], rank: Rank) {
 
   var names = NameIndex()
   for index, folder in @folders {
-    if @is_taken[index] or folder.rank() != rank { continue }
+    if @is_taken[index] or rank_of(folder) != rank { continue }
     if folder.origin() is some(origin) { names.add(index, origin, folder.path) }
   }
 
@@ -183,7 +178,7 @@ fn Matching.spares(self, rank: Rank) -> Spares {
   for index, folder in reverse @folders {
     invariant @has_spares(spares, index, rank)
 
-    if @is_taken[index] or folder.rank() != rank { continue }
+    if @is_taken[index] or rank_of(folder) != rank { continue }
     if folder.origin() is some(origin) { spares.get_or_insert(origin, []).push(index) }
   }
 

@@ -1,3 +1,5 @@
+import ./inspection { Condition }
+
 // In these tests, the command uses the group n.
 fn labels_of(path: Str) -> List<Text> {
   path.split('/').filter(label => label.starts_with("n=")).map(label => copy label).sorted()

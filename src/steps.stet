@@ -1,6 +1,6 @@
 // Turns a matching into what will happen to each folder, and says so in the user's words.
-import ./matching { Found, Matching, has_inputs_of }
-import ./plan { Plan }
+import ./inspection { Condition, Found }
+import ./matching { Matching, has_inputs_of }
 import ./recipes { Variant }
 import ./tree { is_retired }
 
@@ -98,32 +98,30 @@ pub fn parked(found: Found, batch: Str) -> Text {
   if is_retired(found.path) { found.path } else { "{batch}/{found.path}" }
 }
 
-pub fn Step.describe(self, batch: Str, plan: Plan) -> Text {
+pub fn Step.describe(self, batch: Str) -> Text {
   match self {
-    :keep(found, _) => "keep     {found.path}{note_on(found)}"
+    :keep(found, _) => "keep     {found.path}{note_on(found.condition)}"
     :add(variant) => "add      {variant.folder}"
     :move(found, to) if is_retired(found.path) =>
-      "restore  {found.path} -> {to.folder}{note_on(found)}"
-    :move(found, to) => "rename   {found.path} -> {to.folder}{note_on(found)}"
-    :retire(found) if is_outdated(found, plan) =>
-      "retire   {found.path} -> {parked(found, batch)} (command was changed)"
-    :retire(found) => "retire   {found.path} -> {parked(found, batch)}{note_on(found)}"
+      "restore  {found.path} -> {to.folder}{note_on(found.condition)}"
+    :move(found, to) => "rename   {found.path} -> {to.folder}{note_on(found.condition)}"
+    :retire(found) => {
+      // No variant took it, so a changed command is the reason, whatever else was found.
+      reason = if found.is_outdated { Condition.outdated } else { found.condition }
+      "retire   {found.path} -> {parked(found, batch)}{note_on(reason)}"
+    }
     :remove(found) => "remove   {found.path}"
   }
 }
 
-fn is_outdated(found: Found, plan: Plan) -> Bool {
-  found.condition.origin()?.tie is some(:command(started))
-    and plan.has_changed_command(started, found.path)
-}
-
-fn note_on(found: Found) -> Text {
-  match found.condition {
+fn note_on(condition: Condition) -> Text {
+  match condition {
     :unused(_) => ""
     :has_results(_) => " (has results)"
     :finished(_) => " (finished)"
     :running(_) => " (running)"
     :unfinished(_) => " (unfinished)"
     :altered(name) => " ({name} was changed)"
+    :outdated => " (command was changed)"
   }
 }

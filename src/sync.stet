@@ -9,8 +9,8 @@ import ./cleanup
 import ./digest
 import ./hard_links
 import ./in_use
-import ./inspection { Wanted, condition_of }
-import ./matching { Found, Matching }
+import ./inspection { Found, Wanted, inspect }
+import ./matching { Matching }
 import ./plan { Plan }
 import ./recipes { Recipes, Variant }
 import ./refusal { Refusal }
@@ -34,7 +34,9 @@ pub fn run(recipes: Recipes, path: Path, will_run: Bool) -> Report {
   // there if it has just been found unused.
   claim before io.Folder.remove_tree(_, deleted) { deleted == scratch }
   claim before io.Folder.rename_new(_, from, to) {
-    if is_own(to) { last condition_of(_, from) returned :unused(_) }
+    if is_own(to) {
+      last inspect(_, from) returned Found { condition: :unused(_), .. }
+    }
   }
 
   // The only files that are deleted singly are in the store.
@@ -65,7 +67,7 @@ pub fn run(recipes: Recipes, path: Path, will_run: Bool) -> Report {
   carry_out(top, recipes, work, edit digests)
   spared = clean_up(top, recipes, work, edit digests)
   notes = spared.map(folder => "spare    {folder} (it changed during this run)")
-  Report { lines: work.describe(recipes.plan) + notes, unused: work.unused() }
+  Report { lines: work.describe() + notes, unused: work.unused() }
 }
 
 // Returns what `run` would.
@@ -73,7 +75,7 @@ pub fn preview(recipes: Recipes, path: Path, will_run: Bool) -> Report {
   claim never uses files except [files.read, io.Folder.lock]
 
   if not io.exists(path) {
-    lines = recipes.variants.map(variant => Step.add(variant).describe("", recipes.plan))
+    lines = recipes.variants.map(variant => Step.add(variant).describe(""))
     return Report { lines, unused: recipes.variants }
   }
 
@@ -81,7 +83,7 @@ pub fn preview(recipes: Recipes, path: Path, will_run: Bool) -> Report {
   _lock = top.lock(shared: true)
   var digests = digest.Cache()
   work = decide(top, recipes, will_run, edit digests)
-  Report { lines: work.describe(recipes.plan), unused: work.unused() }
+  Report { lines: work.describe(), unused: work.unused() }
 }
 
 // `batch` is the new folder in retired/ for whatever leaves its place in this run.
@@ -92,7 +94,7 @@ type Work { steps: List<Step>, batch: Text, branches: List<Text> }
     if step is :add(variant) | :move(_, variant) { not is_own(variant.folder) }
   }
 
-fn Work.describe(self, plan: Plan) -> List<Text> { @steps.map(step => step.describe(@batch, plan)) }
+fn Work.describe(self) -> List<Text> { @steps.map(step => step.describe(@batch)) }
 
 fn Work.leaving(self) -> List<Text> { @steps.filter_map(step => copy step.leaving()?.path) }
 
@@ -134,7 +136,7 @@ fn decide(top: io.Folder, recipes: Recipes, will_run: Bool, edit digests: digest
   // The steps come from matching all the variants with all the folders that were surveyed.
   claim if succeeds {
     last Survey.of returned surveyed
-      and last inspect(paths: surveyed.folders) returned found
+      and last inspect_all(paths: surveyed.folders) returned found
       and last Matching.new(recipes.variants, found, will_run) returned matched
       and last steps_for(matched) returned decided
       and decided == result.steps
@@ -154,7 +156,7 @@ fn decide(top: io.Folder, recipes: Recipes, will_run: Bool, edit digests: digest
   }
 
   // The inputs are read for any results that a variant could get.
-  claim before condition_of(plan: under, wanted: needed) {
+  claim before inspect(plan: under, wanted: needed) {
     identical(under, recipes.plan) and every variant in recipes.variants {
       needed.fingerprints.has(variant.fingerprint)
         and if variant.command is some(command) { needed.commands.has(command) }
@@ -166,7 +168,7 @@ fn decide(top: io.Folder, recipes: Recipes, will_run: Bool, edit digests: digest
   survey = Survey.of(top)
   survey.check_room_for(recipes.variants.map(variant => copy variant.folder))
 
-  folders = inspect(top, survey.folders, recipes, edit digests)
+  folders = inspect_all(top, survey.folders, recipes, edit digests)
   work = Work {
     steps: steps_for(Matching(recipes.variants, folders, will_run)),
     batch: "{retired}/{survey.last_batch + 1}",
@@ -203,7 +205,7 @@ proof fn matching_keeps_names(step: Step, recipes: Recipes) {
   require if step is :keep(found, variant) | :move(found, variant) {
     recipes.variants.has(variant)
       and matching.has_inputs_of(found, variant)
-      and found.condition.is_tied_to(found.path)
+      and found.is_tied_to_its_path()
   }
 
   claim keeps_names(step, recipes.plan)
@@ -218,7 +220,7 @@ fn Work.check_running_folders_stay(self) {
   }
 }
 
-fn inspect(
+fn inspect_all(
   top: io.Folder,
   paths: [Text],
   recipes: Recipes,
@@ -226,7 +228,7 @@ fn inspect(
 ) -> List<Found> {
   claim if succeeds { were_inspected(paths, result) }
   claim if succeeds {
-    every found in result { found.condition.is_tied_to(found.path) }
+    every found in result { found.is_tied_to_its_path() }
   }
 
   var wanted = Wanted {}
@@ -239,8 +241,7 @@ fn inspect(
   for at, path in paths {
     invariant were_inspected(paths[..at], folders)
 
-    condition = condition_of(top, path, recipes.plan, wanted, edit digests)
-    folders.push(Found { path, condition })
+    folders.push(inspect(top, path, recipes.plan, wanted, edit digests))
   }
 
   folders
@@ -248,9 +249,8 @@ fn inspect(
 
 spec fn were_inspected(paths: [Text], folders: [Found]) -> Bool {
   folders.size == paths.size and every at, folder in folders {
-    folder.path == paths[at] and any condition_of(_, path) returned condition {
-      path == folder.path and condition == folder.condition
-    }
+    folder.path == paths[at]
+      and any inspect(_, path) returned found { path == folder.path and found == folder }
   }
 }
 
@@ -323,7 +323,7 @@ fn carry_out(top: io.Folder, recipes: Recipes, work: Work, edit digests: digest.
   relabeled = work.relabeled_unused(recipes.plan)
   move_all(top, work.arrivals(), path => {
     if relabeled.has(path)
-        and condition_of(top, path, recipes.plan, Wanted {}, edit digests) is not :unused(_) {
+        and inspect(top, path, recipes.plan, Wanted {}, edit digests).condition is not :unused(_) {
       fail top.error(path, :changed)
     }
   })

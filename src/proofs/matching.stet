@@ -12,12 +12,12 @@ spec fn Matching.adds_to(self, earlier: Matching, rank: Rank) -> Bool {
       @chosen[at] == earlier.chosen[at]
         or (earlier.chosen[at] is none
           and @chosen[at] is some(index)
-          and @folders[index].rank() == rank)
+          and rank_of(@folders[index]) == rank)
     }
 }
 
 spec fn Matching.is_spare(self, index: Int, rank: Rank) -> Bool {
-  0 <= index < @folders.size and not @is_taken[index] and @folders[index].rank() == rank
+  0 <= index < @folders.size and not @is_taken[index] and rank_of(@folders[index]) == rank
 }
 
 // Whether the variant has a folder, or else there's no spare one of this kind for it.
