@@ -2,7 +2,7 @@
 import file_details
 import io
 import ./digest
-import ./inspection { Wanted, inspect }
+import ./inspection { is_unused }
 import ./plan { Plan }
 import ./survey { Survey }
 import ./tree { Move, lock_for_change, make_read_only, scratch, store, sync_moves }
@@ -20,7 +20,7 @@ pub fn remove_unused(
     // Building may have taken a long time, and a simulator may have run here meanwhile. The lock
     // keeps another from starting between this check and the move.
     _lock = lock_for_change(top, path)
-    if inspect(top, path, plan, Wanted {}, edit digests).condition is not :unused(_) {
+    if not is_unused(top, path, plan, edit digests) {
       spared.push(path)
       continue
     }

@@ -51,7 +51,7 @@ pub spec fn Found.is_tied_to_its_path(self) -> Bool {
 }
 
 // The fingerprints and the commands of all the variants.
-pub data Wanted { fingerprints: Set<Fingerprint> = Set(), commands: Set<Text> = Set() }
+pub data Wanted { fingerprints: Set<Fingerprint>, commands: Set<Text> }
 
 // Inspects the variant's folder at `path` in the tree. Results whose fingerprint isn't `wanted`
 // will be retired whatever their inputs hold, so those inputs aren't read.
@@ -132,6 +132,17 @@ pub fn inspect(
 fn tie_of_run(built: Record, plan: Plan) -> Tie {
   run = built.run else return :files_only
   if plan.command is none { :files_only } else { :command(run.command) }
+}
+
+// Whether the folder at `path` is just as it was built, whichever variant that was for.
+pub fn is_unused(tree: io.Folder, path: Str, plan: Plan, edit digests: digest.Cache) -> Bool {
+  claim if succeeds and result {
+    last record.load returned some(saved) and was_found_as_built(saved)
+  }
+
+  folder = tree.subfolder(path)
+  built = record.load(folder) else return false
+  built.run is none and compare(folder, built, plan, is_wanted: false, edit digests) is :nothing
 }
 
 // What has changed in a folder since it was built.

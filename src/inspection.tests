@@ -22,13 +22,11 @@ fn after(more: Str = "", change: fn(io.Folder) fails io.Error) -> Text {
   change(top.subfolder("a=1"))
   fingerprint = recipes.variants[0].fingerprint
   digests = digest.Cache()
-  match inspect(
-    top,
-    "a=1",
-    parse(plan_text + more),
-    Wanted { fingerprints: Set.of([copy fingerprint]) },
-    edit digests,
-  ).condition {
+  plan = parse(plan_text + more)
+  wanted = Wanted { fingerprints: Set.of([copy fingerprint]), commands: Set() }
+  condition = inspect(top, "a=1", plan, wanted, edit digests).condition
+  expect is_unused(top, "a=1", plan, edit digests) == (condition is :unused(_))
+  match condition {
     :unused(found) if found.fingerprint == fingerprint => "unused"
     :has_results(found) if found.fingerprint == fingerprint => "results"
     :finished(found) if found.fingerprint == fingerprint => "finished"

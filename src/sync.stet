@@ -9,7 +9,7 @@ import ./cleanup
 import ./digest
 import ./hard_links
 import ./in_use
-import ./inspection { Found, Wanted, inspect }
+import ./inspection { Found, Wanted, inspect, is_unused }
 import ./matching { Matching }
 import ./plan { Plan }
 import ./recipes { Recipes, Variant }
@@ -34,9 +34,7 @@ pub fn run(recipes: Recipes, path: Path, will_run: Bool) -> Report {
   // there if it has just been found unused.
   claim before io.Folder.remove_tree(_, deleted) { deleted == scratch }
   claim before io.Folder.rename_new(_, from, to) {
-    if is_own(to) {
-      last inspect(_, from) returned Found { condition: :unused(_), .. }
-    }
+    if is_own(to) { last is_unused(_, from) returned true }
   }
 
   // The only files that are deleted singly are in the store.
@@ -231,7 +229,7 @@ fn inspect_all(
     every found in result { found.is_tied_to_its_path() }
   }
 
-  var wanted = Wanted {}
+  var wanted = Wanted { fingerprints: Set(), commands: Set() }
   for variant in recipes.variants {
     wanted.fingerprints.add(variant.fingerprint)
     if variant.command is some(command) { wanted.commands.add(command) }
@@ -322,8 +320,7 @@ fn carry_out(top: io.Folder, recipes: Recipes, work: Work, edit digests: digest.
   // The user may have run a simulator in an unused folder since it was inspected.
   relabeled = work.relabeled_unused(recipes.plan)
   move_all(top, work.arrivals(), path => {
-    if relabeled.has(path)
-        and inspect(top, path, recipes.plan, Wanted {}, edit digests).condition is not :unused(_) {
+    if relabeled.has(path) and not is_unused(top, path, recipes.plan, edit digests) {
       fail top.error(path, :changed)
     }
   })
