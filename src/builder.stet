@@ -12,7 +12,7 @@ import ./tree { draft, lock_for_change, make_read_only, store }
 
 // Builds the variant at `at`, a new name in the tree. The caller has to sync it.
 pub fn build(
-  tree: io.Folder,
+  top: io.Folder,
   at: Str,
   recipes: Recipes,
   variant: Variant,
@@ -56,8 +56,8 @@ pub fn build(
       and every file in saved.files { file.is_linked == recipes.is_linked(file.input.name) }
   }
 
-  tree.make_folders(at, durable: false)
-  folder = tree.subfolder(at)
+  top.make_folders(at, durable: false)
+  folder = top.subfolder(at)
   for name in recipes.sources.folders { folder.make_folders(name, durable: false) }
 
   var files = List<BuiltFile>()
@@ -65,7 +65,7 @@ pub fn build(
     name = recipe.input.name
     is_linked = recipes.is_linked(name)
     modified = if is_linked {
-      link(tree, recipe, recipes.sources, "{at}/{name}", edit digests)
+      link(top, recipe, recipes.sources, "{at}/{name}", edit digests)
     } else {
       write(folder, name, recipe, recipes.sources, for_copy(recipe, recipes.sources))
     }
@@ -113,7 +113,7 @@ fn backdate_written(folder: io.Folder, edit files: List<BuiltFile>, recipes: Rec
 
 // Gives the variant's folder at `at` its own copy of each linked file that the plan no longer
 // links.
-pub fn unshare(tree: io.Folder, at: Str, recipes: Recipes, variant: Variant) {
+pub fn unshare(top: io.Folder, at: Str, recipes: Recipes, variant: Variant) {
   // Each file that the record lists as linked, and that the simulator now writes, is replaced by a
   // new one.
   claim if succeeds {
@@ -148,13 +148,13 @@ pub fn unshare(tree: io.Folder, at: Str, recipes: Recipes, variant: Variant) {
     Record.save,
   ]
 
-  folder = tree.subfolder(at)
+  folder = top.subfolder(at)
   var built = record.load_again(folder)
   if not has_unwanted_links(built, recipes) { return }
 
   // A simulator would go on writing to the old file, or have its new one overwritten.
-  in_use.check_idle(tree, [at])
-  _lock = lock_for_change(tree, at)
+  in_use.check_idle(top, [at])
+  _lock = lock_for_change(top, at)
 
   by_name = Map.of(recipes.of(variant), recipe => (copy recipe.input.name, copy recipe))
   spec loaded = built.files
@@ -170,20 +170,20 @@ pub fn unshare(tree: io.Folder, at: Str, recipes: Recipes, variant: Variant) {
 
     // The copy keeps the link's time, so the record is true both before and after the swap.
     recipe = by_name.get(name) else fail folder.error(record.file_name, :changed)
-    _ = write(tree, draft, recipe, recipes.sources, for_copy(recipe, recipes.sources))
-    file_details.set_metadata(tree, draft, modified: file.modified)
+    _ = write(top, draft, recipe, recipes.sources, for_copy(recipe, recipes.sources))
+    file_details.set_metadata(top, draft, modified: file.modified)
     if folder.open(name).stat().modified != file.modified { fail folder.error(name, :changed) }
-    tree.rename(draft, name, into: folder)
+    top.rename(draft, name, into: folder)
     file.is_linked = false
   }
 
   // It's written elsewhere, because a leftover temporary file here would look like a result.
-  built.save(tree, draft)
-  tree.rename(draft, record.file_name, into: folder)
+  built.save(top, draft)
+  top.rename(draft, record.file_name, into: folder)
 }
 
-pub fn needs_unsharing(tree: io.Folder, at: Str, recipes: Recipes) -> Bool {
-  has_unwanted_links(record.load_again(tree.subfolder(at)), recipes)
+pub fn needs_unsharing(top: io.Folder, at: Str, recipes: Recipes) -> Bool {
+  has_unwanted_links(record.load_again(top.subfolder(at)), recipes)
 }
 
 fn has_unwanted_links(built: Record, recipes: Recipes) -> Bool {
@@ -198,7 +198,7 @@ fn for_copy(recipe: Recipe, sources: Sources) -> Permissions {
 // Links to a copy in the store, and not to the user's file, so that editing the base folder can't
 // change a variant that already has results. Returns the file's modification time.
 fn link(
-  tree: io.Folder,
+  top: io.Folder,
   recipe: Recipe,
   sources: Sources,
   to: Str,
@@ -209,54 +209,54 @@ fn link(
   // An older tree's copies are named without their group, and have no ACL.
   older_name = "{store}/{recipe.input.digest}-{wanted.mode.to_radix(8, 3)}"
   var stored = "{older_name}-{wanted.audience()}"
-  if not is_sound(tree, stored, recipe.input, wanted, edit digests) {
-    if wanted.acl is none and is_sound(tree, older_name, recipe.input, wanted, edit digests) {
+  if not is_sound(top, stored, recipe.input, wanted, edit digests) {
+    if wanted.acl is none and is_sound(top, older_name, recipe.input, wanted, edit digests) {
       stored = older_name
     } else {
-      put_in_store(tree, stored, recipe, sources, wanted)
+      put_in_store(top, stored, recipe, sources, wanted)
     }
   }
 
-  file_details.make_hard_link_in(tree, stored, to) catch io.Error { reason: :invalid, .. } {
+  file_details.make_hard_link_in(top, stored, to) catch io.Error { reason: :invalid, .. } {
     // The copy has as many links as the disk allows, so later variants share another.
-    put_in_store(tree, stored, recipe, sources, wanted)
-    file_details.make_hard_link_in(tree, stored, to)
+    put_in_store(top, stored, recipe, sources, wanted)
+    file_details.make_hard_link_in(top, stored, to)
   }
 
-  tree.open(to).stat().modified
+  top.open(to).stat().modified
 }
 
 // Someone may have changed the stored copy through one of its links.
 fn is_sound(
-  tree: io.Folder,
+  top: io.Folder,
   stored: Str,
   input: Input,
   wanted: Permissions,
   edit digests: digest.Cache,
 ) -> Bool {
-  file = tree.open(stored) catch io.Error { reason: :missing, .. } { return false }
+  file = top.open(stored) catch io.Error { reason: :missing, .. } { return false }
   found = Permissions.of(file)
   is_executable(found.mode) == input.is_executable
     and found.are_within(wanted)
-    and (found.group == wanted.group or not can_give_group(tree, wanted.group))
+    and (found.group == wanted.group or not can_give_group(top, wanted.group))
     and digests.of_file(file) == input.digest
 }
 
 fn put_in_store(
-  tree: io.Folder,
+  top: io.Folder,
   stored: Str,
   recipe: Recipe,
   sources: Sources,
   wanted: Permissions,
 ) {
-  _ = write(tree, draft, recipe, sources, wanted)
+  _ = write(top, draft, recipe, sources, wanted)
 
   // Variants may still share the copy that this replaces, and later runs won't see it.
-  if file_details.metadata_in(tree, stored) is some(replaced) {
-    make_read_only(tree, stored, replaced.mode)
+  if file_details.metadata_in(top, stored) is some(replaced) {
+    make_read_only(top, stored, replaced.mode)
   }
 
-  tree.rename(draft, stored)
+  top.rename(draft, stored)
 }
 
 // Returns the new file's modification time.

@@ -56,7 +56,7 @@ pub data Wanted { fingerprints: Set<Fingerprint>, commands: Set<Text> }
 // Inspects the variant's folder at `path` in the tree. Results whose fingerprint isn't `wanted`
 // will be retired whatever their inputs hold, so those inputs aren't read.
 pub fn inspect(
-  tree: io.Folder,
+  top: io.Folder,
   path: Str,
   plan: Plan,
   wanted: Wanted,
@@ -99,7 +99,7 @@ pub fn inspect(
   }
 
   damaged = Found { path, condition: :altered(record.file_name) }
-  folder = tree.subfolder(path)
+  folder = top.subfolder(path)
   var built = record.load(folder) else return damaged
   is_running = built.is_unfinished() and in_use.is_locked(folder)
   if built.is_unfinished() and not is_running {
@@ -135,12 +135,12 @@ fn tie_of_run(built: Record, plan: Plan) -> Tie {
 }
 
 // Whether the folder at `path` is just as it was built, whichever variant that was for.
-pub fn is_unused(tree: io.Folder, path: Str, plan: Plan, edit digests: digest.Cache) -> Bool {
+pub fn is_unused(top: io.Folder, path: Str, plan: Plan, edit digests: digest.Cache) -> Bool {
   claim if succeeds and result {
     last record.load returned some(saved) and was_found_as_built(saved)
   }
 
-  folder = tree.subfolder(path)
+  folder = top.subfolder(path)
   built = record.load(folder) else return false
   built.run is none and compare(folder, built, plan, is_wanted: false, edit digests) is :nothing
 }

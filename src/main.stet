@@ -47,26 +47,26 @@ fn run(options: Options) -> Bool {
       and identical(synced.plan, plan.Plan { ..wanted, own_names: synced.sources.own_names })
   }
 
-  tree = options.tree.path()
+  tree_path = options.tree.path()
   parsed = plan.parse(io.read_text(options.plan.path()))
   if options.run and parsed.command is none {
     fail Refusal.because("the plan has no `run` line, which --run needs")
   }
 
   plan_folder = options.plan.setting().parent_folder()
-  files = sources.load(parsed, plan_folder, tree)
+  files = sources.load(parsed, plan_folder, tree_path)
   files.check_plan_is_no_input(options.plan.path())
   recipes = Recipes(parsed, files)
   update = if options.dry_run {
-    sync.preview(recipes, tree, options.run)
+    sync.preview(recipes, tree_path, options.run)
   } else {
-    sync.run(recipes, tree, options.run)
+    sync.run(recipes, tree_path, options.run)
   }
 
   for line in update.lines { Console.print(printf.replace_control_chars(line)) }
   if options.run {
     if not options.dry_run {
-      return jobs.run_all(tree, update.unused, recipes.plan, options.jobs else 1)
+      return jobs.run_all(tree_path, update.unused, recipes.plan, options.jobs else 1)
     }
 
     for variant in update.unused { Console.print("start    {variant.folder}") }

@@ -138,10 +138,10 @@ pub fn Permissions.give_to(self, file: io.File) {
 }
 
 // Only the disk can say, so it's tried on an empty file, which lasts for the rest of the run.
-pub fn can_give_group(tree: io.Folder, group: Int) -> Bool {
+pub fn can_give_group(top: io.Folder, group: Int) -> Bool {
   trial = "{scratch}/group-{group}"
-  if file_details.metadata_in(tree, trial) is some(tried) { return tried.group == group }
-  try_group(tree.create_new(trial, replacing: none), group)
+  if file_details.metadata_in(top, trial) is some(tried) { return tried.group == group }
+  try_group(top.create_new(trial, replacing: none), group)
 }
 
 // Returns whether the file then has the group.

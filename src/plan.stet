@@ -187,8 +187,8 @@ pub fn Plan.is_written(self, path: Str) -> Bool {
   )
 }
 
-pub spec fn is_at_or_below(path: [u8], top: [u8]) -> Bool {
-  top.is_prefix_of(path) and (path.size == top.size or path[top.size] == '/')
+pub spec fn is_at_or_below(path: [u8], other: [u8]) -> Bool {
+  other.is_prefix_of(path) and (path.size == other.size or path[other.size] == '/')
 }
 
 // A pattern is read both as a glob and as it's spelled, since a name such as lap[1].csv doesn't

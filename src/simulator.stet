@@ -29,9 +29,9 @@ type Reservation { folder: io.Folder, lock: io.Lock, started: Record }
 // Dropping it stops the command, and unlocks its folder.
 pub type Simulator { command: Text, child: exec.Child, reserved: Reservation }
 
-// `path` is the tree's. Returns none if the variant's folder has to be skipped.
+// Returns none if the variant's folder has to be skipped.
 pub fn Simulator.start(
-  path: Path,
+  tree_path: Path,
   variant: Variant,
   plan: Plan,
   edit digests: digest.Cache,
@@ -87,7 +87,7 @@ pub fn Simulator.start(
   ]
 
   command = variant.command else panic("--run is refused if the plan has no `run` line")
-  reserved = try reserve(command, path, variant, plan, edit digests)
+  reserved = try reserve(command, tree_path, variant, plan, edit digests)
   Simulator { command, child: start_shell(command, reserved), reserved }
 }
 
@@ -132,12 +132,12 @@ pub fn Simulator.wait(self, plan: Plan, edit digests: digest.Cache) -> Outcome {
 
 fn reserve(
   command: Str,
-  path: Path,
+  tree_path: Path,
   variant: Variant,
   plan: Plan,
   edit digests: digest.Cache,
 ) -> Reservation? {
-  top = io.Folder.open_to_edit(path) catch io.Error { reason: :missing, .. } { return none }
+  top = io.Folder.open_to_edit(tree_path) catch io.Error { reason: :missing, .. } { return none }
 
   // So nothing starts during an update, and an update's own brief locks don't cause a skip.
   _tree_lock = top.lock()

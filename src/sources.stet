@@ -22,13 +22,13 @@ pub data Sources {
   private_folders: PrivateFolders = PrivateFolders(),
 }
 
-// `plan_folder` is where the plan's relative paths start. Nothing may be read from `tree`.
-pub fn load(plan: Plan, plan_folder: Str, tree: Path) -> Sources {
+// `plan_folder` is where the plan's relative paths start. Nothing may be read from the tree.
+pub fn load(plan: Plan, plan_folder: Str, tree_path: Path) -> Sources {
   base = locate(plan_folder, plan.base)
-  check_apart(base, tree)
+  check_apart(base, tree_path)
   real_base = io.real_path(path_to(base))
   var sources = Sources { base, real_base }
-  sources.add_folder(base, real_base, "", [metadata_at(base)], tree)
+  sources.add_folder(base, real_base, "", [metadata_at(base)], tree_path)
 
   lines = plan.groups.flat_map(group => group.options.flat_map(option => copy option.changes))
   changes = through_links(lines, sources.own_names)
@@ -39,7 +39,7 @@ pub fn load(plan: Plan, plan_folder: Str, tree: Path) -> Sources {
 
     if change.action is :replace(written) and not sources.replacements.has(written) {
       location = locate(plan_folder, written)
-      check_apart(location, tree)
+      check_apart(location, tree_path)
       sources.replacements[written] = read_source(location, io.real_path(path_to(location)))
     }
   }
@@ -122,9 +122,9 @@ fn metadata_at(location: Str) -> Metadata {
 }
 
 // An input inside the tree could be moved by a sync, and a tree inside an input would grow forever.
-fn check_apart(location: Str, tree: Path) {
+fn check_apart(location: Str, tree_path: Path) {
   path = path_to(location)
-  if io.is_within(path, tree) or io.is_within(tree, path) {
+  if io.is_within(path, tree_path) or io.is_within(tree_path, path) {
     fail Refusal.because("{location} and the tree overlap: keep the tree apart from its inputs")
   }
 }
@@ -148,14 +148,14 @@ fn Sources.add_folder(
   real_folder: Str,
   prefix: Str,
   entered: [Metadata],
-  tree: Path,
+  tree_path: Path,
 ) {
   folder = prefix.trim_suffix("/")
   @private_folders.add_if_private(@open_folder(folder), folder, real_folder)
   for name in io.list_names(path_to(location)) {
     inner = "{location}/{name}"
     is_link = io.stat_no_follow(path_to(inner))?.kind == :link
-    if is_link { check_apart(inner, tree) }
+    if is_link { check_apart(inner, tree_path) }
 
     real_path = if is_link { io.real_path(path_to(inner)) } else { "{real_folder}/{name}" }
     @note_own_name("{prefix}{name}", real_path)
@@ -167,7 +167,7 @@ fn Sources.add_folder(
       fail Refusal.because("{inner} leads back to a folder above it")
     } else {
       @folders.push("{prefix}{name}")
-      @add_folder(inner, real_path, "{prefix}{name}/", entered + [metadata], tree)
+      @add_folder(inner, real_path, "{prefix}{name}/", entered + [metadata], tree_path)
     }
   }
 }

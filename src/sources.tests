@@ -3,15 +3,15 @@ import ./plan { parse }
 
 with Fs, Disk, FileInfo, FileControl = FakeDisk.new()
 
-fn read_with(changes: Str, tree: Path) -> Sources {
+fn read_with(changes: Str, tree_path: Path) -> Sources {
   Fs.files["race/base/car.ini"] = "kg = 1"
   Fs.files["race/base/track/mesh"] = "mesh"
   Fs.files["race/other.ini"] = "kg = 2"
-  load(parse("base base\noption a=b\n{changes}"), "race", tree)
+  load(parse("base base\noption a=b\n{changes}"), "race", tree_path)
 }
 
-fn problem_with(changes: Str, tree: Path) -> Text {
-  _ = read_with(changes, tree) catch e {
+fn problem_with(changes: Str, tree_path: Path) -> Text {
+  _ = read_with(changes, tree_path) catch e {
     return match e {
       Refusal(refusal) => refusal.reasons.join("\n")
       io.Error(error) => error.unquoted()

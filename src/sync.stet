@@ -22,7 +22,7 @@ import ./tree { Move, is_own, is_retired, move_all, retired, scratch, store, was
 pub data Report { lines: List<Text>, unused: List<Variant> }
 
 // `will_run` says that the command is to be run afterwards.
-pub fn run(recipes: Recipes, path: Path, will_run: Bool) -> Report {
+pub fn run(recipes: Recipes, tree_path: Path, will_run: Bool) -> Report {
   // What's carried out is what was decided.
   claim before carry_out(work: done) { last decide returned decided and done == decided }
   claim if succeeds { carry_out returned _ }
@@ -58,7 +58,7 @@ pub fn run(recipes: Recipes, path: Path, will_run: Bool) -> Report {
     builder.unshare,
   ]
 
-  top = io.Folder.open_or_create(path)
+  top = io.Folder.open_or_create(tree_path)
   _lock = top.lock()
   var digests = digest.Cache()
   work = decide(top, recipes, will_run, edit digests)
@@ -69,15 +69,15 @@ pub fn run(recipes: Recipes, path: Path, will_run: Bool) -> Report {
 }
 
 // Returns what `run` would.
-pub fn preview(recipes: Recipes, path: Path, will_run: Bool) -> Report {
+pub fn preview(recipes: Recipes, tree_path: Path, will_run: Bool) -> Report {
   claim never uses files except [files.read, io.Folder.lock]
 
-  if not io.exists(path) {
+  if not io.exists(tree_path) {
     lines = recipes.variants.map(variant => Step.add(variant).describe(""))
     return Report { lines, unused: recipes.variants }
   }
 
-  top = io.Folder.open_to_read(path)
+  top = io.Folder.open_to_read(tree_path)
   _lock = top.lock(shared: true)
   var digests = digest.Cache()
   work = decide(top, recipes, will_run, edit digests)

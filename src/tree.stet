@@ -1,4 +1,6 @@
 // The folder that holds the variants, and the places in it that the program keeps for itself.
+// In every module, `top` is that folder once it's open, and `tree_path` is where the user said it
+// is.
 import file_details
 import io
 import ./plan { is_at_or_below }
@@ -19,39 +21,39 @@ pub const draft = "{scratch}/draft"
 pub const retired = "retired"
 
 // Refuses a folder that has other things in it, in case the user has named the wrong one.
-pub fn check_is_ours(tree: io.Folder) {
-  names = tree.list_names()
+pub fn check_is_ours(top: io.Folder) {
+  names = top.list_names()
   if not names.has(own_folder) and names.any(name => name != "lost+found") {
-    fail Refusal.because("{tree.name} isn't empty, and isn't a tree of variants")
+    fail Refusal.because("{top.name} isn't empty, and isn't a tree of variants")
   }
 }
 
 // Refuses if `prepare` couldn't make its folders.
-pub fn check_room_to_prepare(tree: io.Folder) {
+pub fn check_room_to_prepare(top: io.Folder) {
   for path in [own_folder, store, scratch] {
-    found = file_details.metadata_in(tree, path) else continue
+    found = file_details.metadata_in(top, path) else continue
     is_cleared_away = path == scratch and found.kind is :file
     if found.kind is not :folder and not is_cleared_away { fail Refusal.in_the_way([path]) }
   }
 }
 
 // Marks the folder as a tree, and clears away what an interrupted run left.
-pub fn prepare(tree: io.Folder) {
-  tree.make_folders(store)
-  tree.sync(scratch)  // Otherwise a power failure could undo a killed run's moves into it.
-  tree.remove_tree(scratch)
-  tree.make_folders(scratch, mode: 0o700)  // Files from private folders pass through it.
+pub fn prepare(top: io.Folder) {
+  top.make_folders(store)
+  top.sync(scratch)  // Otherwise a power failure could undo a killed run's moves into it.
+  top.remove_tree(scratch)
+  top.make_folders(scratch, mode: 0o700)  // Files from private folders pass through it.
 }
 
 // No variant's folders protect the stored copies. Variants reach them by their own links.
-pub fn make_store_private(tree: io.Folder) {
-  file_details.set_metadata(tree, store, mode: 0o700)
-  tree.sync(store)
+pub fn make_store_private(top: io.Folder) {
+  file_details.set_metadata(top, store, mode: 0o700)
+  top.sync(store)
 }
 
 // For a stored copy that has this mode, in case someone has made it writable.
-pub fn make_read_only(tree: io.Folder, stored: Str, mode: Int) {
-  if (mode & 0o222) != 0 { file_details.set_metadata(tree, stored, mode: mode & 0o555) }
+pub fn make_read_only(top: io.Folder, stored: Str, mode: Int) {
+  if (mode & 0o222) != 0 { file_details.set_metadata(top, stored, mode: mode & 0o555) }
 }
 
 // Returns "" for a name at the top of the tree.
@@ -87,7 +89,7 @@ pub spec fn was_moved(source: Str, target: Str) -> Bool {
 // Each folder moves whole, and replaces nothing. The syncs are shared among all the moves, and are
 // ordered so that a power failure can't leave a folder with neither of its names. `check` is given
 // each folder's path once it's locked, and can fail to keep it from being moved.
-pub fn move_all(tree: io.Folder, moves: [Move], check: fn(Str) fails io.Error) {
+pub fn move_all(top: io.Folder, moves: [Move], check: fn(Str) fails io.Error) {
   // It makes all of these moves, and no others.
   claim if succeeds {
     every move in moves { was_moved(move.from, move.to) }
@@ -99,28 +101,28 @@ pub fn move_all(tree: io.Folder, moves: [Move], check: fn(Str) fails io.Error) {
 
   destinations = destinations_of(moves)
   for folder in destinations {
-    if not folder.is_empty() { tree.make_folders(folder, durable: false) }
+    if not folder.is_empty() { top.make_folders(folder, durable: false) }
   }
 
-  tree.sync_all(destinations)
+  top.sync_all(destinations)
   for move in moves {
-    _lock = lock_for_change(tree, move.from)
+    _lock = lock_for_change(top, move.from)
     check(move.from)
-    tree.rename_new(move.from, move.to, durable: false)
+    top.rename_new(move.from, move.to, durable: false)
   }
 
-  sync_moves(tree, moves)
+  sync_moves(top, moves)
 }
 
 // This fails if a simulator has locked the folder since it was found idle.
-pub fn lock_for_change(tree: io.Folder, path: Str) -> io.Lock {
-  tree.subfolder(path).lock(wait: 0s, shared: true)
+pub fn lock_for_change(top: io.Folder, path: Str) -> io.Lock {
+  top.subfolder(path).lock(wait: 0s, shared: true)
 }
 
 // Makes the folders' new names durable, and only then the loss of their old ones.
-pub fn sync_moves(tree: io.Folder, moves: [Move]) {
-  tree.sync_all(destinations_of(moves))
-  tree.sync_all(Set.of(moves.map(move => copy parent_of(move.from))).keys())
+pub fn sync_moves(top: io.Folder, moves: [Move]) {
+  top.sync_all(destinations_of(moves))
+  top.sync_all(Set.of(moves.map(move => copy parent_of(move.from))).keys())
 }
 
 fn destinations_of(moves: [Move]) -> List<Text> {
