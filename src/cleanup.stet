@@ -2,10 +2,10 @@
 import file_details
 import io
 import ./digest
-import ./inspection { is_unused }
+import ./moves { Move, sync_moves, try_move }
 import ./plan { Plan }
 import ./survey { Survey }
-import ./tree { Move, lock_for_change, make_read_only, scratch, store, sync_moves }
+import ./tree { make_read_only, scratch, store }
 
 // Deletes these retired folders, and returns those that it spared because they're no longer unused.
 pub fn remove_unused(
@@ -17,18 +17,9 @@ pub fn remove_unused(
   top.make_folders(scratch)
   var spared = List<Text>(), moves = List<Move>()
   for index, path in paths {
-    // Building may have taken a long time, and a simulator may have run here meanwhile. The lock
-    // keeps another from starting between this check and the move.
-    _lock = lock_for_change(top, path)
-    if not is_unused(top, path, plan, edit digests) {
-      spared.push(path)
-      continue
-    }
-
     // It's moved first, so that a crash can't leave half a folder among the retired ones.
-    move = Move { from: path, to: "{scratch}/removed-{index}" }
-    top.rename_new(move.from, move.to, durable: false)
-    moves.push(move)
+    move = Move { from: path, to: "{scratch}/removed-{index}", only_if_unused: true }
+    if try_move(top, move, plan, edit digests) { moves.push(move) } else { spared.push(path) }
   }
 
   sync_moves(top, moves)

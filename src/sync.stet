@@ -9,14 +9,15 @@ import ./cleanup
 import ./digest
 import ./hard_links
 import ./in_use
-import ./inspection { Found, Wanted, inspect, is_unused }
+import ./inspection { Found, Wanted, inspect }
 import ./matching { Matching }
+import ./moves { Move, has_move, move_all, was_moved }
 import ./plan { Plan }
 import ./recipes { Recipes, Variant }
 import ./refusal { Refusal }
 import ./steps { Step, parked, steps_for }
 import ./survey { Survey }
-import ./tree { Move, is_own, is_retired, move_all, retired, scratch, store, was_moved }
+import ./tree { is_own, is_retired, retired, scratch, store }
 
 // A line for each folder, and the variants whose folders are then unused, in the plan's order.
 pub data Report { lines: List<Text>, unused: List<Variant> }
@@ -34,7 +35,7 @@ pub fn run(recipes: Recipes, tree_path: Path, will_run: Bool) -> Report {
   // there if it has just been found unused.
   claim before io.Folder.remove_tree(_, deleted) { deleted == scratch }
   claim before io.Folder.rename_new(_, from, to) {
-    if is_own(to) { last is_unused(_, from) returned true }
+    if is_own(to) { last inspection.is_unused(_, from) returned true }
   }
 
   // The only files that are deleted singly are in the store.
@@ -114,20 +115,6 @@ fn Work.unused(self) -> List<Variant> {
       some(copy variant)
     :keep(_, _) | :move(_, _) | :retire(_) | :remove(_) => none
   })
-}
-
-// Returns where the unused folders are parked that get other names in the command.
-fn Work.relabeled_unused(self, plan: Plan) -> Set<Text> {
-  var paths = Set<Text>()
-  for step in @steps {
-    if step is :move(found, variant)
-        and found.condition is :unused(_)
-        and plan.labels_in_command_at(found.path) != variant.labels_in_command {
-      paths.add(parked(found, @batch))
-    }
-  }
-
-  paths
 }
 
 fn decide(top: io.Folder, recipes: Recipes, will_run: Bool, edit digests: digest.Cache) -> Work {
@@ -314,16 +301,9 @@ fn carry_out(top: io.Folder, recipes: Recipes, work: Work, edit digests: digest.
 
   // A renamed folder goes by way of retired/, since its new place may be another folder's old one,
   // or even inside its own.
-  move_all(top, work.departures(), _ => {})
+  move_all(top, work.departures(), recipes.plan, edit digests)
   cleanup.remove_empty_branches(top)
-
-  // The user may have run a simulator in an unused folder since it was inspected.
-  relabeled = work.relabeled_unused(recipes.plan)
-  move_all(top, work.arrivals(), path => {
-    if relabeled.has(path) and not is_unused(top, path, recipes.plan, edit digests) {
-      fail top.error(path, :changed)
-    }
-  })
+  move_all(top, work.arrivals(recipes.plan), recipes.plan, edit digests)
 }
 
 fn make_ready(top: io.Folder, recipes: Recipes, steps: [Step], edit digests: digest.Cache) {
@@ -342,7 +322,9 @@ fn make_ready(top: io.Folder, recipes: Recipes, steps: [Step], edit digests: dig
 }
 
 fn Work.departures(self) -> List<Move> {
-  claim every move: Move { result.has(move) == @is_departure(move.from, move.to) }
+  claim every move: Move {
+    has_move(result, move.from, move.to) == @is_departure(move.from, move.to)
+  }
 
   @steps.filter_map(step => {
     found = try step.leaving()
@@ -351,19 +333,32 @@ fn Work.departures(self) -> List<Move> {
   })
 }
 
-fn Work.arrivals(self) -> List<Move> {
-  claim every move: Move { result.has(move) == @is_arrival(move.from, move.to) }
+fn Work.arrivals(self, plan: Plan) -> List<Move> {
+  claim every move: Move {
+    has_move(result, move.from, move.to) == @is_arrival(move.from, move.to)
+  }
 
   var moves = List<Move>()
   for index, step in @steps {
     match step {
       :add(variant) => moves.push(Move { from: building_site(index), to: variant.folder })
-      :move(found, variant) => moves.push(Move { from: parked(found, @batch), to: variant.folder })
+      :move(found, variant) => moves.push(Move {
+        from: parked(found, @batch),
+        to: variant.folder,
+        only_if_unused: would_mislabel_results(found, variant, plan),
+      })
       :keep(_, _) | :retire(_) | :remove(_) => {}
     }
   }
 
   moves
+}
+
+// An unused folder may go to a variant with other names in its command. If the user has since made
+// results in it, as for seed=7, they would then pass for those of seed=8.
+fn would_mislabel_results(found: Found, variant: Variant, plan: Plan) -> Bool {
+  found.condition is :unused(_)
+    and plan.labels_in_command_at(found.path) != variant.labels_in_command
 }
 
 // Returns the folders that were to be removed, but have been left in retired/.

@@ -57,7 +57,7 @@ pub fn make_read_only(top: io.Folder, stored: Str, mode: Int) {
 }
 
 // Returns "" for a name at the top of the tree.
-fn parent_of(path: Str) -> Str {
+pub fn parent_of(path: Str) -> Str {
   if path.cut_last('/') is (parent, some(_)) { parent } else { "" }
 }
 
@@ -80,51 +80,7 @@ pub fn is_retired(path: Str) -> Bool {
 
 pub spec fn is_own(path: [u8]) -> Bool { is_at_or_below(path, own_folder) }
 
-pub data Move { from: Text, to: Text }
-
-pub spec fn was_moved(source: Str, target: Str) -> Bool {
-  io.Folder.rename_new(from: source, to: target) returned _
-}
-
-// Each folder moves whole, and replaces nothing. The syncs are shared among all the moves, and are
-// ordered so that a power failure can't leave a folder with neither of its names. `check` is given
-// each folder's path once it's locked, and can fail to keep it from being moved.
-pub fn move_all(top: io.Folder, moves: [Move], check: fn(Str) fails io.Error) {
-  // It makes all of these moves, and no others.
-  claim if succeeds {
-    every move in moves { was_moved(move.from, move.to) }
-  }
-
-  claim before io.Folder.rename_new(_, from, to) {
-    any move in moves { move.from == from and move.to == to }
-  }
-
-  destinations = destinations_of(moves)
-  for folder in destinations {
-    if not folder.is_empty() { top.make_folders(folder, durable: false) }
-  }
-
-  top.sync_all(destinations)
-  for move in moves {
-    _lock = lock_for_change(top, move.from)
-    check(move.from)
-    top.rename_new(move.from, move.to, durable: false)
-  }
-
-  sync_moves(top, moves)
-}
-
 // This fails if a simulator has locked the folder since it was found idle.
 pub fn lock_for_change(top: io.Folder, path: Str) -> io.Lock {
   top.subfolder(path).lock(wait: 0s, shared: true)
-}
-
-// Makes the folders' new names durable, and only then the loss of their old ones.
-pub fn sync_moves(top: io.Folder, moves: [Move]) {
-  top.sync_all(destinations_of(moves))
-  top.sync_all(Set.of(moves.map(move => copy parent_of(move.from))).keys())
-}
-
-fn destinations_of(moves: [Move]) -> List<Text> {
-  Set.of(moves.flat_map(move => ancestors_of(move.to))).keys()
 }
