@@ -6,9 +6,18 @@ import ./moves { Move, sync_moves, try_move }
 import ./plan { Plan }
 import ./survey { Survey }
 import ./tree { make_read_only, scratch, store }
+import ./work { Work }
+
+// Returns the folders that were to be removed, but have been left in retired/.
+pub fn clean_up(top: io.Folder, work: Work, plan: Plan, edit digests: digest.Cache) -> List<Text> {
+  spared = remove_unused(top, work.removals(), plan, edit digests)
+  remove_empty_branches(top)
+  tidy_store(top)
+  spared
+}
 
 // Deletes these retired folders, and returns those that it spared because they're no longer unused.
-pub fn remove_unused(
+fn remove_unused(
   top: io.Folder,
   paths: [Text],
   plan: Plan,
@@ -35,7 +44,7 @@ pub fn remove_empty_branches(top: io.Folder) {
 
 // Removes the stored inputs that no folder links to, and makes the rest read-only again if someone
 // has changed that.
-pub fn tidy_store(top: io.Folder) {
+fn tidy_store(top: io.Folder) {
   folder = top.subfolder(store)
   for name in folder.list_names() {
     metadata = file_details.metadata_in(folder, name) else continue

@@ -18,6 +18,7 @@ import ./refusal { Refusal }
 import ./steps { Step, parked, steps_for }
 import ./survey { Survey }
 import ./tree { is_own, is_retired, retired, scratch, store }
+import ./work { Work, building_site }
 
 // A line for each folder, and the variants whose folders are then unused, in the plan's order.
 pub data Report { lines: List<Text>, unused: List<Variant> }
@@ -64,7 +65,7 @@ pub fn run(recipes: Recipes, tree_path: Path, will_run: Bool) -> Report {
   var digests = digest.Cache()
   work = decide(top, recipes, will_run, edit digests)
   carry_out(top, recipes, work, edit digests)
-  spared = clean_up(top, recipes, work, edit digests)
+  spared = cleanup.clean_up(top, work, recipes.plan, edit digests)
   notes = spared.map(folder => "spare    {folder} (it changed during this run)")
   Report { lines: work.describe() + notes, unused: work.unused() }
 }
@@ -83,38 +84,6 @@ pub fn preview(recipes: Recipes, tree_path: Path, will_run: Bool) -> Report {
   var digests = digest.Cache()
   work = decide(top, recipes, will_run, edit digests)
   Report { lines: work.describe(), unused: work.unused() }
-}
-
-// `batch` is the new folder in retired/ for whatever leaves its place in this run.
-type Work { steps: List<Step>, batch: Text, branches: List<Text> }
-  // No step sends a folder to where it could be cleared away.
-  claim is_retired(@batch)
-  claim every step in @steps {
-    if step is :add(variant) | :move(_, variant) { not is_own(variant.folder) }
-  }
-
-fn Work.describe(self) -> List<Text> { @steps.map(step => step.describe(@batch)) }
-
-fn Work.leaving(self) -> List<Text> { @steps.filter_map(step => copy step.leaving()?.path) }
-
-fn Work.staying(self) -> List<Text> {
-  @steps.filter_map(step => if step is :keep(found, _) { some(copy found.path) } else { none })
-}
-
-fn Work.reused(self) -> List<Text> {
-  @steps.filter_map(step => match step {
-    :keep(found, _) | :move(found, _) => some(copy found.path)
-    :add(_) | :retire(_) | :remove(_) => none
-  })
-}
-
-fn Work.unused(self) -> List<Variant> {
-  @steps.filter_map(step => match step {
-    :add(variant) => some(copy variant)
-    :keep(found, variant) | :move(found, variant) if found.condition is :unused(_) =>
-      some(copy variant)
-    :keep(_, _) | :move(_, _) | :retire(_) | :remove(_) => none
-  })
 }
 
 fn decide(top: io.Folder, recipes: Recipes, will_run: Bool, edit digests: digest.Cache) -> Work {
@@ -154,11 +123,7 @@ fn decide(top: io.Folder, recipes: Recipes, will_run: Bool, edit digests: digest
   survey.check_room_for(recipes.variants.map(variant => copy variant.folder))
 
   folders = inspect_all(top, survey.folders, recipes, edit digests)
-  work = Work {
-    steps: steps_for(Matching(recipes.variants, folders, will_run)),
-    batch: "{retired}/{survey.last_batch + 1}",
-    branches: survey.branches,
-  }
+  work = Work(steps_for(Matching(recipes.variants, folders, will_run)), survey)
 
   prove every step in work.steps {
     if step is :keep(_, variant) | :move(_, variant) {
@@ -174,7 +139,7 @@ fn decide(top: io.Folder, recipes: Recipes, will_run: Bool, edit digests: digest
   hard_links.check_unshared(top, work.reused(), recipes.plan)
   to_unshare = work.staying().filter(path => builder.needs_unsharing(top, path, recipes))
   in_use.check_idle(top, work.leaving() + to_unshare)
-  work.check_running_folders_stay()
+  check_running_folders_stay(work)
   work
 }
 
@@ -197,8 +162,8 @@ proof fn matching_keeps_names(step: Step, recipes: Recipes) {
 }
 
 // A simulator that has ended since the inspection has left its folder in an unknown state.
-fn Work.check_running_folders_stay(self) {
-  for step in @steps {
+fn check_running_folders_stay(work: Work) {
+  for step in work.steps {
     if step.leaving() is some(found) and found.condition is :running(_) {
       fail Refusal.because("{found.path} is in use: it's locked")
     }
@@ -239,37 +204,12 @@ spec fn were_inspected(paths: [Text], folders: [Found]) -> Bool {
   }
 }
 
-// Where the step at this position builds its new folder.
-fn building_site(index: Int) -> Text { "{scratch}/{index}" }
-
 spec fn is_ready(index: Int, step: Step) -> Bool {
   match step {
     :add(variant) => builder.build(at: building_site(index), variant: variant) returned _
     :keep(found, variant) | :move(found, variant) =>
       builder.unshare(at: found.path, variant: variant) returned _
     :retire(_) | :remove(_) => true
-  }
-}
-
-// Whether a step takes a live folder out of its place by this move.
-spec fn Work.is_departure(self, from: Str, to: Str) -> Bool {
-  any step in @steps {
-    match step {
-      :move(found, _) | :retire(found) | :remove(found) =>
-        from == found.path and not is_retired(from) and to == "{@batch}/{from}"
-      :add(_) | :keep(_, _) => false
-    }
-  }
-}
-
-// Whether a step gives a variant its folder by this move.
-spec fn Work.is_arrival(self, from: Str, to: Str) -> Bool {
-  any index, step in @steps {
-    match step {
-      :add(variant) => from == building_site(index) and to == variant.folder
-      :move(found, variant) => from == parked(found, @batch) and to == variant.folder
-      :keep(_, _) | :retire(_) | :remove(_) => false
-    }
   }
 }
 
@@ -319,63 +259,4 @@ fn make_ready(top: io.Folder, recipes: Recipes, steps: [Step], edit digests: dig
       :retire(_) | :remove(_) => {}
     }
   }
-}
-
-fn Work.departures(self) -> List<Move> {
-  claim every move: Move {
-    has_move(result, move.from, move.to) == @is_departure(move.from, move.to)
-  }
-
-  @steps.filter_map(step => {
-    found = try step.leaving()
-    if is_retired(found.path) { return none }
-    Move { from: found.path, to: parked(found, @batch) }
-  })
-}
-
-fn Work.arrivals(self, plan: Plan) -> List<Move> {
-  claim every move: Move {
-    has_move(result, move.from, move.to) == @is_arrival(move.from, move.to)
-  }
-
-  var moves = List<Move>()
-  for index, step in @steps {
-    match step {
-      :add(variant) => moves.push(Move { from: building_site(index), to: variant.folder })
-      :move(found, variant) => moves.push(Move {
-        from: parked(found, @batch),
-        to: variant.folder,
-        only_if_unused: would_mislabel_results(found, variant, plan),
-      })
-      :keep(_, _) | :retire(_) | :remove(_) => {}
-    }
-  }
-
-  moves
-}
-
-// An unused folder may go to a variant with other names in its command. If the user has since made
-// results in it, as for seed=7, they would then pass for those of seed=8.
-fn would_mislabel_results(found: Found, variant: Variant, plan: Plan) -> Bool {
-  found.condition is :unused(_)
-    and plan.labels_in_command_at(found.path) != variant.labels_in_command
-}
-
-// Returns the folders that were to be removed, but have been left in retired/.
-fn clean_up(
-  top: io.Folder,
-  recipes: Recipes,
-  work: Work,
-  edit digests: digest.Cache,
-) -> List<Text> {
-  unused = work.steps.filter_map(step => if step is :remove(found) {
-    some(parked(found, work.batch))
-  } else {
-    none
-  })
-
-  spared = cleanup.remove_unused(top, unused, recipes.plan, edit digests)
-  cleanup.remove_empty_branches(top)
-  cleanup.tidy_store(top)
-  spared
 }
