@@ -1,5 +1,4 @@
-// Decides what has to happen to a tree, and refuses if that can't be done safely. It changes
-// nothing.
+// Decides what has to happen to a tree, or refuses. It changes nothing.
 part proofs/decision
 
 import io

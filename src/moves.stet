@@ -2,8 +2,9 @@
 import io
 import ./digest
 import ./inspection { is_unused }
+import ./paths { ancestors_of, parent_of }
 import ./plan { Plan }
-import ./tree { ancestors_of, lock_for_change, parent_of }
+import ./tree { lock_for_change }
 
 // `only_if_unused` is for a move that would lose or mislabel results. The folder was unused when it
 // was inspected, but building may have taken a long time, and the user may have run it since.

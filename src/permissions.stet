@@ -4,7 +4,8 @@ import io
 import system
 import unix { FileControl, FileInfo }
 import ./digest
-import ./tree { ancestors_of, scratch }
+import ./paths { ancestors_of }
+import ./tree { scratch }
 
 const read_and_enter = 0o055  // for the group and for others
 const acl_name = "system.posix_acl_access"

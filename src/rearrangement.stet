@@ -1,5 +1,4 @@
-// Carries out the work that was decided: builds the new folders, and moves each folder to its
-// place.
+// Carries out the work: builds the new folders, and then moves each folder to its place.
 part proofs/rearrangement
 
 import io

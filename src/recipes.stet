@@ -4,7 +4,8 @@ import ./combinations { Combination, is_permitted }
 import ./conflicts
 import ./digest { Digest }
 import ./edits { Edit }
-import ./plan { Change, FilePattern, Key, Plan }
+import ./patterns { FilePattern }
+import ./plan { Change, Key, Plan }
 import ./record
 import ./refusal { Refusal }
 import ./sources { Source, Sources, is_executable }

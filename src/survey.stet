@@ -1,8 +1,9 @@
 // Finds what's in a tree. Each variant's folder describes itself, so there's no index to go stale.
 import io
+import ./paths { ancestors_of }
 import ./record
 import ./refusal { Refusal }
-import ./tree { ancestors_of, own_folder, retired }
+import ./tree { own_folder, retired }
 
 pub data Survey {
   folders: List<Text> = [],   // the variants' folders: live ones, and then the latest retired

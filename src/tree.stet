@@ -3,7 +3,7 @@
 // is.
 import file_details
 import io
-import ./plan { is_at_or_below }
+import ./paths { is_at_or_below }
 import ./refusal { Refusal }
 
 pub const own_folder = ".variants"
@@ -54,22 +54,6 @@ pub fn make_store_private(top: io.Folder) {
 // For a stored copy that has this mode, in case someone has made it writable.
 pub fn make_read_only(top: io.Folder, stored: Str, mode: Int) {
   if (mode & 0o222) != 0 { file_details.set_metadata(top, stored, mode: mode & 0o555) }
-}
-
-// Returns "" for a name at the top of the tree.
-pub fn parent_of(path: Str) -> Str {
-  if path.cut_last('/') is (parent, some(_)) { parent } else { "" }
-}
-
-// Returns the folders above `path`, from its parent up to "".
-pub fn ancestors_of(path: Str) -> List<Text> {
-  var ancestors = List<Text>(), rest = path
-  while not rest.is_empty() {
-    rest = parent_of(rest)
-    ancestors.push(rest)
-  }
-
-  ancestors
 }
 
 pub fn is_retired(path: Str) -> Bool {

@@ -1,5 +1,4 @@
-// A term for the proof that each variant's folder is built, or has its own copies of what it
-// writes.
+// A term for the proof that each variant's folder is made ready.
 part of rearrangement
 
 spec fn is_ready(index: Int, step: Step) -> Bool {
