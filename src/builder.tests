@@ -1,7 +1,7 @@
 import sim
 import server/scenarios { main_host, run_command, write_file }
 import ./machine { exists, metadata, on_machine, sync_to, text_of, tires, with_inputs }
-import ./plan { parse }
+import ./plan_file { parse }
 
 test "a linked file that the simulator starts to write is unshared, and results stay"
     with scenarios {

@@ -1,7 +1,7 @@
 import sim
 import server/scenarios { run_command, write_file }
 import ./machine { exists, metadata, on_machine, simulate_in, sync_to, text_of, tires, with_inputs }
-import ./plan { parse }
+import ./plan_file { parse }
 
 fn stored_count() -> Int { on_machine(() => io.list_names("tree/.variants/store").size) }
 

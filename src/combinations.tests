@@ -1,7 +1,7 @@
-import ./plan
+import ./plan_file
 
 fn folders(text: Str) -> List<Text> {
-  parsed = plan.parse("base b\n{text}")
+  parsed = plan_file.parse("base b\n{text}")
   permitted(parsed.groups, parsed.bans).map(combination => folder_of(combination))
 }
 

@@ -1,5 +1,5 @@
 import system { FakeDisk }
-import ./plan { parse }
+import ./plan_file { parse }
 import ./combinations { permitted }
 import ./sources { load }
 

@@ -1,6 +1,6 @@
 import system { FakeDisk }
 import ./builder
-import ./plan { parse }
+import ./plan_file { parse }
 import ./recipes { Recipes }
 import ./tree
 

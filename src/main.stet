@@ -6,6 +6,7 @@ import system
 import ./conflicts
 import ./jobs
 import ./plan
+import ./plan_file
 import ./recipes { Recipes }
 import ./refusal { Refusal }
 import ./sources
@@ -36,19 +37,19 @@ fn run(options: Options) -> Bool {
   // Nothing is run but the plan's command, with each variant's own names put in.
   claim never uses programs except [jobs.run_all]
   claim before jobs.run_all(variants: started) {
-    last plan.parse returned wanted
+    last plan_file.parse returned wanted
       and every variant in started { variant.command == wanted.command_of(variant.combination) }
   }
 
   // A real run that succeeds has synced the tree with the plan that was read.
   claim if succeeds and not options.dry_run { sync.run returned _ }
   claim before sync.run(synced, _, _) {
-    last plan.parse returned wanted
+    last plan_file.parse returned wanted
       and identical(synced.plan, plan.Plan { ..wanted, own_names: synced.sources.own_names })
   }
 
   tree_path = options.tree.path()
-  parsed = plan.parse(io.read_text(options.plan.path()))
+  parsed = plan_file.parse(io.read_text(options.plan.path()))
   if options.run and parsed.command is none {
     fail Refusal.because("the plan has no `run` line, which --run needs")
   }

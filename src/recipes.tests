@@ -1,7 +1,7 @@
 import file_details
 import io
 import system { FakeDisk }
-import ./plan { parse }
+import ./plan_file { parse }
 import ./sources { load }
 
 with Fs, Disk, FileInfo, FileControl = disk_with_inputs()

@@ -1,5 +1,5 @@
 import system { FakeDisk }
-import ./plan { parse }
+import ./plan_file { parse }
 
 with Fs, Disk, FileInfo, FileControl = FakeDisk.new()
 
