@@ -20,7 +20,7 @@ pub fn build(
 ) {
   // A file that the simulator writes is never linked.
   claim before link(recipe: linked, to: path) {
-    path == "{at}/{linked.input.name}" and not recipes.plan.is_written(linked.input.name)
+    path == "{at}/{linked.input.name}" and not recipes.is_written(linked.input.name)
   }
 
   claim never uses file_details.make_hard_link_in except [link]
@@ -105,7 +105,7 @@ fn backdate_written(folder: io.Folder, edit files: List<BuiltFile>, recipes: Rec
   earliest = changed.map(file => file.modified).min() else return
   earlier = FileTime.from_seconds(earliest.seconds - 2)  // Some disks keep only even seconds.
   for edit file in files {
-    if recipes.is_changed(file.input) or not recipes.plan.is_written(file.input.name) { continue }
+    if recipes.is_changed(file.input) or not recipes.is_written(file.input.name) { continue }
     file_details.set_metadata(folder, file.input.name, modified: earlier)
     file.modified = folder.open(file.input.name).stat().modified
   }
@@ -118,7 +118,7 @@ pub fn unshare(top: io.Folder, at: Str, recipes: Recipes, variant: Variant) {
   // new one.
   claim if succeeds {
     last record.load returned some(found) and every file in found.files {
-      not (file.is_linked and recipes.plan.is_written(file.input.name))
+      not (file.is_linked and recipes.is_written(file.input.name))
         or io.Folder.rename(from: draft, to: file.input.name) returned _
     }
   }

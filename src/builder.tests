@@ -1,7 +1,6 @@
 import sim
 import server/scenarios { main_host, run_command, write_file }
 import ./machine { exists, metadata, on_machine, sync_to, text_of, tires, with_inputs }
-import ./plan_file { parse }
 
 test "a linked file that the simulator starts to write is unshared, and results stay"
     with scenarios {
@@ -112,13 +111,7 @@ test "unsharing doesn't hide a write that came after the inspection" with scenar
     on_machine(() => {
       file_details.chmod("tree/tires=soft/track/mesh", 0o644)
       io.open_to_write("tree/tires=soft/track/mesh").write_at(0, "mush")
-      planned = {
-        plan = parse("{machine.header}writes track/mesh\n{tires}")
-        Recipes(plan, sources.load(plan, ".", "tree"))
-      } catch _ {
-        panic("the plan is valid")
-      }
-
+      planned = machine.recipes_for("writes track/mesh\n{tires}")
       top = io.Folder.open_to_edit("tree")
       tree.prepare(top)
       expect unshare(top, "tires=soft", planned, planned.variants[0]) fails io.Error {

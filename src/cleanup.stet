@@ -3,14 +3,19 @@ import file_details
 import io
 import ./digest
 import ./moves { Move, sync_moves, try_move }
-import ./plan { Plan }
+import ./recipes { Recipes }
 import ./survey { Survey }
 import ./tree { make_read_only, scratch, store }
 import ./work { Work }
 
 // Returns the folders that were to be removed, but have been left in retired/.
-pub fn clean_up(top: io.Folder, work: Work, plan: Plan, edit digests: digest.Cache) -> List<Text> {
-  spared = remove_unused(top, work.removals(), plan, edit digests)
+pub fn clean_up(
+  top: io.Folder,
+  work: Work,
+  recipes: Recipes,
+  edit digests: digest.Cache,
+) -> List<Text> {
+  spared = remove_unused(top, work.removals(), recipes, edit digests)
   remove_empty_branches(top)
   tidy_store(top)
   spared
@@ -20,7 +25,7 @@ pub fn clean_up(top: io.Folder, work: Work, plan: Plan, edit digests: digest.Cac
 fn remove_unused(
   top: io.Folder,
   paths: [Text],
-  plan: Plan,
+  recipes: Recipes,
   edit digests: digest.Cache,
 ) -> List<Text> {
   top.make_folders(scratch)
@@ -28,7 +33,7 @@ fn remove_unused(
   for index, path in paths {
     // It's moved first, so that a crash can't leave half a folder among the retired ones.
     move = Move { from: path, to: "{scratch}/removed-{index}", only_if_unused: true }
-    if try_move(top, move, plan, edit digests) { moves.push(move) } else { spared.push(path) }
+    if try_move(top, move, recipes, edit digests) { moves.push(move) } else { spared.push(path) }
   }
 
   sync_moves(top, moves)

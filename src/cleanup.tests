@@ -1,7 +1,6 @@
 import sim
 import server/scenarios { run_command, write_file }
 import ./machine { exists, metadata, on_machine, simulate_in, sync_to, text_of, tires, with_inputs }
-import ./plan_file { parse }
 
 fn stored_count() -> Int { on_machine(() => io.list_names("tree/.variants/store").size) }
 
@@ -19,13 +18,8 @@ test "a folder that gets results at the last moment is spared" with scenarios {
     write_file("tree/tires=soft/time", "1:21")
     spared = on_machine(() => {
       var digests = digest.Cache()
-      plan = parse(machine.header + tires) catch _ { panic("the plan is valid") }
-      remove_unused(
-        io.Folder.open_to_edit("tree"),
-        ["tires=soft", "tires=hard"],
-        plan,
-        edit digests,
-      )
+      top = io.Folder.open_to_edit("tree")
+      remove_unused(top, ["tires=soft", "tires=hard"], machine.recipes_for(tires), edit digests)
     })
 
     expect spared == ["tires=soft"] and text_of("tree/tires=soft/time") == "1:21"

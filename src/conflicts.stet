@@ -6,6 +6,7 @@ import ./digest { Digest }
 import ./plan { Change, Key, Plan }
 import ./refusal { Refusal }
 import ./sources { Source, Sources, is_executable }
+import ./symlinks { changes_by, changes_of }
 
 // What a change gives a value to: one key in a file, or with no key, the whole file.
 data Target { file: Text, key: Key? }
@@ -76,16 +77,20 @@ pub spec fn all_agree(changes: [Change], sources: Sources) -> Bool {
 pub fn check(plan: Plan, sources: Sources, combinations: [Combination]) {
   // It passes only if no two changes of any combination clash.
   claim if succeeds {
-    every combination in combinations { all_agree(plan.changes_by(combination), sources) }
+    every combination in combinations {
+      all_agree(changes_by(plan, combination, sources.own_names), sources)
+    }
   }
 
   var problems = Set<Text>()
   for at, combination in combinations {
     invariant if problems.is_empty() {
-      every checked in combinations[..at] { all_agree(plan.changes_by(checked), sources) }
+      every checked in combinations[..at] {
+        all_agree(changes_by(plan, checked, sources.own_names), sources)
+      }
     }
 
-    changes = plan.changes_of(combination)
+    changes = changes_of(plan, combination, sources.own_names)
     problems.extend(unclear_keys(changes, sources))
     problems.extend(clashes_among(changes, sources))
   }

@@ -45,8 +45,8 @@ pub fn decide(
   }
 
   // The inputs are read for any results that a variant could get.
-  claim before inspect(plan: under, wanted: needed) {
-    identical(under, recipes.plan) and every variant in recipes.variants {
+  claim before inspect(recipes: under, wanted: needed) {
+    identical(under, recipes) and every variant in recipes.variants {
       needed.fingerprints.has(variant.fingerprint)
         and if variant.command is some(command) { needed.commands.has(command) }
     }
@@ -71,7 +71,7 @@ pub fn decide(
   }
 
   if not work.leaving().is_empty() { survey.check_room_to_move() }
-  hard_links.check_unshared(top, work.reused(), recipes.plan)
+  hard_links.check_unshared(top, work.reused(), recipes)
   to_unshare = work.staying().filter(path => builder.needs_unsharing(top, path, recipes))
   in_use.check_idle(top, work.leaving() + to_unshare)
   check_running_folders_stay(work)
@@ -108,7 +108,7 @@ fn inspect_all(
   for at, path in paths {
     invariant were_inspected(paths[..at], folders)
 
-    folders.push(inspect(top, path, recipes.plan, wanted, edit digests))
+    folders.push(inspect(top, path, recipes, wanted, edit digests))
   }
 
   folders

@@ -1,19 +1,19 @@
 // Notices sharing that the program didn't make, as by `cp -al` or a tool that merges duplicates.
 import io
 import ./inspection { may_change, metadata_at }
-import ./plan { Plan }
+import ./recipes { Recipes }
 import ./record { Record }
 import ./refusal { Refusal }
 
 // Refuses if, in any of these folders, a copy of an input that the simulator writes also has a name
 // outside that folder. It isn't just copied again, since another variant may have written it.
-pub fn check_unshared(top: io.Folder, paths: [Text], plan: Plan) {
+pub fn check_unshared(top: io.Folder, paths: [Text], recipes: Recipes) {
   var reasons = List<Text>()
   for path in paths {
     folder = top.subfolder(path)
     for file in record.load_again(folder).files {
       name = file.input.name
-      if may_change(file, plan) and has_name_outside(folder, name) {
+      if may_change(file, recipes) and has_name_outside(folder, name) {
         reasons.push(
           "{path}/{name} is written by the simulator, but has a hard link outside its variant: make one a copy"
         )
@@ -26,9 +26,9 @@ pub fn check_unshared(top: io.Folder, paths: [Text], plan: Plan) {
 
 // Whether the simulator would write to an input that's also outside this folder. A linked one can
 // only be there if another plan built the folder.
-pub fn shares_written_file(folder: io.Folder, built: Record, plan: Plan) -> Bool {
+pub fn shares_written_file(folder: io.Folder, built: Record, recipes: Recipes) -> Bool {
   built.files.any(
-    file => plan.is_written(file.input.name)
+    file => recipes.is_written(file.input.name)
       and (file.is_linked or has_name_outside(folder, file.input.name))
   )
 }

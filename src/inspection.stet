@@ -5,7 +5,7 @@ import unix { Metadata }
 import ./digest
 import ./in_use
 import ./plan { Plan }
-import ./recipes { Fingerprint }
+import ./recipes { Fingerprint, Recipes }
 import ./record { BuiltFile, Record }
 import ./sources { is_executable }
 
@@ -58,7 +58,7 @@ pub data Wanted { fingerprints: Set<Fingerprint>, commands: Set<Text> }
 pub fn inspect(
   top: io.Folder,
   path: Str,
-  plan: Plan,
+  recipes: Recipes,
   wanted: Wanted,
   edit digests: digest.Cache,
 ) -> Found {
@@ -77,14 +77,14 @@ pub fn inspect(
       and wanted.fingerprints.has(found.fingerprint) {
     last record.load returned some(saved)
       and found.fingerprint == saved.inputs().fingerprint()
-      and were_found_unaltered(saved.files, plan)
+      and were_found_unaltered(saved.files, recipes)
   }
 
   // Under a `run` line, a folder's origin has the command that was started in it, so no variant
   // with another command gets it. With no such line, commands aren't compared.
   claim if succeeds and result.origin() is some(found) {
     last record.load returned some(saved)
-      and if plan.command is not none and saved.run is some(run) {
+      and if recipes.plan.command is not none and saved.run is some(run) {
         found.tie == :command(run.command)
       } else {
         found.tie is not :command(_)
@@ -107,20 +107,20 @@ pub fn inspect(
     built = record.load(folder) else return damaged
   }
 
-  tie = tie_of_run(built, plan)
-  is_outdated = tie is :command(started) and plan.has_changed_command(started, path)
+  tie = tie_of_run(built, recipes.plan)
+  is_outdated = tie is :command(started) and recipes.plan.has_changed_command(started, path)
   if is_outdated and tie is :command(started) and not wanted.commands.has(started) {
     return Found { path, condition: :outdated, is_outdated }
   }
 
   fingerprint = built.inputs().fingerprint()
   origin = Origin { fingerprint, tie }
-  difference = compare(folder, built, plan, wanted.fingerprints.has(fingerprint), edit digests)
+  difference = compare(folder, built, recipes, wanted.fingerprints.has(fingerprint), edit digests)
   condition: Condition = match difference {
     :nothing => :unused(origin)
     :input(name) => :altered(name)
     :results if built.run is none =>
-      :has_results(Origin { fingerprint, tie: :labels(plan.labels_in_command_at(path)) })
+      :has_results(Origin { fingerprint, tie: :labels(recipes.plan.labels_in_command_at(path)) })
     :results if is_running => :running(origin)
     :results if built.is_unfinished() => :unfinished(origin)
     :results => :finished(origin)
@@ -135,14 +135,14 @@ fn tie_of_run(built: Record, plan: Plan) -> Tie {
 }
 
 // Whether the folder at `path` is just as it was built, whichever variant that was for.
-pub fn is_unused(top: io.Folder, path: Str, plan: Plan, edit digests: digest.Cache) -> Bool {
+pub fn is_unused(top: io.Folder, path: Str, recipes: Recipes, edit digests: digest.Cache) -> Bool {
   claim if succeeds and result {
     last record.load returned some(saved) and was_found_as_built(saved)
   }
 
   folder = top.subfolder(path)
   built = record.load(folder) else return false
-  built.run is none and compare(folder, built, plan, is_wanted: false, edit digests) is :nothing
+  built.run is none and compare(folder, built, recipes, is_wanted: false, edit digests) is :nothing
 }
 
 // What has changed in a folder since it was built.
@@ -152,32 +152,32 @@ pub type Difference = nothing | results | input(name: Text)
 pub fn compare(
   folder: io.Folder,
   built: Record,
-  plan: Plan,
+  recipes: Recipes,
   is_wanted: Bool,
   edit digests: digest.Cache,
 ) -> Difference {
   claim if succeeds and result is :nothing { was_found_as_built(built) }
   claim if succeeds and result is not :input(_) and is_wanted {
-    were_found_unaltered(built.files, plan)
+    were_found_unaltered(built.files, recipes)
   }
 
   var has_results = built.run is not none or has_new_names(folder, built)
   for name in built.folders {
     if metadata_at(folder, name)?.kind == :folder { continue }
-    if not plan.is_written(name) { return :input(name) }
+    if not recipes.is_written(name) { return :input(name) }
     has_results = true
   }
 
   for at, file in built.files {
-    invariant if is_wanted { were_found_unaltered(built.files[..at], plan) }
+    invariant if is_wanted { were_found_unaltered(built.files[..at], recipes) }
 
-    needs_reading = not has_results or (is_wanted and not may_change(file, plan))
+    needs_reading = not has_results or (is_wanted and not may_change(file, recipes))
     if looks_untouched(folder, file)
         and (not needs_reading or has_same_contents(folder, file, edit digests)) {
       continue
     }
 
-    if not may_change(file, plan) { return :input(file.input.name) }
+    if not may_change(file, recipes) { return :input(file.input.name) }
     has_results = true
   }
 
@@ -194,15 +194,15 @@ spec fn was_found_intact(listed: BuiltFile) -> Bool {
   looks_untouched(file: listed) returned true and has_same_contents(file: listed) returned true
 }
 
-spec fn were_found_unaltered(files: [BuiltFile], plan: Plan) -> Bool {
+spec fn were_found_unaltered(files: [BuiltFile], recipes: Recipes) -> Bool {
   every file in files {
-    was_found_intact(file) or (plan.is_written(file.input.name) and not file.is_linked)
+    was_found_intact(file) or (recipes.is_written(file.input.name) and not file.is_linked)
   }
 }
 
 // A change to a linked file may have come from another variant, whatever the plan says now.
-pub fn may_change(file: BuiltFile, plan: Plan) -> Bool {
-  not file.is_linked and plan.is_written(file.input.name)
+pub fn may_change(file: BuiltFile, recipes: Recipes) -> Bool {
+  not file.is_linked and recipes.is_written(file.input.name)
 }
 
 // The time gives away an input that was edited for one run and then edited back.

@@ -1,19 +1,23 @@
 import system { FakeDisk }
 import ./builder
 import ./plan_file { parse }
-import ./recipes { Recipes }
 import ./tree
 
 with Fs, Disk, FileInfo, FileControl = FakeDisk.new()
 
 const plan_text = "base base\nlink track\nwrites laps\nwrites cache\noption a=1\n"
 
+fn recipes_for(text: Str) -> Recipes {
+  plan = parse(text)
+  Recipes(plan, sources.load(plan, ".", "tree"))
+}
+
 // Builds a variant, lets `change` loose on it, and inspects it under a plan with `more` lines.
 fn after(more: Str = "", change: fn(io.Folder) fails io.Error) -> Text {
   for name in ["car", "laps", "track/mesh", "cache/warm"] { Fs.files["base/{name}"] = "1234" }
   io.make_folders("base/out")
   Fs.ignores_modes = true
-  recipes = Recipes(parse(plan_text), sources.load(parse(plan_text), ".", "tree"))
+  recipes = recipes_for(plan_text)
   top = io.Folder.open_or_create("tree")
   tree.prepare(top)
   var digests = digest.Cache()
@@ -22,10 +26,10 @@ fn after(more: Str = "", change: fn(io.Folder) fails io.Error) -> Text {
   change(top.subfolder("a=1"))
   fingerprint = recipes.variants[0].fingerprint
   digests = digest.Cache()
-  plan = parse(plan_text + more)
+  later = recipes_for(plan_text + more)
   wanted = Wanted { fingerprints: Set.of([copy fingerprint]), commands: Set() }
-  condition = inspect(top, "a=1", plan, wanted, edit digests).condition
-  expect is_unused(top, "a=1", plan, edit digests) == (condition is :unused(_))
+  condition = inspect(top, "a=1", later, wanted, edit digests).condition
+  expect is_unused(top, "a=1", later, edit digests) == (condition is :unused(_))
   match condition {
     :unused(found) if found.fingerprint == fingerprint => "unused"
     :has_results(found) if found.fingerprint == fingerprint => "results"

@@ -4,8 +4,7 @@ import io
 import printf
 import tasks
 import ./digest
-import ./plan { Plan }
-import ./recipes { Variant }
+import ./recipes { Recipes, Variant }
 import ./simulator { Outcome, Simulator }
 
 pub type Count = Int where it >= 1
@@ -46,14 +45,14 @@ fn Progress.report(edit self, at: Int, take line: Text) -> List<Text> {
 
 // Returns whether none of them failed. A file error in one folder doesn't stop the others, which
 // may be hours in, so it's only passed on at the end.
-pub fn run_all(tree_path: Path, variants: [Variant], plan: Plan, at_once: Count) -> Bool {
+pub fn run_all(tree_path: Path, variants: [Variant], recipes: Recipes, at_once: Count) -> Bool {
   claim never uses files except [Simulator.start, Simulator.wait]
   claim never uses exec.start except [Simulator.start]
   claim before Simulator.start(variant: started) { variants.has(started) }
 
   outcomes = with Turns = Progress {} {
     tasks.map_index(variants.size, max_tasks: at_once, at => {
-      outcome = take_turn(at, tree_path, variants[at], plan) catch e { Outcome.error(e) }
+      outcome = take_turn(at, tree_path, variants[at], recipes) catch e { Outcome.error(e) }
       for line in Turns.report(at, describe(outcome, variants[at].folder)) {
         Console.print(printf.replace_control_chars(line))
       }
@@ -69,16 +68,16 @@ pub fn run_all(tree_path: Path, variants: [Variant], plan: Plan, at_once: Count)
   outcomes.all(outcome => outcome is :done | :skipped)
 }
 
-fn take_turn(at: Int, tree_path: Path, variant: Variant, plan: Plan) -> Outcome {
+fn take_turn(at: Int, tree_path: Path, variant: Variant, recipes: Recipes) -> Outcome {
   if not turn_passed.wait_until(() => Turns.is_turn_of(at)) { fail io.error(tree_path, :canceled) }
   var digests = Turns.known_digests()
-  started = Simulator.start(tree_path, variant, plan, edit digests) catch e {
+  started = Simulator.start(tree_path, variant, recipes, edit digests) catch e {
     Turns.pass(digests)
     fail e
   }
 
   Turns.pass(digests)
-  if started is some(running) { running.wait(plan, edit digests) } else { :skipped }
+  if started is some(running) { running.wait(recipes, edit digests) } else { :skipped }
 }
 
 fn describe(outcome: Outcome, folder: Str) -> Text {

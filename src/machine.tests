@@ -6,6 +6,9 @@ import unix { Metadata }
 import server/scenarios { CommandResult, main_host, run_command, write_file }
 import ./fake_shell
 import ./main
+import ./plan_file
+import ./recipes { Recipes }
+import ./sources
 
 pub const car = "wing = 1\nkg = 50\n"
 pub const header = "base base\nlink track\nwrites laps\nwrites track/cache\n"
@@ -58,6 +61,16 @@ pub fn sync_to(options: Str) -> List<Text> {
   result = run_command("plan tree")
   expect result.stderr == "" and result.exit_code == 0
   result.stdout.lines().map(line => copy line)
+}
+
+// Reads the inputs as a run with these options would. It has to be called on the machine.
+pub fn recipes_for(options: Str) -> Recipes {
+  {
+    plan = plan_file.parse(header + options)
+    Recipes(plan, sources.load(plan, ".", "tree"))
+  } catch _ {
+    panic("the plan is valid")
+  }
 }
 
 // Runs `f` on the machine, as another program would.

@@ -5,7 +5,6 @@ import printf
 import system
 import ./conflicts
 import ./jobs
-import ./plan
 import ./plan_file
 import ./recipes { Recipes }
 import ./refusal { Refusal }
@@ -44,8 +43,7 @@ fn run(options: Options) -> Bool {
   // A real run that succeeds has synced the tree with the plan that was read.
   claim if succeeds and not options.dry_run { sync.run returned _ }
   claim before sync.run(synced, _, _) {
-    last plan_file.parse returned wanted
-      and identical(synced.plan, plan.Plan { ..wanted, own_names: synced.sources.own_names })
+    last plan_file.parse returned wanted and identical(synced.plan, wanted)
   }
 
   tree_path = options.tree.path()
@@ -67,7 +65,7 @@ fn run(options: Options) -> Bool {
   for line in update.lines { Console.print(printf.replace_control_chars(line)) }
   if options.run {
     if not options.dry_run {
-      return jobs.run_all(tree_path, update.unused, recipes.plan, options.jobs else 1)
+      return jobs.run_all(tree_path, update.unused, recipes, options.jobs else 1)
     }
 
     for variant in update.unused { Console.print("start    {variant.folder}") }

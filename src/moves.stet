@@ -3,7 +3,7 @@ import io
 import ./digest
 import ./inspection { is_unused }
 import ./paths { ancestors_of, parent_of }
-import ./plan { Plan }
+import ./recipes { Recipes }
 import ./tree { lock_for_change }
 
 // `only_if_unused` is for a move that would lose or mislabel results. The folder was unused when it
@@ -20,17 +20,17 @@ pub spec fn has_move(moves: [Move], from: Str, to: Str) -> Bool {
 
 // Returns false, and leaves the folder where it is, if it had to be unused and isn't. The caller
 // has to sync the move.
-pub fn try_move(top: io.Folder, move: Move, plan: Plan, edit digests: digest.Cache) -> Bool {
+pub fn try_move(top: io.Folder, move: Move, recipes: Recipes, edit digests: digest.Cache) -> Bool {
   // The lock keeps a simulator from starting between the check and the move.
   _lock = lock_for_change(top, move.from)
-  if move.only_if_unused and not is_unused(top, move.from, plan, edit digests) { return false }
+  if move.only_if_unused and not is_unused(top, move.from, recipes, edit digests) { return false }
   top.rename_new(move.from, move.to, durable: false)
   true
 }
 
 // Fails at the first move that can't be made. The syncs are shared among all the moves, and are
 // ordered so that a power failure can't leave a folder with neither of its names.
-pub fn move_all(top: io.Folder, moves: [Move], plan: Plan, edit digests: digest.Cache) {
+pub fn move_all(top: io.Folder, moves: [Move], recipes: Recipes, edit digests: digest.Cache) {
   // It makes all of these moves, and no others.
   claim if succeeds {
     every move in moves { was_moved(move.from, move.to) }
@@ -45,7 +45,7 @@ pub fn move_all(top: io.Folder, moves: [Move], plan: Plan, edit digests: digest.
 
   top.sync_all(destinations)
   for move in moves {
-    if not try_move(top, move, plan, edit digests) { fail top.error(move.from, :changed) }
+    if not try_move(top, move, recipes, edit digests) { fail top.error(move.from, :changed) }
   }
 
   sync_moves(top, moves)

@@ -1,5 +1,4 @@
 // The plan, as the user wrote it: the base folder, the options, what to forbid and what to run.
-import ./paths { is_at_or_below }
 import ./patterns { FilePattern }
 import ./placeholders
 
@@ -9,13 +8,8 @@ pub data Plan {
   writes: List<FilePattern>,
   groups: List<Group>,
   bans: List<Ban>,
-  command: Text? = none,        // the `run` line
-  own_names: OwnNames = Map(),  // empty until the base folder has been read
+  command: Text? = none,  // the `run` line
 }
-
-// For each name in the base that leads by symbolic links to a file or a folder of the base, the own
-// name of what it leads to, which is its path with no link in it.
-pub type OwnNames = Map<Text, Text>
 
 // A set of alternatives, such as the tires. Each variant has one option from every group.
 pub data Group { name: Text, options: List<Option> }
@@ -60,44 +54,6 @@ pub fn Change.sets(self, file: Str, key: Key) -> Bool {
   @file == file and @action is :set(own_key, _) and own_key == key
 }
 
-// Whether the change applies to the file with this name.
-pub spec fn Change.reaches(self, name: Text, own_names: OwnNames) -> Bool {
-  name == @file or own_names.get(name) == @file
-}
-
-// Returns the changes, and a copy of each for every other name that leads to its file.
-pub fn through_links(changes: [Change], own_names: OwnNames) -> List<Change> {
-  // Each change is made to every name that it reaches, and to no other.
-  claim every change in changes {
-    every name: Text {
-      if change.reaches(name, own_names) { result.has(Change { ..change, file: name }) }
-    }
-  }
-
-  claim every made in result {
-    any change in changes {
-      change.reaches(made.file, own_names) and made == Change { ..change, file: made.file }
-    }
-  }
-
-  changes.flat_map(change => change.names(own_names).map(name => Change { ..change, file: name }))
-}
-
-fn Change.names(self, own_names: OwnNames) -> List<Text> {
-  claim every name: Text { result.has(name) == @reaches(name, own_names) }
-
-  var names: List<Text> = [@file]
-  for name, own_name in own_names {
-    if own_name == @file { names.push(name) }
-  }
-
-  names
-}
-
-pub spec fn Plan.changes_by(self, labels: [Text]) -> [Change] {
-  through_links(@lines_of(labels), @own_names)
-}
-
 spec fn Plan.lines_by(self, labels: [Text]) -> [Change] {
   @groups.flat_map(group => group.options.flat_map(option => if labels.has(option.label) {
     option.changes
@@ -106,15 +62,8 @@ spec fn Plan.lines_by(self, labels: [Text]) -> [Change] {
   }))
 }
 
-// Returns all the changes that the options with these labels make.
-pub fn Plan.changes_of(self, labels: [Text]) -> List<Change> {
-  claim result == @changes_by(labels)
-
-  through_links(@lines_of(labels), @own_names)
-}
-
-// Returns those options' changes as the plan spells them.
-fn Plan.lines_of(self, labels: [Text]) -> List<Change> {
+// Returns the changes of the options with these labels, as the plan spells them.
+pub fn Plan.lines_of(self, labels: [Text]) -> List<Change> {
   claim result == @lines_by(labels)
 
   var changes = List<Change>()
@@ -166,22 +115,4 @@ pub fn Plan.labels_in_command_at(self, path: Str) -> List<Text> {
 pub fn Plan.has_changed_command(self, started: Str, path: Str) -> Bool {
   line = @command else return false
   placeholders.fill(line, path.split('/').map(label => copy label)) != started
-}
-
-// Whether the simulator writes this file or folder.
-pub fn Plan.is_written(self, path: Str) -> Bool {
-  // A `writes` line covers the path that it spells and all below it, whatever characters it has.
-  claim every pattern in @writes {
-    if is_at_or_below(path, pattern.text) { result }
-  }
-
-  // It also covers every name that leads to something that it covers.
-  claim every pattern in @writes {
-    if @own_names.get(path) is some(own_name) and pattern.covers(own_name) { result }
-  }
-
-  @writes.any(
-    pattern => pattern.covers(path)
-      or (@own_names.get(path) is some(own_name) and pattern.covers(own_name))
-  )
 }

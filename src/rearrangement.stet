@@ -40,9 +40,9 @@ pub fn carry_out(top: io.Folder, recipes: Recipes, work: Work, edit digests: dig
 
   // A renamed folder goes by way of retired/, since its new place may be another folder's old one,
   // or even inside its own.
-  move_all(top, work.departures(), recipes.plan, edit digests)
+  move_all(top, work.departures(), recipes, edit digests)
   cleanup.remove_empty_branches(top)
-  move_all(top, work.arrivals(recipes.plan), recipes.plan, edit digests)
+  move_all(top, work.arrivals(recipes.plan), recipes, edit digests)
 }
 
 fn make_ready(top: io.Folder, recipes: Recipes, steps: [Step], edit digests: digest.Cache) {

@@ -9,6 +9,7 @@ import ./plan { Change, Key, Plan }
 import ./record
 import ./refusal { Refusal }
 import ./sources { Source, Sources, is_executable }
+import ./symlinks { OwnNames, changes_by, changes_of }
 import ./tree
 
 // All that matters about an input file. Where it came from, and whether it's linked, don't.
@@ -42,10 +43,7 @@ pub type Recipes {
   pub readonly edit_digests: edits.Digests,
   linked: Set<Text>,
 }
-  // The plan's changes and its `writes` lines follow the links that are in the base.
-  claim identical(@plan.own_names, @sources.own_names)
-
-  claim every name in @linked { not @plan.is_written(name) }
+  claim every name in @linked { not @is_written(name) }
 
   // Every `writes` line covers a file or a folder of the base.
   claim every pattern in @plan.writes { finds_input(pattern, @sources) }
@@ -75,7 +73,7 @@ pub type Recipes {
 
   // No two options of a variant set the same value differently.
   claim every variant in @variants {
-    conflicts.all_agree(@plan.changes_by(variant.combination), @sources)
+    conflicts.all_agree(changes_by(@plan, variant.combination, @sources.own_names), @sources)
   }
 
   // A variant's fingerprint is that of all its inputs.
@@ -94,17 +92,15 @@ spec fn finds_input(pattern: FilePattern, sources: Sources) -> Bool {
     or any name in sources.folders { pattern.covers(name) }
 }
 
-pub fn Recipes.new(take parsed: Plan, take sources: Sources) -> Recipes {
-  proved require parsed.has_usable_labels() and not parsed.groups.is_empty()
+pub fn Recipes.new(take plan: Plan, take sources: Sources) -> Recipes {
+  proved require plan.has_usable_labels() and not plan.groups.is_empty()
   claim if succeeds {
-    identical(result.plan, Plan { ..parsed, own_names: sources.own_names })
-      and identical(result.sources, sources)
+    identical(result.plan, plan) and identical(result.sources, sources)
   }
 
   check_name_is_free(record.file_name, sources)
-  if parsed.command is not none { check_name_is_free(record.log_name, sources) }
+  if plan.command is not none { check_name_is_free(record.log_name, sources) }
 
-  plan = Plan { ..parsed, own_names: sources.own_names }
   check_writes(plan, sources.files.keys() + sources.folders)
   permitted = combinations.permitted(plan.groups, plan.bans)
   if permitted.is_empty() { fail Refusal.because("the plan forbids every combination") }
@@ -119,12 +115,19 @@ pub fn Recipes.new(take parsed: Plan, take sources: Sources) -> Recipes {
     labels_in_command: plan.labels_in_command(combination),
   })
 
-  linked = linked_files(plan, sources.files.keys())
+  linked = linked_files(plan, sources.files.keys(), sources.own_names)
   Recipes { plan, sources, variants, edit_digests: digests, linked }
 }
 
+pub fn Recipes.is_written(self, name: Str) -> Bool {
+  // The plan's `writes` lines follow the links that are in the base.
+  claim result == symlinks.is_written(@plan, name, @sources.own_names)
+
+  symlinks.is_written(@plan, name, @sources.own_names)
+}
+
 pub fn Recipes.is_linked(self, name: Str) -> Bool {
-  claim if result { not @plan.is_written(name) }
+  claim if result { not @is_written(name) }
 
   @linked.has(name)
 }
@@ -143,7 +146,7 @@ pub fn Recipes.of(self, variant: Variant) -> List<Recipe> {
   claim result.map(recipe => recipe.input)
     == inputs_of(variant.combination, @plan, @sources, @edit_digests).files
 
-  apply(@plan.changes_of(variant.combination), @sources, @edit_digests)
+  apply(changes_of(@plan, variant.combination, @sources.own_names), @sources, @edit_digests)
 }
 
 pub fn Inputs.fingerprint(self) -> Fingerprint { digest.of_bytes(bytes.encode(self)) }
@@ -187,14 +190,16 @@ fn check_found(written: FilePattern, names: [Text]) {
   }
 }
 
-fn linked_files(plan: Plan, names: [Text]) -> Set<Text> {
+fn linked_files(plan: Plan, names: [Text], own_names: OwnNames) -> Set<Text> {
   claim if succeeds {
-    every name in result { not plan.is_written(name) }
+    every name in result { not symlinks.is_written(plan, name, own_names) }
   }
 
   claim every pattern in plan.links {
     every name in names {
-      if succeeds and pattern.covers(name) and not plan.is_written(name) { result.has(name) }
+      if succeeds and pattern.covers(name) and not symlinks.is_written(plan, name, own_names) {
+        result.has(name)
+      }
     }
   }
 
@@ -202,7 +207,7 @@ fn linked_files(plan: Plan, names: [Text]) -> Set<Text> {
   for pattern in plan.links {
     covered = names.filter(name => pattern.covers(name))
     if covered.is_empty() { fail Refusal.at_line(pattern.line, "`link` matches no file") }
-    linked.extend(covered.filter(name => not plan.is_written(name)))
+    linked.extend(covered.filter(name => not symlinks.is_written(plan, name, own_names)))
   }
 
   linked
@@ -211,7 +216,7 @@ fn linked_files(plan: Plan, names: [Text]) -> Set<Text> {
 fn edits_in(permitted: [Combination], plan: Plan, sources: Sources) -> Set<Edit> {
   var found = Set<Edit>()
   for combination in permitted {
-    changes = plan.changes_of(combination)
+    changes = changes_of(plan, combination, sources.own_names)
     found.extend(changes.filter_map(change => edit_for(change.file, changes, sources)))
   }
 
@@ -227,10 +232,16 @@ pub fn inputs_of(
   // No folder or file of the base is left out.
   claim result.folders == sources.folders and result.files.size == sources.files.size
   claim every at, entry in sources.files.entry_list() {
-    result.files[at] == recipe_for(entry.key, plan.changes_of(combination), sources, digests).input
+    result.files[at]
+      == recipe_for(
+        entry.key,
+        changes_of(plan, combination, sources.own_names),
+        sources,
+        digests,
+      ).input
   }
 
-  recipes = apply(plan.changes_of(combination), sources, digests)
+  recipes = apply(changes_of(plan, combination, sources.own_names), sources, digests)
   Inputs { folders: sources.folders, files: recipes.map(recipe => copy recipe.input) }
 }
 

@@ -6,8 +6,7 @@ import system
 import ./digest
 import ./hard_links
 import ./inspection { compare }
-import ./plan { Plan }
-import ./recipes { Variant }
+import ./recipes { Recipes, Variant }
 import ./record { Record, Run }
 import ./tree { draft, scratch }
 
@@ -33,7 +32,7 @@ pub type Simulator { command: Text, child: exec.Child, reserved: Reservation }
 pub fn Simulator.start(
   tree_path: Path,
   variant: Variant,
-  plan: Plan,
+  recipes: Recipes,
   edit digests: digest.Cache,
 ) -> Simulator? {
   // The command only starts in a locked folder that was found just as it was built, with this
@@ -87,11 +86,11 @@ pub fn Simulator.start(
   ]
 
   command = variant.command else panic("--run is refused if the plan has no `run` line")
-  reserved = try reserve(command, tree_path, variant, plan, edit digests)
+  reserved = try reserve(command, tree_path, variant, recipes, edit digests)
   Simulator { command, child: start_shell(command, reserved), reserved }
 }
 
-pub fn Simulator.wait(self, plan: Plan, edit digests: digest.Cache) -> Outcome {
+pub fn Simulator.wait(self, recipes: Recipes, edit digests: digest.Cache) -> Outcome {
   // A folder is only recorded as finished once its command has exited with 0, and after that its
   // inputs were found unchanged and all that's in it was synced.
   claim before Record.save(_, _, _, _) {
@@ -105,8 +104,8 @@ pub fn Simulator.wait(self, plan: Plan, edit digests: digest.Cache) -> Outcome {
     last exec.wait_and_kill_leftovers returned some(false) and Exec.signal never called
   }
 
-  claim before compare(plan: under) {
-    identical(under, plan) and exec.wait_for_end returned :exited(0)
+  claim before compare(recipes: under) {
+    identical(under, recipes) and exec.wait_for_end returned :exited(0)
   }
 
   claim before io.Folder.sync_tree(_, _) { exec.wait_for_end returned :exited(0) }
@@ -123,7 +122,7 @@ pub fn Simulator.wait(self, plan: Plan, edit digests: digest.Cache) -> Outcome {
   was_cut_off = wait_for_work(@child)
   match exec.wait_for_end(@child) {
     :exited(0) if was_cut_off => :left_running
-    :exited(0) => finish(@command, @reserved, plan, edit digests)
+    :exited(0) => finish(@command, @reserved, recipes, edit digests)
     :exited(code) => :exited(code)
     :killed(signal) => :killed(signal)
     :gone | :timed_out => fail shell_error(:canceled)
@@ -134,7 +133,7 @@ fn reserve(
   command: Str,
   tree_path: Path,
   variant: Variant,
-  plan: Plan,
+  recipes: Recipes,
   edit digests: digest.Cache,
 ) -> Reservation? {
   top = io.Folder.open_to_edit(tree_path) catch io.Error { reason: :missing, .. } { return none }
@@ -143,8 +142,8 @@ fn reserve(
   _tree_lock = top.lock()
   (folder, lock, built) = try open_locked(top, variant.folder)
   if built.inputs().fingerprint() != variant.fingerprint
-      or compare(folder, built, plan, is_wanted: false, edit digests) is not :nothing
-      or hard_links.shares_written_file(folder, built, plan) {
+      or compare(folder, built, recipes, is_wanted: false, edit digests) is not :nothing
+      or hard_links.shares_written_file(folder, built, recipes) {
     return none
   }
 
@@ -215,9 +214,14 @@ fn for_child(file: system.OpenFile) -> net.Conn {
 fn shell_error(reason: system.FsError) -> io.Error { io.Error { path: "/bin/sh", reason } }
 
 // Judges a folder whose command has exited with 0.
-fn finish(command: Str, reserved: Reservation, plan: Plan, edit digests: digest.Cache) -> Outcome {
+fn finish(
+  command: Str,
+  reserved: Reservation,
+  recipes: Recipes,
+  edit digests: digest.Cache,
+) -> Outcome {
   if not reserved.started.is_saved_in(reserved.folder) { return :changed(record.file_name) }
-  difference = compare(reserved.folder, reserved.started, plan, is_wanted: true, edit digests)
+  difference = compare(reserved.folder, reserved.started, recipes, is_wanted: true, edit digests)
   if difference is :input(name) { return :changed(name) }
 
   reserved.folder.sync_tree()

@@ -5,9 +5,10 @@ import system
 import unix { Metadata }
 import ./digest { Digest }
 import ./permissions { Permissions, PrivateFolders }
-import ./plan { Change, OwnNames, Plan, through_links }
+import ./plan { Change, Plan }
 import ./refusal { Refusal }
 import ./settings_file { SettingsFile }
+import ./symlinks { OwnNames, through_links }
 
 pub data Source { location: Text, real_path: Text, digest: Digest, permissions: Permissions }
 

@@ -59,7 +59,7 @@ pub fn run(recipes: Recipes, tree_path: Path, will_run: Bool) -> Report {
   var digests = digest.Cache()
   work = decide(top, recipes, will_run, edit digests)
   carry_out(top, recipes, work, edit digests)
-  spared = cleanup.clean_up(top, work, recipes.plan, edit digests)
+  spared = cleanup.clean_up(top, work, recipes, edit digests)
   notes = spared.map(folder => "spare    {folder} (it changed during this run)")
   Report { lines: work.describe() + notes, unused: work.unused() }
 }
