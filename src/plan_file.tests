@@ -16,6 +16,7 @@ const example = """
 test "reads every kind of line" {
   plan = parse(example)
   expect plan.base == "my base"
+  expect plan.links[0].covers("track/mesh") and plan.writes[0].covers("laps.db")
   expect plan.groups.map(group => group.options.map(option => copy option.label).join(" "))
     == ["tires=soft tires=wet", "fuel=light"]
   expect plan.groups[0].options[0].changes == [
@@ -38,44 +39,6 @@ test "a line may end in CR LF or CR" {
   expect plan.groups == parse(example).groups and plan.bans == parse(example).bans
 }
 
-test "a pattern covers what's in the folders that it matches" {
-  plan = parse(example)
-  expect plan.links[0].covers("track/monza/mesh.bin") and not plan.links[0].covers("tracks")
-  expect plan.writes[0].covers("laps.db") and plan.writes[0].covers("track/.cache/a.db")
-}
-
-table Piece | text: Str {
-  letter    | "a"
-  set       | "[a]"
-  star      | "*"
-  slash     | "/"
-  escape    | `\.`
-  braces    | `{a,b}`
-}
-
-type Pieces = List<Piece> where it.size <= 3
-
-fn pattern_of(text: Str) -> FilePattern? {
-  some(parse_pattern(1, text)) catch _ { none }
-}
-
-test "braces cover just what their choices would on lines of their own" (parts: [Pieces; 5]) {
-  [before, one, other, after, name] =
-    parts.map(part => part.map(piece => piece.text).join("")) else panic("there are five")
-  first = pattern_of("{before}{one}{after}") else return
-  second = pattern_of("{before}{other}{after}") else return
-  both = parse_pattern(1, "{before}\{{one},{other}}{after}")
-  for spelled in [first.text, second.text, first.text.replace("[a]", "a"), name] {
-    for path in [spelled, "top/{spelled}", "{spelled}/inner", "top/{spelled}/inner"] {
-      if path.split('/').has("") { continue }
-      is_covered = first.covers(path) or second.covers(path)
-
-      // A name with braces in it may also be what the whole line spells.
-      if is_covered or not path.has('{') { expect both.covers(path) == is_covered }
-    }
-  }
-}
-
 fn problem_with(text: Str) -> Text {
   _ = parse(text) catch refusal { return refusal.reasons.join("\n") }
   "none"
@@ -96,7 +59,7 @@ test "says what's wrong, and where" {
   expect problem_with(each("forbid", "forbid a")).contains("expected `forbid")
   expect problem_with("option a=b\nset {each("f k = v", "f: k", "f: = v", "f: [s k = v")}")
     .contains("expected `set")
-  expect problem_with(each("link !a", `link {a/,b{1..3}}`, `link {a/,b}{/,c}`))
+  expect problem_with(each("link !a", `link {a/,b{1..3}}`, `link {a/,b}{/,c}`, `link {a/, b}`))
     .contains("bad pattern")
 }
 

@@ -85,6 +85,12 @@ test "so is one choice in its braces that finds nothing" {
   }
 }
 
+test "a `writes` choice that's no glob by itself is refused, unless the braces are part of a name" {
+  expect linked_with(`writes {!a,car}`) fails Refusal { .. }
+  Fs.files[`base/{!a,car}`] = ""
+  expect linked_with("link *\n" + `writes {!a,car}`) == ["track/cache", "track/mesh"]
+}
+
 test "`writes` may name an empty folder, a glob, or a name at any depth" {
   io.make_folders("base/out")
   expect linked_with("link track\nwrites out/\nwrites {each("**/c*e", "cache")}") == ["track/mesh"]
