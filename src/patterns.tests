@@ -25,7 +25,7 @@ test "braces cover just what their choices would on lines of their own" (parts: 
   first = pattern_of("{before}{one}{after}") catch _ { return }
   second = pattern_of("{before}{other}{after}") catch _ { return }
   both = pattern_of("{before}\{{one},{other}}{after}")
-  for spelled in [first.text, second.text, first.text.replace("[a]", "a"), name] {
+  for spelled in [first.whole.text, second.whole.text, first.whole.text.replace("[a]", "a"), name] {
     for path in [spelled, "top/{spelled}", "{spelled}/inner", "top/{spelled}/inner"] {
       if path.split('/').has("") { continue }
       is_covered = first.covers(path) or second.covers(path)

@@ -1,5 +1,5 @@
 // Reads a plan from its file's text, or refuses it and says which line is wrong.
-import ./patterns { FilePattern, read_pattern }
+import ./patterns { FilePattern }
 import ./placeholders
 import ./plan { Action, Ban, Change, Group, Key, Option, Plan }
 import ./refusal { Refusal }
@@ -128,7 +128,7 @@ fn check_placeholders(plan: Plan, line: Int) {
 }
 
 fn parse_pattern(line: Int, text: Str) -> FilePattern {
-  read_pattern(line, inner_path(line, text.trim_suffix("/")))
+  FilePattern(line, inner_path(line, text.trim_suffix("/")))
 }
 
 // Each name has just one spelling, so that two changes to the same file are always seen as such.

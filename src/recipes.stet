@@ -4,7 +4,7 @@ import ./combinations { Combination, is_permitted }
 import ./conflicts
 import ./digest { Digest }
 import ./edits { Edit }
-import ./patterns { FilePattern }
+import ./patterns { FilePattern, Form }
 import ./plan { Change, Key, Plan }
 import ./record
 import ./refusal { Refusal }
@@ -178,16 +178,17 @@ fn check_writes(plan: Plan, names: [Text]) {
   }
 
   for pattern in plan.writes {
-    check_found(pattern, names)
-    if names.has(pattern.text) { continue }
-    for alternative in pattern.alternatives() { check_found(alternative, names) }
+    if not names.any(name => pattern.covers(name)) { fail unmatched(pattern.line, pattern.whole) }
+    if names.has(pattern.whole.text) { continue }
+    pattern.check_choices()
+    for choice in pattern.choices {
+      if not names.any(name => choice.covers(name)) { fail unmatched(pattern.line, choice) }
+    }
   }
 }
 
-fn check_found(written: FilePattern, names: [Text]) {
-  if not names.any(name => written.covers(name)) {
-    fail Refusal.at_line(written.line, "`writes {written.text}` matches nothing in the base folder")
-  }
+fn unmatched(line: Int, written: Form) -> Refusal {
+  Refusal.at_line(line, "`writes {written.text}` matches nothing in the base folder")
 }
 
 fn linked_files(plan: Plan, names: [Text], own_names: OwnNames) -> Set<Text> {

@@ -57,7 +57,7 @@ pub fn changes_of(plan: Plan, labels: [Text], own_names: OwnNames) -> List<Chang
 pub fn is_written(plan: Plan, path: Str, own_names: OwnNames) -> Bool {
   // A `writes` line covers the path that it spells and all below it, whatever characters it has.
   claim every pattern in plan.writes {
-    if is_at_or_below(path, pattern.text) { result }
+    if is_at_or_below(path, pattern.whole.text) { result }
   }
 
   // It also covers every name that leads to something that it covers.
