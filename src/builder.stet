@@ -2,13 +2,15 @@
 import file_details
 import io
 import system { FileTime }
+import ./copies { write }
 import ./digest
 import ./in_use
-import ./permissions { Permissions, can_give_group }
-import ./recipes { Input, Recipe, Recipes, Variant, inputs_of }
+import ./permissions { Permissions }
+import ./recipes { Recipe, Recipes, Variant, inputs_of }
 import ./record { BuiltFile, Record }
-import ./sources { Sources, is_executable }
-import ./tree { draft, lock_for_change, make_read_only, store }
+import ./sources { Sources }
+import ./store
+import ./tree { draft, lock_for_change, store_folder }
 
 // Builds the variant at `at`, a new name in the tree. The caller has to sync it.
 pub fn build(
@@ -19,15 +21,15 @@ pub fn build(
   edit digests: digest.Cache,
 ) {
   // A file that the simulator writes is never linked.
-  claim before link(recipe: linked, to: path) {
+  claim before store.link(recipe: linked, to: path) {
     path == "{at}/{linked.input.name}" and not recipes.is_written(linked.input.name)
   }
 
-  claim never uses file_details.make_hard_link_in except [link]
+  claim never uses file_details.make_hard_link_in except [store.link]
 
   // It only creates files, apart from replacing a copy in the store.
   claim before io.Folder.rename(_, from, replaced) {
-    from == draft and replaced.starts_with("{store}/")
+    from == draft and replaced.starts_with("{store_folder}/")
   }
 
   claim never uses files except [
@@ -65,7 +67,7 @@ pub fn build(
     name = recipe.input.name
     is_linked = recipes.is_linked(name)
     modified = if is_linked {
-      link(top, recipe, recipes.sources, "{at}/{name}", edit digests)
+      store.link(top, recipe, recipes.sources, "{at}/{name}", edit digests)
     } else {
       write(folder, name, recipe, recipes.sources, for_copy(recipe, recipes.sources))
     }
@@ -86,7 +88,7 @@ pub fn build(
 
 spec fn was_made(wanted: Recipe, recipes: Recipes) -> Bool {
   if recipes.is_linked(wanted.input.name) {
-    link(recipe: wanted) returned _
+    store.link(recipe: wanted) returned _
   } else {
     write(name: wanted.input.name, recipe: wanted) returned _
   }
@@ -193,111 +195,4 @@ fn has_unwanted_links(built: Record, recipes: Recipes) -> Bool {
 // A copy can always be written by its owner, even if the base folder is kept read-only.
 fn for_copy(recipe: Recipe, sources: Sources) -> Permissions {
   sources.permissions_for(recipe.input.name, recipe.source).writable()
-}
-
-// Links to a copy in the store, and not to the user's file, so that editing the base folder can't
-// change a variant that already has results. Returns the file's modification time.
-fn link(
-  top: io.Folder,
-  recipe: Recipe,
-  sources: Sources,
-  to: Str,
-  edit digests: digest.Cache,
-) -> FileTime {
-  wanted = sources.permissions_for(recipe.input.name, recipe.source).read_only()
-
-  // An older tree's copies are named without their group, and have no ACL.
-  older_name = "{store}/{recipe.input.digest}-{wanted.mode.to_radix(8, 3)}"
-  var stored = "{older_name}-{wanted.audience()}"
-  if not is_sound(top, stored, recipe.input, wanted, edit digests) {
-    if wanted.acl is none and is_sound(top, older_name, recipe.input, wanted, edit digests) {
-      stored = older_name
-    } else {
-      put_in_store(top, stored, recipe, sources, wanted)
-    }
-  }
-
-  file_details.make_hard_link_in(top, stored, to) catch io.Error { reason: :invalid, .. } {
-    // The copy has as many links as the disk allows, so later variants share another.
-    put_in_store(top, stored, recipe, sources, wanted)
-    file_details.make_hard_link_in(top, stored, to)
-  }
-
-  top.open(to).stat().modified
-}
-
-// Someone may have changed the stored copy through one of its links.
-fn is_sound(
-  top: io.Folder,
-  stored: Str,
-  input: Input,
-  wanted: Permissions,
-  edit digests: digest.Cache,
-) -> Bool {
-  file = top.open(stored) catch io.Error { reason: :missing, .. } { return false }
-  found = Permissions.of(file)
-  is_executable(found.mode) == input.is_executable
-    and found.are_within(wanted)
-    and (found.group == wanted.group or not can_give_group(top, wanted.group))
-    and digests.of_file(file) == input.digest
-}
-
-fn put_in_store(
-  top: io.Folder,
-  stored: Str,
-  recipe: Recipe,
-  sources: Sources,
-  wanted: Permissions,
-) {
-  _ = write(top, draft, recipe, sources, wanted)
-
-  // Variants may still share the copy that this replaces, and later runs won't see it.
-  if file_details.metadata_in(top, stored) is some(replaced) {
-    make_read_only(top, stored, replaced.mode)
-  }
-
-  top.rename(draft, stored)
-}
-
-// Returns the new file's modification time.
-fn write(
-  folder: io.Folder,
-  name: Str,
-  recipe: Recipe,
-  sources: Sources,
-  wanted: Permissions,
-) -> FileTime {
-  // It fails if the source no longer has the contents that the fingerprint covers.
-  claim if succeeds and recipe.edited is none {
-    any digest.while_reading returned found { found == recipe.input.digest }
-  }
-
-  claim never uses files except [
-    files.read,
-    io.Folder.create_new,
-    io.File.add,
-    io.File.close,
-    Permissions.give_to,
-    file_details.set_metadata,
-  ]
-
-  file = folder.create_new(name, replacing: none, mode: wanted.mode)
-  wanted.give_to(file)
-  if recipe.edited is some(edited) {
-    file.add(edited.contents(sources))
-  } else {
-    source = recipe.source.open()
-    copied = digest.while_reading(source, piece => file.add(piece))
-    if copied != recipe.input.digest { fail source.error(:changed) }
-  }
-
-  // The time is set back, so that even a write within the same tick of the disk's clock shows. It's
-  // in whole seconds, so that it survives an archive or a move to another disk.
-  file_details.set_metadata(file, modified: FileTime.from_seconds((Clock.now() - 2s).seconds()))
-  metadata = file_details.metadata_of(file)
-
-  // On a disk that doesn't keep this bit, every later run would take the file for altered.
-  if is_executable(metadata.mode) != recipe.input.is_executable { fail file.error(:unsupported) }
-  file.close()
-  metadata.modified
 }

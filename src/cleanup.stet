@@ -1,11 +1,11 @@
 // Gets rid of what holds no results and is no longer needed.
-import file_details
 import io
 import ./digest
 import ./moves { Move, sync_moves, try_move }
 import ./recipes { Recipes }
+import ./store
 import ./survey { Survey }
-import ./tree { make_read_only, scratch, store }
+import ./tree { scratch }
 import ./work { Work }
 
 // Returns the folders that were to be removed, but have been left in retired/.
@@ -17,7 +17,7 @@ pub fn clean_up(
 ) -> List<Text> {
   spared = remove_unused(top, work.removals(), recipes, edit digests)
   remove_empty_branches(top)
-  tidy_store(top)
+  store.tidy(top)
   spared
 }
 
@@ -45,20 +45,4 @@ pub fn remove_empty_branches(top: io.Folder) {
   branches = Survey.of(top).branches
   for branch in branches { _ = top.remove_folder_if_empty(branch, durable: false) }
   top.sync_all(branches + [""])
-}
-
-// Removes the stored inputs that no folder links to, and makes the rest read-only again if someone
-// has changed that.
-fn tidy_store(top: io.Folder) {
-  folder = top.subfolder(store)
-  for name in folder.list_names() {
-    metadata = file_details.metadata_in(folder, name) else continue
-    if metadata.links == 1 {
-      top.remove("{store}/{name}", durable: false)
-    } else {
-      make_read_only(top, "{store}/{name}", metadata.mode)
-    }
-  }
-
-  folder.sync()
 }

@@ -1,3 +1,4 @@
+import file_details
 import sim
 import server/scenarios { run_command, write_file }
 import ./machine { exists, metadata, on_machine, simulate_in, sync_to, text_of, tires, with_inputs }

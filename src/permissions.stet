@@ -5,7 +5,6 @@ import system
 import unix { FileControl, FileInfo }
 import ./digest
 import ./paths { ancestors_of }
-import ./tree { scratch }
 
 const read_and_enter = 0o055  // for the group and for others
 const acl_name = "system.posix_acl_access"
@@ -138,15 +137,8 @@ pub fn Permissions.give_to(self, file: io.File) {
   if needs_acl or mode != created.mode { file_details.set_metadata(file, mode: mode) }
 }
 
-// Only the disk can say, so it's tried on an empty file, which lasts for the rest of the run.
-pub fn can_give_group(top: io.Folder, group: Int) -> Bool {
-  trial = "{scratch}/group-{group}"
-  if file_details.metadata_in(top, trial) is some(tried) { return tried.group == group }
-  try_group(top.create_new(trial, replacing: none), group)
-}
-
 // Returns whether the file then has the group.
-fn try_group(file: io.File, group: Int) -> Bool {
+pub fn try_group(file: io.File, group: Int) -> Bool {
   file_details.set_metadata(file, group: group) catch io.Error {
     reason: :denied | :invalid | :unsupported,
     ..,

@@ -9,6 +9,7 @@ import ./in_use
 import ./moves { Move, move_all, was_moved }
 import ./recipes { Recipes }
 import ./steps { Step }
+import ./store
 import ./tree { scratch }
 import ./work { Work, building_site }
 
@@ -31,7 +32,7 @@ pub fn carry_out(top: io.Folder, recipes: Recipes, work: Work, edit digests: dig
   // A run that was killed may have left moves that aren't durable yet.
   top.sync_all(work.branches + [""])
   tree.prepare(top)
-  if recipes.may_link_private_files() { tree.make_store_private(top) }
+  if recipes.may_link_private_files() { store.make_private(top) }
 
   // Building is what's slow and likely to fail, so it's done before anything is moved.
   make_ready(top, recipes, work.steps, edit digests)

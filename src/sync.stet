@@ -12,7 +12,7 @@ import ./inspection
 import ./rearrangement { carry_out }
 import ./recipes { Recipes, Variant }
 import ./steps { Step }
-import ./tree { is_own, scratch, store }
+import ./tree { is_own, scratch, store_folder }
 
 // A line for each folder, and the variants whose folders are then unused, in the plan's order.
 pub data Report { lines: List<Text>, unused: List<Variant> }
@@ -34,7 +34,7 @@ pub fn run(recipes: Recipes, tree_path: Path, will_run: Bool) -> Report {
   }
 
   // The only files that are deleted singly are in the store.
-  claim before io.Folder.remove(_, deleted) { deleted.starts_with("{store}/") }
+  claim before io.Folder.remove(_, deleted) { deleted.starts_with("{store_folder}/") }
 
   // Nothing else can delete or replace a file.
   claim never uses files except [

@@ -8,8 +8,8 @@ import ./refusal { Refusal }
 
 pub const own_folder = ".variants"
 
-// One read-only copy of each linked input, which the variants' files are hard links to.
-pub const store = ".variants/store"
+// One read-only copy of each linked input, which store.stet looks after.
+pub const store_folder = ".variants/store"
 
 // What's half built or half removed. Nothing here is ever a result.
 pub const scratch = ".variants/scratch"
@@ -30,7 +30,7 @@ pub fn check_is_ours(top: io.Folder) {
 
 // Refuses if `prepare` couldn't make its folders.
 pub fn check_room_to_prepare(top: io.Folder) {
-  for path in [own_folder, store, scratch] {
+  for path in [own_folder, store_folder, scratch] {
     found = file_details.metadata_in(top, path) else continue
     is_cleared_away = path == scratch and found.kind is :file
     if found.kind is not :folder and not is_cleared_away { fail Refusal.in_the_way([path]) }
@@ -39,21 +39,10 @@ pub fn check_room_to_prepare(top: io.Folder) {
 
 // Marks the folder as a tree, and clears away what an interrupted run left.
 pub fn prepare(top: io.Folder) {
-  top.make_folders(store)
+  top.make_folders(store_folder)
   top.sync(scratch)  // Otherwise a power failure could undo a killed run's moves into it.
   top.remove_tree(scratch)
   top.make_folders(scratch, mode: 0o700)  // Files from private folders pass through it.
-}
-
-// No variant's folders protect the stored copies. Variants reach them by their own links.
-pub fn make_store_private(top: io.Folder) {
-  file_details.set_metadata(top, store, mode: 0o700)
-  top.sync(store)
-}
-
-// For a stored copy that has this mode, in case someone has made it writable.
-pub fn make_read_only(top: io.Folder, stored: Str, mode: Int) {
-  if (mode & 0o222) != 0 { file_details.set_metadata(top, stored, mode: mode & 0o555) }
 }
 
 pub fn is_retired(path: Str) -> Bool {
