@@ -2,81 +2,36 @@
 import file_details
 import io
 import system
-import unix { FileControl, FileInfo }
+import unix { FileControl, FileInfo, Metadata }
 import ./digest
 import ./paths { ancestors_of }
 
 const read_and_enter = 0o055  // for the group and for others
 const acl_name = "system.posix_acl_access"
 
-// What decides who gets into a private folder. Equal barriers shut out the same people.
-data Barrier { rights: Int, group: Int, acl: List<u8>? }
-
-// The folders of the base that not everyone may read and enter.
-pub type PrivateFolders { by_name: Map<Text, Barrier>, by_real_path: Map<Text, Barrier> }
-
-pub fn PrivateFolders.new() -> PrivateFolders {
-  PrivateFolders { by_name: Map(), by_real_path: Map() }
-}
-
-// `name` is "" for the base folder itself.
-pub fn PrivateFolders.add_if_private(edit self, folder: io.Folder, name: Str, real_path: Str) {
-  found = file_details.metadata_of(folder)
-  barrier = Barrier { rights: found.mode & read_and_enter, group: found.group, acl: acl_of(folder) }
-  if barrier.rights == read_and_enter and barrier.acl is none { return }
-  @by_name[name] = barrier
-  @by_real_path[real_path] = barrier
-}
-
-pub fn PrivateFolders.is_empty(self) -> Bool { @by_name.is_empty() }
-
-// Whether the file at `real_path` is behind a barrier that a variant's file `name` isn't behind.
-pub fn PrivateFolders.would_expose(self, real_path: Str, name: Str) -> Bool {
-  ancestors_of(real_path).any(above => {
-    barrier = @by_real_path.get(above) else return false
-    not ancestors_of(name).any(folder => @by_name.get(folder) == barrier)
-  })
-}
-
-// Gives a new folder the mode, the group and the ACL of `from`, and its owner every right.
-pub fn copy_to_folder(from: io.Folder, to: io.Folder) {
-  owner = file_details.metadata_of(to).user  // As root, `copy_permissions` gives the folder away.
-  var mode = file_details.metadata_of(from).mode | 0o700
-  if not file_details.copy_permissions(from, to) { mode = mode_in_other_group(mode, acl_of(from)) }
-  file_details.set_metadata(to, mode: mode, user: owner)
-}
-
-// If a copy can't have its original's group, nobody else gets more than everyone had.
-fn mode_in_other_group(mode: Int, acl: List<u8>?) -> Int {
-  everyones = if acl is none { mode & (mode >> 3) & 0o7 } else { 0 }
-  (mode & 0o7700) | (everyones << 3) | everyones
-}
-
-fn acl_of(folder: io.Folder) -> List<u8>? {
-  read_acl(folder.handle) catch reason { fail folder.error("", reason) }
-}
-
-fn read_acl(handle: system.OpenFile) -> List<u8>? {
-  match FileInfo.get_attribute(handle, acl_name) {
-    :ok(acl) => acl
-    :failed(:missing | :unsupported) => none
-    :failed(reason) => fail reason
-  }
-}
-
 pub type Mode = Int where 0 <= it <= 0o777
 
-// What decides who can use a file. `acl` leaves blank the rights that `mode` gives.
+// What decides who can use a file or a folder. `acl` leaves blank the rights that `mode` gives.
 pub data Permissions { mode: Mode, group: Int, acl: List<u8>? }
 
 pub fn Permissions.of(file: io.File) -> Permissions {
   found = file_details.metadata_of(file)
-  acl = read_acl(file.handle) catch reason { fail file.error(reason) }
-  Permissions {
-    mode: found.mode & 0o777,
-    group: found.group,
-    acl: acl.map(own => without_mode(own)),
+  Permissions.read(found, file.handle) catch reason { fail file.error(reason) }
+}
+
+fn Permissions.of_folder(folder: io.Folder) -> Permissions {
+  found = file_details.metadata_of(folder)
+  Permissions.read(found, folder.handle) catch reason { fail folder.error("", reason) }
+}
+
+fn Permissions.read(found: Metadata, handle: system.OpenFile) -> Permissions {
+  acl: List<u8>? = match FileInfo.get_attribute(handle, acl_name) {
+    :ok(own) => without_mode(own)
+    :failed(:missing | :unsupported) => none
+    :failed(reason) => fail reason
   }
+
+  Permissions { mode: found.mode & 0o777, group: found.group, acl }
 }
 
 // After 4 bytes, an ACL has 8 for each entry: a tag, its rights and an id. Linux keeps the rights
@@ -105,6 +60,12 @@ pub fn Permissions.read_only(self) -> Permissions {
 fn Permissions.in_group(self, group: Int) -> Permissions {
   if group == @group { return self }
   Permissions { mode: mode_in_other_group(@mode, @acl), group, acl: none }
+}
+
+// If a copy can't have its original's group, nobody else gets more than everyone had.
+fn mode_in_other_group(mode: Int, acl: List<u8>?) -> Int {
+  everyones = if acl is none { mode & (mode >> 3) & 0o7 } else { 0 }
+  (mode & 0o7700) | (everyones << 3) | everyones
 }
 
 // Tells groups and ACLs apart, in a file's name.
@@ -155,4 +116,47 @@ fn try_acl(file: io.File, acl: List<u8>?) -> Bool {
     :failed(:invalid | :unsupported) => false
     :failed(reason) => fail file.error(reason)
   }
+}
+
+// Gives a new folder the mode, the group and the ACL of `from`, and its owner every right.
+pub fn copy_to_folder(from: io.Folder, to: io.Folder) {
+  owner = file_details.metadata_of(to).user  // As root, `copy_permissions` gives the folder away.
+  var mode = file_details.metadata_of(from).mode | 0o700
+  if not file_details.copy_permissions(from, to) {
+    mode = mode_in_other_group(mode, Permissions.of_folder(from).acl)
+  }
+
+  file_details.set_metadata(to, mode: mode, user: owner)
+}
+
+// Returns what keeps people out of a folder, or none if it's open to everyone. Equal barriers shut
+// out the same people. With no ACL, only the rights to read and enter count.
+fn Permissions.barrier(self) -> Permissions? {
+  if @acl is not none { return self }
+  rights = @mode & read_and_enter
+  if rights == read_and_enter { none } else { Permissions { ..self, mode: rights } }
+}
+
+// The folders of the base that not everyone may read and enter, each with its barrier.
+pub type PrivateFolders { by_name: Map<Text, Permissions>, by_real_path: Map<Text, Permissions> }
+
+pub fn PrivateFolders.new() -> PrivateFolders {
+  PrivateFolders { by_name: Map(), by_real_path: Map() }
+}
+
+// `name` is "" for the base folder itself.
+pub fn PrivateFolders.add_if_private(edit self, folder: io.Folder, name: Str, real_path: Str) {
+  barrier = Permissions.of_folder(folder).barrier() else return
+  @by_name[name] = barrier
+  @by_real_path[real_path] = barrier
+}
+
+pub fn PrivateFolders.is_empty(self) -> Bool { @by_name.is_empty() }
+
+// Whether the file at `real_path` is behind a barrier that a variant's file `name` isn't behind.
+pub fn PrivateFolders.would_expose(self, real_path: Str, name: Str) -> Bool {
+  ancestors_of(real_path).any(above => {
+    barrier = @by_real_path.get(above) else return false
+    not ancestors_of(name).any(folder => @by_name.get(folder) == barrier)
+  })
 }

@@ -111,3 +111,20 @@ os.makedirs("older/.variants/store")
 make("older/.variants/store/%s-440" % hashlib.sha256(b"fuel = 1\n").hexdigest(), 0o400, mine)
 update("older", "link guest\noption a=1\n")
 expect("older/a=1/guest", 0o440, mine, acl(4, 4321, 6, 4))
+
+# A link's copy stays readable only if its folder is behind the same barrier as its file's. Without an
+# ACL, the right to write makes no difference to that.
+guests = acl(7, 4321, 5, 5)
+for name, access in [("plain", None), ("same", guests), ("wider", acl(7, 4321, 5, 7))]:
+    os.mkdir(f"base/{name}-from", mode=0o750)
+    os.mkdir(f"base/{name}-to")
+    os.chmod(f"base/{name}-to", 0o770)
+    make(f"base/{name}-from/file", 0o644, mine)
+    os.symlink(f"../{name}-from/file", f"base/{name}-to/link")
+    if access:
+        os.setxattr(f"base/{name}-from", ACCESS, guests)
+        os.setxattr(f"base/{name}-to", ACCESS, access)
+
+update("barriers", "option a=1\n")
+for name, mode in [("plain", 0o644), ("same", 0o644), ("wider", 0o600)]:
+    expect(f"barriers/a=1/{name}-to/link", mode, mine)
