@@ -1,6 +1,7 @@
-import sim
 import server/scenarios { main_host, run_command, write_file }
-import ./machine { exists, metadata, on_machine, sync_to, text_of, tires, with_inputs }
+import ./machine {
+  exists, metadata, on_machine, run_with_pause, sync_to, text_of, tires, with_inputs,
+}
 
 test "a linked file that the simulator starts to write is unshared, and results stay"
     with scenarios {
@@ -72,21 +73,16 @@ test "a disk that makes every file executable fails the build" with scenarios {
 
 test "an input that's edited during a run is never built under its old fingerprint" with scenarios {
   set_time_limit(300s)
-  last_operation = 400
   options = "option tires=soft\nreplace tires = soft\nset car: kg = 90"
   with_inputs(() => {
     machine.write_plan(options)
     edited = each("base/car", "base/track/mesh", "soft")
     is_longer = each(true, false)
-    operation = each(1..=last_operation)
-    (run, edit_made) = sim.pause_at_file_operation(
-      operation,
-      1m,
-      () => run_command("plan tree"),
-      _ => write_file(edited, if is_longer { "wing = 10\nkg = 500\n" } else { "kg=" }),
+    (run, edit_made) = run_with_pause(
+      "plan tree",
+      () => write_file(edited, if is_longer { "wing = 10\nkg = 500\n" } else { "kg=" }),
     )
 
-    if operation == last_operation { expect edit_made is none }  // So no moment was left out.
     if run.exit_code != 0 {
       expect run.exit_code == 3 and run.stderr.contains(edited)
 
@@ -124,34 +120,19 @@ test "unsharing doesn't hide a write that came after the inspection" with scenar
   })
 }
 
-// Saves a new mesh under flock, as README.md asks, and returns whether it got to.
-fn rubber_in(path: Path) -> Bool {
-  on_machine(() => {
-    if not io.exists(path) { return false }
-    folder = io.Folder.open_to_edit(path)
-    _lock = folder.lock(wait: 0s) catch io.Error { reason: :busy, .. } { return false }
-    folder.save("track/next", "rubbered in")
-    folder.rename("track/next", "track/mesh")
-    true
-  })
-}
-
 test "unsharing loses no result, at whatever moment it's written" with scenarios {
   set_time_limit(300s)
-  last_operation = 400
   with_inputs(() => {
     _ = sync_to("option tires=hard")
     name = each("hard", "white")
     machine.write_plan("writes track/mesh\noption tires={name}")
-    operation = each(1..=last_operation)
-    (_, has_written) = sim.pause_at_file_operation(
-      operation,
-      1m,
-      () => run_command("plan tree"),
-      _ => rubber_in("tree/tires=hard"),
-    )
+    (_, has_written) = run_with_pause("plan tree", () => {
+      machine.under_flock("tree/tires=hard", folder => {
+        folder.save("track/next", "rubbered in")
+        folder.rename("track/next", "track/mesh")
+      })
+    })
 
-    if operation == last_operation { expect has_written is none }  // So no moment was left out.
     mesh = text_of("tree/retired/1/tires=hard/track/mesh")
       else text_of("tree/tires=hard/track/mesh")
       else text_of("tree/tires={name}/track/mesh")

@@ -1,7 +1,8 @@
 import file_details
-import sim
 import server/scenarios { run_command, write_file }
-import ./machine { exists, metadata, on_machine, simulate_in, sync_to, text_of, tires, with_inputs }
+import ./machine {
+  exists, metadata, on_machine, run_with_pause, simulate_in, sync_to, text_of, tires, with_inputs,
+}
 
 fn stored_count() -> Int { on_machine(() => io.list_names("tree/.variants/store").size) }
 
@@ -30,19 +31,14 @@ test "a folder that gets results at the last moment is spared" with scenarios {
 
 test "a result isn't deleted, at whatever moment of a run it's written" with scenarios {
   set_time_limit(300s)
-  last_operation = 400
   with_inputs(() => {
     _ = sync_to(tires)
     machine.write_plan("option tires=hard")
-    operation = each(1..=last_operation)
-    (run, has_written) = sim.pause_at_file_operation(
-      operation,
-      1m,
-      () => run_command("plan tree"),
-      _ => simulate_in("tree/tires=soft") or simulate_in("tree/retired/1/tires=soft"),
+    (run, has_written) = run_with_pause(
+      "plan tree",
+      () => simulate_in("tree/tires=soft") or simulate_in("tree/retired/1/tires=soft"),
     )
 
-    if operation == last_operation { expect has_written is none }  // So no moment was left out.
     expect run.exit_code == 0 and not exists("tree/tires=soft")
     if has_written == true {
       expect text_of("tree/retired/1/tires=soft/time") == "1:21"

@@ -1,12 +1,11 @@
 // Results have to survive a kill, a power failure, a failing disk and a second run at any moment.
 import io
-import sim
 import tasks
 import server/scenarios { check_concurrent, run_command, write_file }
 import ./machine {
-  exists, loads, metadata, on_machine, own_files, sync_to, text_of, with_inputs, write_plan,
+  exists, loads, metadata, names_in_tree, on_machine, own_files, record_run, run_with_pause,
+  sync_to, text_of, with_inputs, write_plan,
 }
-import ./record
 
 const before = """
   option kg=a
@@ -43,7 +42,7 @@ fn finish_runs() {
 }
 
 fn expect_every_result_beside_its_inputs() {
-  names = on_machine(() => io.walk("tree", enter: _ => true).map(entry => copy entry.name))
+  names = names_in_tree()
   folders = names.filter_map(name => copy name.strip_suffix("/time"))
   expect folders.size == 3 and not folders.any(folder => folder.starts_with(".variants"))
   for folder in folders {
@@ -103,7 +102,7 @@ test "two runs at once act as if one ran after the other" with scenarios {
 // The fake simulator adds a line to `laps` each time that it's started. This goes by size, since a
 // power failure may garble that line in a folder that didn't finish.
 fn expect_no_folder_was_run_twice() {
-  names = on_machine(() => io.walk("tree", enter: _ => true).map(entry => copy entry.name))
+  names = names_in_tree()
   for name in names.filter(name => name.ends_with("/laps")) {
     expect text_of("tree/{name}") is some(laps) and laps.size <= "lap\n".size
   }
@@ -159,35 +158,19 @@ test "two --runs and an update at once run a variant exactly once" with scenario
 test "a folder isn't taken for unfinished, at whatever moment of an update it finishes"
     with scenarios {
   set_time_limit(300s)
-  last_operation = 250
   with_inputs(() => {
     _ = sync_to(loads("a=1"))
 
     // A pause stops every process, so the test plays the run that has the folder.
     held = on_machine(() => io.File.of(io.Folder.open_to_edit("tree/f=a").into_handle(), "f=a"))
     on_machine(() => held.lock())
-    record_run(is_finished: false)
-    operation = each(1..=last_operation)
-    (run, ended) = sim.pause_at_file_operation(
-      operation,
-      1m,
-      () => run_command("--run plan tree"),
-      _ => {
-        record_run(is_finished: true)
-        on_machine(() => held.unlock())
-      },
-    )
+    on_machine(() => record_run(io.Folder.open_to_edit("tree/f=a"), "sh sim", is_finished: false))
+    (run, _) = run_with_pause("--run plan tree", () => {
+      on_machine(() => record_run(io.Folder.open_to_edit("tree/f=a"), "sh sim", is_finished: true))
+      on_machine(() => held.unlock())
+    }, last_operation: 250)
 
-    if operation == last_operation { expect ended is none }  // So no moment was left out.
     expect run.exit_code == 0
     expect run.stdout is "keep     f=a (running)\n" | "keep     f=a (finished)\n"
-  })
-}
-
-fn record_run(is_finished: Bool) {
-  on_machine(() => {
-    folder = io.Folder.open_to_edit("tree/f=a")
-    run = record.Run { command: "sh sim", is_finished }
-    record.Record { ..record.load_again(folder), run }.save(folder, record.file_name)
   })
 }

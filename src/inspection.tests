@@ -1,5 +1,6 @@
 import system { FakeDisk }
 import ./builder
+import ./machine { record_run }
 import ./plan_file { parse }
 import ./tree
 
@@ -118,21 +119,16 @@ test "a damaged record vouches for nothing" {
   expect after(folder => folder.save(".variant", "\{")) == "altered .variant"
 }
 
-fn record_run(folder: io.Folder, is_finished: Bool) {
-  run = record.Run { command: "sim", is_finished }
-  Record { ..record.load_again(folder), run }.save(folder, record.file_name)
-}
-
 test "a started folder depends on its command, if the plan has one" {
   (is_finished, state) = each((true, "finished"), (false, "unfinished"))
   line = each("", "run sim", "run sim wet")
-  expect after(line, folder => record_run(folder, is_finished))
+  expect after(line, folder => record_run(folder, "sim", is_finished))
     == if line == "run sim wet" { "outdated" } else { state }
 }
 
 test "and on its files" {
   expect after(folder => {
-    record_run(folder, is_finished: each(true, false))
+    record_run(folder, "sim", is_finished: each(true, false))
     overwrite_keeping_time(folder, "car")
   }) == "altered car"
 }
@@ -142,7 +138,10 @@ test "a lock only means running in a folder that was started and hasn't finished
   var locks = List<io.Lock>()
   expect after("run sim", folder => {
     if state == "results" { folder.save("times", "1:21") }
-    if state is "finished" | "running" { record_run(folder, is_finished: state == "finished") }
+    if state is "finished" | "running" {
+      record_run(folder, "sim", is_finished: state == "finished")
+    }
+
     locks.push(folder.lock())
   }) == state
 }

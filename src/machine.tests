@@ -1,6 +1,7 @@
 // What the end-to-end tests share: a race team's files on a simulated machine.
 import file_details
 import io
+import sim
 import system
 import unix { Metadata }
 import server/scenarios { CommandResult, main_host, run_command, write_file }
@@ -8,6 +9,7 @@ import ./fake_shell
 import ./main
 import ./plan_file
 import ./recipes { Recipes }
+import ./record { Record, Run }
 import ./sources
 
 pub const car = "wing = 1\nkg = 50\n"
@@ -56,11 +58,25 @@ fn write_inputs() {
 pub fn write_plan(options: Str) { write_file("plan", header + options) }
 
 // Runs the program with these options in the plan, and returns the lines that it prints.
-pub fn sync_to(options: Str) -> List<Text> {
+pub fn sync_to(options: Str, flags: Str = "") -> List<Text> {
   write_plan(options)
-  result = run_command("plan tree")
+  result = run_command("{flags} plan tree")
   expect result.stderr == "" and result.exit_code == 0
   result.stdout.lines().map(line => copy line)
+}
+
+// Runs the program, and pauses it at a file operation for `interruption`, whose result is none if
+// the run had ended by then. The test is repeated for every operation up to `last_operation`.
+pub fn run_with_pause<R: Owned>(
+  arguments: Str,
+  interruption: concurrent fn() -> R,
+  last_operation: Int = 400,
+) -> (CommandResult, R?) {
+  operation = each(1..=last_operation)
+  (run, result) =
+    sim.pause_at_file_operation(operation, 1m, () => run_command(arguments), _ => interruption())
+  if operation == last_operation { expect result is none }  // So no moment was left out.
+  (run, result)
 }
 
 // Reads the inputs as a run with these options would. It has to be called on the machine.
@@ -92,6 +108,11 @@ pub fn symlink(target: Str, at: Str) {
 
 pub fn exists(path: Path) -> Bool { on_machine(() => io.exists(path)) }
 
+// Returns the path of every file and folder in the tree, from its top.
+pub fn names_in_tree() -> List<Text> {
+  on_machine(() => io.walk("tree", enter: _ => true).map(entry => copy entry.name))
+}
+
 // Unlike the scene's `read_file`, this finds a file under each of its hard links.
 pub fn text_of(name: Str) -> Text? {
   here: Path = "."
@@ -100,14 +121,23 @@ pub fn text_of(name: Str) -> Text? {
 }
 
 // Runs a simulator under flock, as README.md asks, and returns whether it got to write a result.
-pub fn simulate_in(path: Path) -> Bool {
+pub fn simulate_in(path: Path) -> Bool { under_flock(path, folder => folder.save("time", "1:21")) }
+
+// Returns false, and doesn't call `work`, if the folder is missing or locked.
+pub fn under_flock(path: Path, work: fn(io.Folder) fails io.Error) -> Bool {
   on_machine(() => {
     if not io.exists(path) { return false }
     folder = io.Folder.open_to_edit(path)
     _lock = folder.lock(wait: 0s) catch io.Error { reason: :busy, .. } { return false }
-    folder.save("time", "1:21")
+    work(folder)
     true
   })
+}
+
+// Makes the folder's record say that this command was started there.
+pub fn record_run(folder: io.Folder, command: Str, is_finished: Bool) {
+  run = Run { command, is_finished }
+  Record { ..record.load_again(folder), run }.save(folder, record.file_name)
 }
 
 // Describes all that a run has to leave alone: everything outside the tree, and these files in it.

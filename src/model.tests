@@ -1,7 +1,6 @@
 // Plays a strategist who keeps changing the options, and checks the tree against the spec's words.
-import io
 import server/scenarios { CommandResult, run_command, write_file }
-import ./machine { metadata, on_machine, own_files, sync_to, text_of, with_inputs }
+import ./machine { metadata, names_in_tree, on_machine, own_files, sync_to, text_of, with_inputs }
 
 type Name = a | b | c
 type Small = Int where 1 <= it <= 3
@@ -107,7 +106,7 @@ fn has_own_results(folder: Str) -> Bool { text_of("tree/{folder}/result") is not
 
 // Returns each of the user's own results, live or retired, after the load that its path names.
 fn own_results() -> List<(Text, Text)> {
-  names = on_machine(() => io.walk("tree", enter: _ => true).map(entry => copy entry.name))
+  names = names_in_tree()
   by_hand = names.filter(name => name.ends_with("/result") and not name.ends_with("/out/result"))
   results = by_hand.map(name => {
     load = name.split('/').first_where(part => part.starts_with("load=")) else panic("it has one")
@@ -182,7 +181,7 @@ fn Model.sync_and_check(self) {
   expect outcome.stderr == "" and outcome.exit_code == 0
   expect own_files(notes) == mine
 
-  names = on_machine(() => io.walk("tree", enter: _ => true).map(entry => copy entry.name))
+  names = names_in_tree()
   variants = @variants()
 
   live = names

@@ -1,9 +1,10 @@
 import file_details
 import io
-import sim
 import system
 import server/scenarios { run_command, write_file }
-import ./machine { metadata, on_machine, symlink, sync_to, text_of, with_inputs, write_plan }
+import ./machine {
+  metadata, on_machine, run_with_pause, symlink, sync_to, text_of, with_inputs, write_plan,
+}
 
 fn chmod(name: Str, mode: Int) {
   on_machine(() => file_details.chmod(system.any_path(name), mode))
@@ -110,20 +111,15 @@ test "the tree shows a file to just those whom the base's folders let in" (
 
 test "nor can a private file be read at any moment of a run" with scenarios {
   set_time_limit(300s)
-  last_operation = 400
   with_inputs(() => {
     chmod("base/track", 0o700)
     write_file("base/track/cache", "mesh")
     write_plan("option a=1")
-    operation = each(1..=last_operation)
-    (run, could_read) = sim.pause_at_file_operation(
-      operation,
-      1m,
-      () => run_command("plan tree"),
-      _ => machine.exists("tree") and readable_by(outsiders, "tree").has("mesh"),
+    (run, could_read) = run_with_pause(
+      "plan tree",
+      () => machine.exists("tree") and readable_by(outsiders, "tree").has("mesh"),
     )
 
-    if operation == last_operation { expect could_read is none }  // So no moment was left out.
     expect run.exit_code == 0 and could_read != true
   })
 }

@@ -2,7 +2,8 @@
 import file_details
 import server/scenarios { remove_file, run_command, write_file }
 import ./machine {
-  exists, fuel, on_machine, own_files, refused, sync_to, text_of, tires, with_inputs, write_plan,
+  exists, fuel, names_in_tree, on_machine, own_files, refused, sync_to, text_of, tires, with_inputs,
+  write_plan,
 }
 
 // Builds a folder for each tire, and plays the simulator in both.
@@ -248,9 +249,7 @@ test "whatever is where a run needs a folder, it and its dry run refuse, and cha
   })
 }
 
-fn whole_tree() -> List<Text> {
-  own_files(on_machine(() => io.walk("tree", enter: _ => true).map(entry => copy entry.name)))
-}
+fn whole_tree() -> List<Text> { own_files(names_in_tree()) }
 
 // Makes `to` another name for `from`, as `cp -al` and tools that merge duplicates do.
 fn hard_link(from: Str, to: Str) {
