@@ -22,7 +22,7 @@ test "a linked file that the simulator starts to write is unshared, and results 
   })
 }
 
-test "so is one that a choice in braces spells" with scenarios {
+test "a linked file is unshared once a `writes` choice in braces spells its name" with scenarios {
   with_inputs(() => {
     for name in ["lap[1].csv", "pit.csv"] { write_file("base/{name}", "0\n") }
     options = "link *.csv\noption a=1\noption a=2\n"
@@ -168,7 +168,7 @@ table Edit   | line: Str                                | has_effect: Bool {
 
 type Uses = List<(Sharing, Edit)> where 4 <= it.size <= 12
 
-test "whatever the options do, that holds in each new variant, and older ones keep their times" (
+test "a new variant's changed files are newer than its written ones, and old variants keep their times" (
   files: Uses,
   seconds_between: u8,
 ) with scenarios {

@@ -25,7 +25,9 @@ fn term(group: Str, choices: Choices) -> Text {
   " {group}={names.join(",")}"
 }
 
-test "matches three plain loops" (lines: List<(Choices, Choices, Choices)>) {
+test "the permitted combinations are those that three plain loops find" (
+  lines: List<(Choices, Choices, Choices)>,
+) {
   bans = lines.filter(line => line != (0, 0, 0))
   var text = "", expected = List<Text>()
   for option in 0..3 {

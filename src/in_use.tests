@@ -16,7 +16,7 @@ test "a locked folder stops a run before anything has changed" with scenarios {
   })
 }
 
-test "so does a file that's being written, unless its folder stays" with scenarios {
+test "a file that's being written stops a run, unless its folder stays" with scenarios {
   with_inputs(() => {
     _ = sync_to(tires)
     write_file("tree/tires=soft/out/log", "")

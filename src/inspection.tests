@@ -74,7 +74,7 @@ test "a change to what the simulator writes is a result" {
   }) == "results"
 }
 
-test "any change to another input is noticed, with or without results" {
+test "any change to an input that isn't written is noticed, with or without results" {
   name = each("car", "track/mesh")
   expect after(folder => {
     if each(false, true) { folder.save("times", "1:21") }
@@ -91,18 +91,18 @@ test "any change to another input is noticed, with or without results" {
   }) == "altered {name}"
 }
 
-test "so is a folder that's swapped for a link" {
+test "a folder that's swapped for a link is a changed input" {
   expect after(folder => {
     folder.rename("track", "other")
     file_details.make_symlink_below(folder, "track", "other")
   }) == "altered track"
 }
 
-test "so is a missing empty folder" {
+test "a missing empty folder is a changed input" {
   expect after(folder => folder.remove("out")) == "altered out"
 }
 
-test "so is a file that's swapped for a link to the original" {
+test "a file that's swapped for a link to the original is a changed input" {
   expect after(folder => {
     folder.rename("car", "other")
     file_details.make_symlink_below(folder, "car", "other")
@@ -126,7 +126,7 @@ test "a started folder depends on its command, if the plan has one" {
     == if line == "run sim wet" { "outdated" } else { state }
 }
 
-test "and on its files" {
+test "a changed input is noticed in a started folder, finished or not" {
   expect after(folder => {
     record_run(folder, "sim", is_finished: each(true, false))
     overwrite_keeping_time(folder, "car")

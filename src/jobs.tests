@@ -34,7 +34,7 @@ test "--jobs needs --run, and at least 1" with scenarios {
   })
 }
 
-test "in whatever order they end, each line comes as early as it can" (endings: List<u8>) {
+test "in whatever order commands end, each line comes as early as it can" (endings: List<u8>) {
   var progress = Progress {}, is_known = List.filled(endings.size, false), lines = List<Text>()
   for at in List.filled_by(endings.size, at => at).sorted_by(at => endings[at]) {
     lines += progress.report(at, "{at}")

@@ -53,7 +53,8 @@ test "a conflict is reported before anything is built" with scenarios {
   })
 }
 
-test "so is a name that can't be put into the command, whatever the flags" with scenarios {
+test "a name that can't go into the command is refused before anything is built, whatever the flags"
+    with scenarios {
   with_inputs(() => {
     (command, quoted) = each((`echo {{lasp}}`, "`lasp`"), (`echo {{sky}}`, "sky=sun&rain"))
     write_plan("run {command}\noption laps=10\noption sky=dry\noption sky=sun&rain")
@@ -96,7 +97,8 @@ test "a base folder can't have a file with the record's name" with scenarios {
   })
 }
 
-test "nor can it have the log's name at its top, if the plan has a command" with scenarios {
+test "a base folder can't have the log's name at its top, if the plan has a command"
+    with scenarios {
   with_inputs(() => {
     write_file("base/track/variant.log", "")
     expect sync_to("run sim\n{tires}").size == 2
@@ -116,7 +118,7 @@ test "the plan can't be one of the inputs" with scenarios {
   })
 }
 
-test "nor can a link in the base folder lead to it" with scenarios {
+test "a link in the base folder can't lead to the plan" with scenarios {
   with_inputs(() => {
     write_file("plans/race", "base ../base\noption a=1")
     name = each("soft-link", "track/plans/race", "hard-link")
@@ -131,7 +133,7 @@ test "nor can a link in the base folder lead to it" with scenarios {
   })
 }
 
-test "the other exit codes" with scenarios {
+test "a wrong command line exits with 2, and a missing plan with 3" with scenarios {
   with_inputs(() => {
     expect run_command("").exit_code == 2
     expect run_command("plan tree")

@@ -177,7 +177,7 @@ test "pairs go by results, then by place, then by names, and then by order" (
   expect Matching(variants, folders).chosen == plainly_chosen(variants, folders)
 }
 
-test "that holds with more parts than a summary has bits" {
+test "folders are paired by names even with more parts than a summary has bits" {
   variants = List.filled_by(150, n => variant("a={n % 50}/b={n % 47}/c={n % 7}", "x"))
   folders = List.filled_by(140, n => results("c={n % 5}/b={n * 3 % 53}/a={n % 41}", "x"))
   expect Matching(variants, folders).chosen == plainly_chosen(variants, folders)

@@ -109,7 +109,7 @@ test "the tree shows a file to just those whom the base's folders let in" (
   })
 }
 
-test "nor can a private file be read at any moment of a run" with scenarios {
+test "a private folder's file can't be read at any moment of a run" with scenarios {
   set_time_limit(300s)
   with_inputs(() => {
     chmod("base/track", 0o700)

@@ -13,7 +13,7 @@ const example = """
   forbid tires=soft,wet fuel=light
   """
 
-test "reads every kind of line" {
+test "every kind of line in a plan is read" {
   plan = parse(example)
   expect plan.base == "my base"
   expect plan.links[0].covers("track/mesh") and plan.writes[0].covers("laps.db")
@@ -44,7 +44,7 @@ fn problem_with(text: Str) -> Text {
   "none"
 }
 
-test "says what's wrong, and where" {
+test "a refused plan's message says what's wrong, and where" {
   expect problem_with("") == "the plan has no `base`"
   expect problem_with("base b") == "the plan has no `option`"
   expect problem_with("base") == "line 1: expected `base FOLDER`"

@@ -78,7 +78,7 @@ test "a `writes` that finds nothing is refused" {
   }
 }
 
-test "so is one choice in its braces that finds nothing" {
+test "a `writes` is refused if one choice in its braces finds nothing" {
   expect linked_with("link track\nwrites \{car,track/cache}") == ["track/mesh"]
   expect linked_with("link track\nwrites \{car,track/cahce}") fails Refusal {
     reasons: ["line 4: `writes track/cahce` matches nothing in the base folder"],
@@ -103,13 +103,13 @@ test "a name that looks like a glob covers its own file" {
   expect linked_with("link {name}") == [name]
 }
 
-test "it does so even if the glob finds another file" {
+test "a name that looks like a glob covers its own file even if the glob finds another" {
   for name in ["lap[1].csv", "lap1.csv"] { Fs.files["base/track/{name}"] = "58" }
   expect linked_with("link track\nwrites {each("track/lap[1].csv", "lap[1].csv")}")
     == ["track/cache", "track/mesh"]
 }
 
-test "so does a choice in braces" {
+test "a choice in braces that looks like a glob covers its own file" {
   for name in ["lap[1].csv", "pit.csv"] { Fs.files["base/{name}"] = "0\n" }
   choices = `{lap[1].csv,pit.csv}`
   expect linked_with("link *.csv\nwrites {choices}") == []

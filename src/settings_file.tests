@@ -12,7 +12,7 @@ fn changed(contents: Str, section: Str, name: Str, value: Str) -> Text {
   with_values(contents, Map.of_pairs([(key(section, name), copy value)])).utf8_lossy()
 }
 
-test "changes the value in the right section, and nothing else" {
+test "a new value changes its key in the right section, and nothing else" {
   contents = "kg=1\n; kg = 2\n[ fuel ] ; the tank\n# kg = 3\n  kg  =  4  \n[driver]\nkg = 5"
   expect changed(contents, "", "kg", "9") == contents.replace("1", "9")
   expect changed(contents, "fuel", "kg", "9") == contents.replace("4", "9")
@@ -25,7 +25,7 @@ test "several values can be given in any order" {
   expect with_values("a = 1\nb = 22\n", values) == "a = long\nb = x\n".bytes
 }
 
-test "keeps line endings, a byte-order mark and other encodings" {
+test "a new value keeps the file's line endings, byte-order mark and encoding" {
   expect changed("\u{feff}a = 1\r\nb =\r\n", "", "a", "22") == "\u{feff}a = 22\r\nb =\r\n"
   expect changed("a = 1\r\nb = \r\n", "", "b", "x") == "a = 1\r\nb = x\r\n"
   latin: List<u8> = [0xe9, '\n']
@@ -45,7 +45,7 @@ test "however each line ends, only the one value changes" {
   }
 }
 
-test "finds every line that has a key" {
+test "a key's values are found on every line that has it" {
   expect values_of("[s]\na = 1\n[t]\na = 2\n[s]\na = x=y", key("s", "a")).map(v => v.utf8_lossy())
     == ["1", "x=y"]
 }

@@ -21,7 +21,7 @@ fn problem_with(changes: Str, tree_path: Path) -> Text {
   "none"
 }
 
-test "reads the base folder and the replacements, from the plan's folder" {
+test "the base folder and the replacements are read from the plan's folder" {
   io.make_folders("race/base/out")
   sources = read_with("replace car.ini = other.ini\nset car.ini: kg = 3", "tree")
   expect sources.folders == ["out", "track"] and sources.files.keys() == ["car.ini", "track/mesh"]

@@ -20,7 +20,7 @@ test "a `set` reaches a link to its file" with scenarios {
   })
 }
 
-test "so it conflicts with another value for the link" with scenarios {
+test "a `set` of a file conflicts with another value for a link to it" with scenarios {
   with_current_race(() => {
     write_plan("option a=1\nset race.ini: fuel = 40\noption b=1\nset current.ini: fuel = 41")
     expect run_command("plan tree") == refused(
@@ -30,7 +30,7 @@ test "so it conflicts with another value for the link" with scenarios {
   })
 }
 
-test "results that were made without the change are retired" with scenarios {
+test "results are retired once a `set` reaches a file that has become a link" with scenarios {
   with_inputs(() => {
     for name in ["race.ini", "current.ini"] { write_file("base/{name}", "fuel = 70") }
     options = "option a=1\nset race.ini: fuel = 40"

@@ -101,7 +101,8 @@ test "my own results follow the names that the command uses, but not to a rename
   })
 }
 
-test "nor do they go to another seed if I make them at any moment of an update" with scenarios {
+test "my own results don't go to another seed, at whatever moment of an update I make them"
+    with scenarios {
   set_time_limit(300s)
   with_inputs(() => {
     _ = sync_to(options(`sim {{n}}`, "n=7"))
