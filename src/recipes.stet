@@ -43,7 +43,7 @@ pub type Recipes {
   pub readonly edit_digests: edits.Digests,
   linked: Set<Text>,
 }
-  claim every name in @linked { not @is_written(name) }
+  claim every name in @linked { not symlinks.is_written(@plan, name, @sources.own_names) }
 
   // Every `writes` line covers a file or a folder of the base.
   claim every pattern in @plan.writes { finds_input(pattern, @sources) }
@@ -121,7 +121,11 @@ pub fn Recipes.new(take plan: Plan, take sources: Sources) -> Recipes {
 
 pub fn Recipes.is_written(self, name: Str) -> Bool {
   // The plan's `writes` lines follow the links that are in the base.
-  claim result == symlinks.is_written(@plan, name, @sources.own_names)
+  claim every pattern in @plan.writes {
+    if pattern.covers(name) or (@sources.own_names.get(name) is some(own) and pattern.covers(own)) {
+      result
+    }
+  }
 
   symlinks.is_written(@plan, name, @sources.own_names)
 }
