@@ -169,6 +169,7 @@ pub fn compare(
   }
 
   for at, file in built.files {
+    // The loop returns at the first input that has changed.
     invariant if is_wanted { were_found_unaltered(built.files[..at], recipes) }
 
     needs_reading = not has_results or (is_wanted and not may_change(file, recipes))

@@ -193,6 +193,8 @@ fn Matching.hand_out_spares(edit self, order: [Int], rank: Rank) {
   for done, at in order {
     invariant @adds_to(old self, rank)
     invariant @has_spares(spares, 0, rank)
+
+    // A variant that has had its turn has a folder, or there was no spare one for it.
     invariant every earlier in order[..done] { @is_settled(earlier, rank) }
 
     if @chosen[at] is not none { continue }

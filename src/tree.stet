@@ -1,6 +1,5 @@
 // The folder that holds the variants, and the places in it that the program keeps for itself.
-// In every module, `top` is that folder once it's open, and `tree_path` is where the user said it
-// is.
+// In every module, `tree_path` is that folder's path, and `top` is the folder once it's open.
 import file_details
 import io
 import ./paths { is_at_or_below }
